@@ -1,0 +1,27 @@
+# Notes
+
+## Open questions
+- **What is a "shared" room, and what is a "common" one?** SPEC.md uses both words and names no
+  privacy levels. There are four here: public, common, private and service. Public and common rooms
+  are both shared, so cutting off either makes a passage. Only a common room can be buried, since a
+  corridor at the far end of a wing is no fault.
+- **How deep is "too deep"?** More than 4 doors from the start, unless the user gives another limit.
+- **What if every way to a shared room is private, but there are two such ways?** Removing either
+  private room cuts nothing off, so by SPEC.md neither is a passage. People still have to walk
+  through someone's home, so the shared room itself is flagged.
+- **Is the starting apartment a passage?** Removing it cuts off everything, but nobody passes through
+  the room that they start in, so it's never flagged. Any other private room can be, even one in the
+  same apartment: a plan doesn't say who lives where.
+- **What is "well connected"?** Few doors, on average, to all the other rooms in the panel, which
+  architects call integration. It isn't the number of doors that the room itself has.
+
+## Rules that must always hold
+1. A room's row is the fewest permitted doors from the start. A room with no way to it has no row,
+   and is named as out of reach.
+2. The residents' panel never uses a staff door, for a row, a line, a loop, a shade or a flag.
+3. A private room is flagged as a passage only when removing it cuts off a shared room.
+4. No shared room that can only be reached through private space goes unflagged, and nor does a
+   common room that's too deep.
+5. Every loop is a walk that one can really take, and every door on a circular walk is on a loop.
+6. No room in the picture hides another, and no door's line runs through a room that it doesn't join.
+7. A plan with a mistake is refused, with the line that has it. Nothing is guessed or left out.
