@@ -1,0 +1,42 @@
+// The command: it reads a plan, and prints or saves what the other modules make of it.
+import cli
+import io
+import system
+import ./plan_file
+
+// Ranks the rooms of a residence by the doors between them and a starting point.
+data Options {
+  plan: cli.FileOrDash,  // the list of rooms and doors, or - for standard input
+}
+
+Options is cli.Cli { plan as "PLAN" }
+
+data Failure { exit_code: u8, message: Text }
+
+const bad_plan: u8 = 1
+const bad_request: u8 = 2
+const lost_output: u8 = 3
+
+fn run(options: Options) {
+  contents = io.reader_or_stdin(options.plan.path()).read_all() catch e {
+    fail Failure { exit_code: bad_request, message: "{e}" }
+  }
+
+  plan = plan_file.read(contents) catch mistake {
+    fail Failure { exit_code: bad_plan, message: mistake.message() }
+  }
+
+  output = "{plan.title}: {plan.rooms.size} rooms, {plan.doors.size} doors\n"
+  io.with_stdout(add => add(output)) catch e {
+    fail Failure { exit_code: lost_output, message: "couldn't write the output: {e}" }
+  }
+}
+
+fn main() -> u8 {
+  options = cli.read<Options>("rooms") catch e { return cli.report(e) }
+  run(options) catch failure {
+    return io.report(failure.exit_code, "rooms: {system.unquoted_line(failure.message)}")
+  }
+
+  0
+}

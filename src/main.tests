@@ -1,0 +1,34 @@
+// These tests run the real main on a simulated machine.
+import server/scenarios { CommandResult, run_command }
+
+const elm_house = """
+  title: Elm House
+  public: Porch, Hall
+  common: Lounge, Sunroom
+  private: Apt 1, Apt 2
+  service: Kitchen
+  door: Hall - Porch, Lounge, Apt 1, Apt 2
+  door: Apt 2 - Sunroom
+  staff door: Kitchen - Porch, Sunroom
+  """
+
+fn with_tool(scene: fn()) {
+  scenarios.run(main, autostart: false, files: [("elm.txt", elm_house)], scene)
+}
+
+test "reads a plan from a file or from standard input" with scenarios {
+  with_tool(() => {
+    expect run_command("elm.txt") == CommandResult { stdout: "Elm House: 7 rooms, 7 doors\n" }
+    expect run_command("-", input: elm_house) == run_command("elm.txt")
+  })
+}
+
+test "a bad plan exits with 1, and a bad request with 2" with scenarios {
+  with_tool(() => {
+    expect run_command("-", input: "public: Hall\ndoor: Hall - Den")
+      == CommandResult { exit_code: 1, stderr: "rooms: line 2: no room is called 'Den'\n" }
+    expect run_command("x")
+      == CommandResult { exit_code: 2, stderr: "rooms: \"x\": no such file or folder\n" }
+    expect run_command("").exit_code == 2
+  })
+}

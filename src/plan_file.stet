@@ -1,0 +1,146 @@
+// Reads the text in which an architect lists a residence. README.md describes the format.
+import unicode
+import ./plan { Door, Plan, Privacy, Room, RoomId }
+
+// `line` counts from 1, and is none if the mistake is in the file as a whole.
+pub data Mistake { line: Int?, problem: Problem }
+
+pub type Problem =
+  | not_utf8
+  | control_character
+  | no_heading
+  | unknown_heading(Text)
+  | second_title
+  | blank_name
+  | separator_in_name(Text)
+  | repeated_room(Text)
+  | not_a_door
+  | unknown_room(Text)
+  | door_to_itself(Text)
+  | conflicting_doors(Text, Text)
+  | no_rooms
+
+const separator = " - "
+
+pub fn Mistake.message(self) -> Text {
+  reason: Text = match @problem {
+    :not_utf8 => "the text isn't UTF-8"
+    :control_character => "the text has a control character"
+    :no_heading => "expected a heading and a colon, as in 'common: Lounge'"
+    :unknown_heading(heading) =>
+      "'{heading}' isn't one of title, public, common, private, service, door or staff door"
+    :second_title => "the plan already has a title"
+    :blank_name => "a name is missing"
+    :separator_in_name(name) => "a room's name can't have a dash by itself, as '{name}' does"
+    :repeated_room(name) => "there's already a room called '{name}'"
+    :not_a_door => "expected one room, a dash between spaces and other rooms, as in 'Hall - Lounge'"
+    :unknown_room(name) => "no room is called '{name}'"
+    :door_to_itself(name) => "a door can't lead from '{name}' to itself"
+    :conflicting_doors(one, other) =>
+      "'{one} - {other}' is listed both as a door and as a staff door. Keep one of them"
+    :no_rooms => "the plan lists no rooms"
+  }
+
+  if @line is some(line) { "line {line}: {reason}" } else { reason }
+}
+
+pub fn read(contents: [u8]) -> Plan {
+  var draft = Draft {}, door_lines = List<DoorLine>()
+  for index, bytes in (contents.strip_prefix("\u{feff}") else contents).split('\n').list() {
+    line = index + 1
+    doors = draft.read_line(line, bytes) catch problem { fail Mistake { line, problem } }
+    if doors is some(listed) { door_lines.push(listed) }
+  }
+
+  // Doors come last, so that a door may be listed above its rooms.
+  for listed in door_lines {
+    draft.add_doors(listed) catch problem { fail Mistake { line: listed.line, problem } }
+  }
+
+  if draft.rooms.is_empty() { fail Mistake { line: none, problem: :no_rooms } }
+  Plan { title: draft.title else "Residence", rooms: draft.rooms, doors: draft.doors.values() }
+}
+
+type DoorLine { line: Int, rooms: Text, is_staff_only: Bool }
+
+type Draft {
+  title: Text? = none,
+  rooms: List<Room> = [],
+  ids: Map<Text, RoomId> = Map(),
+  doors: Map<(RoomId, RoomId), Door> = Map(),
+}
+
+// Adds a line's title or rooms to the draft. A line of doors is returned, to be added later.
+fn Draft.read_line(edit self, line: Int, bytes: [u8]) -> DoorLine? {
+  text = single_spaced(bytes.utf8() else fail Problem.not_utf8)
+  if text.is_empty() or text.starts_with("#") { return none }
+  if text.chars.any(char => char.is_unsafe_to_print()) { fail Problem.control_character }
+
+  (heading, some(rest)) = text.cut(':') else fail Problem.no_heading
+  match heading.trim().lower_ascii()[..] {
+    "title" => @set_title(rest.trim())
+    "door" => return DoorLine { line, rooms: rest, is_staff_only: false }
+    "staff door" => return DoorLine { line, rooms: rest, is_staff_only: true }
+    "public" => @add_rooms(rest, :public)
+    "common" | "shared" => @add_rooms(rest, :common)
+    "private" => @add_rooms(rest, :private)
+    "service" => @add_rooms(rest, :service)
+    else => fail Problem.unknown_heading(heading.trim())
+  }
+
+  none
+}
+
+fn Draft.set_title(edit self, title: Str) {
+  if @title is not none { fail Problem.second_title }
+  if title.is_empty() { fail Problem.blank_name }
+  @title = title
+}
+
+fn Draft.add_rooms(edit self, list: Str, privacy: Privacy) {
+  for name in names_in(list) {
+    if " {name} ".contains(separator) { fail Problem.separator_in_name(name) }
+    key = name_key(name)
+    if @ids.has(key) { fail Problem.repeated_room(name) }
+    @ids[key] = @rooms.size
+    @rooms.push(Room { name, privacy })
+  }
+}
+
+fn Draft.add_doors(edit self, listed: DoorLine) {
+  (first, some(list)) = listed.rooms.cut_text(separator) else fail Problem.not_a_door
+  [from] = names_in(first) else fail Problem.not_a_door
+  one = @id_of(from)
+  for to in names_in(list) {
+    other = @id_of(to)
+    if one == other { fail Problem.door_to_itself(to) }
+
+    // Someone who lists a door both ways may have meant to close it to residents, or may mean two
+    // doors. A wrong guess could send residents through a staff door.
+    door = Door { one, other, is_staff_only: listed.is_staff_only }
+    kept = @doors.get_or_insert((min(one, other), max(one, other)), door)
+    if kept.is_staff_only != door.is_staff_only { fail Problem.conflicting_doors(from, to) }
+  }
+}
+
+fn Draft.id_of(self, name: Str) -> RoomId {
+  @ids.get(name_key(name)) else fail Problem.unknown_room(name)
+}
+
+fn names_in(list: Str) -> List<Text> {
+  names: List<Text> = list.split(',').map(name => copy name.trim())
+  if names.any(name => name.is_empty()) { fail Problem.blank_name }
+  names
+}
+
+// Two names are the same room's if they differ only in case or spacing.
+fn name_key(name: Str) -> Text { unicode.name_key(single_spaced(name)) }
+
+fn single_spaced(text: Str) -> Text {
+  var spaced = ""
+  for char in text.chars {
+    spaced.push_char(if char.is_space() { ' ' } else { char })
+  }
+
+  spaced.words().list().join(" ")
+}

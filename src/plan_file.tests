@@ -1,0 +1,76 @@
+fn mistake_in(contents: [u8]) -> Mistake? {
+  _ = read(contents) catch mistake { return mistake }
+  none
+}
+
+// Returns the problem with a line that follows two good ones.
+fn problem_with(line: Str) -> Problem? {
+  mistake = try mistake_in("public: Hall, Porch\ndoor: Hall - Porch\n{line}")
+  expect mistake.line == 3
+  mistake.problem
+}
+
+test "reads a title, rooms of each privacy and both kinds of door" {
+  text = """
+    # Doors may come before their rooms.
+    door: Hall - Lounge, Apt #1
+    Title: Elm House: ground floor
+
+    public: Hall
+    common: Lounge
+    shared: Day-room
+    private: Apt #1
+    service: Kitchen
+    staff door: Kitchen - Day-room
+    """
+  expect read(text) == Plan {
+    title: "Elm House: ground floor",
+    rooms: [
+      Room { name: "Hall", privacy: :public },
+      Room { name: "Lounge", privacy: :common },
+      Room { name: "Day-room", privacy: :common },
+      Room { name: "Apt #1", privacy: :private },
+      Room { name: "Kitchen", privacy: :service },
+    ],
+    doors: [
+      Door { one: 0, other: 1, is_staff_only: false },
+      Door { one: 0, other: 3, is_staff_only: false },
+      Door { one: 4, other: 2, is_staff_only: true },
+    ],
+  }
+}
+
+test "case, spacing, line endings and a byte-order mark don't matter" {
+  expect read("\u{feff}public:  Great\u{a0} hall ,Café\r\nSTAFF  DOOR : great hall\t-\tCAFÉ\r\n")
+    == read("public: Great hall, Café\nstaff door: Great hall - Café")
+}
+
+test "a door that's listed twice counts once" {
+  expect read("public: A, B\ndoor: A - B, B\ndoor: B - A").doors.size == 1
+}
+
+test "each mistake is refused, with its line" {
+  expect problem_with("Lounge") == :no_heading
+  expect problem_with("staf door: Hall - Porch") == :unknown_heading("staf door")
+  expect problem_with("title:") == :blank_name
+  expect problem_with("common: Lounge,") == :blank_name
+  expect problem_with("common: Lounge - east") == :separator_in_name("Lounge - east")
+  expect problem_with("common: Lounge -") == :separator_in_name("Lounge -")
+  expect problem_with("private: hall") == :repeated_room("hall")
+  expect problem_with("common: Lounge\u{1b}[2J") == :control_character
+  expect problem_with("door: Hall-Porch") == :not_a_door
+  expect problem_with("door: Hall, Porch - Hall") == :not_a_door
+  expect problem_with("door: Hall - Porch # staff") == :unknown_room("Porch # staff")
+  expect problem_with("door: Hall - hall") == :door_to_itself("hall")
+  expect problem_with("staff door: Porch - Hall") == :conflicting_doors("Porch", "Hall")
+  expect mistake_in("title: A\ntitle: B") == Mistake { line: 2, problem: :second_title }
+  expect mistake_in([10, 255]) == Mistake { line: 2, problem: :not_utf8 }
+  expect mistake_in("# nothing\n") == Mistake { line: none, problem: :no_rooms }
+}
+
+test "a damaged plan is read or refused, and never panics" (position: u8, new_byte: u8?) {
+  var text = copy "title: T\npublic: A, É\nprivate: C\ndoor: A - É, C\nstaff door: É - C\n".bytes
+  index = Int(position) % text.size
+  if new_byte is some(byte) { text[index] = byte } else { text.truncate(index) }
+  _ = mistake_in(text)
+}
