@@ -2,20 +2,31 @@
 import cli
 import io
 import system
+import ./access { Viewer }
+import ./plan { Plan, RoomId }
 import ./plan_file
+import ./report
+import ./survey { Survey }
 
 // Ranks the rooms of a residence by the doors between them and a starting point.
 data Options {
   plan: cli.FileOrDash,  // the list of rooms and doors, or - for standard input
+  from: Text?,           // the room to put at the bottom, if not the first in the plan
 }
 
-Options is cli.Cli { plan as "PLAN" }
+Options is cli.Cli { plan as "PLAN", from as "--from ROOM" }
 
 data Failure { exit_code: u8, message: Text }
 
 const bad_plan: u8 = 1
 const bad_request: u8 = 2
 const lost_output: u8 = 3
+
+fn starting_room(plan: Plan, from: Text?) -> RoomId {
+  name = from else return 0
+  plan_file.find_room(plan, name)
+    else fail Failure { exit_code: bad_request, message: "--from: no room is called '{name}'" }
+}
 
 fn run(options: Options) {
   contents = io.reader_or_stdin(options.plan.path()).read_all() catch e {
@@ -26,7 +37,9 @@ fn run(options: Options) {
     fail Failure { exit_code: bad_plan, message: mistake.message() }
   }
 
-  output = "{plan.title}: {plan.rooms.size} rooms, {plan.doors.size} doors\n"
+  start = starting_room(plan, options.from)
+  surveys = Viewer.all.map(viewer => Survey(plan, viewer, start))
+  output = report.text(plan.title, surveys)
   io.with_stdout(add => add(output)) catch e {
     fail Failure { exit_code: lost_output, message: "couldn't write the output: {e}" }
   }

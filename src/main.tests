@@ -16,9 +16,40 @@ fn with_tool(scene: fn()) {
   scenarios.run(main, autostart: false, files: [("elm.txt", elm_house)], scene)
 }
 
+test "ranks the rooms from the entrance, for residents and for staff" with scenarios {
+  expected = """
+    Elm House
+
+    Residents, from Porch
+       3  Sunroom
+       2  Lounge, Apt 1, Apt 2
+       1  Hall
+       0  Porch
+      Out of reach: Kitchen
+
+    Staff, from Porch
+       2  Lounge, Sunroom, Apt 1, Apt 2
+       1  Hall, Kitchen
+       0  Porch
+
+    """
+  with_tool(() => {
+    expect run_command("elm.txt") == CommandResult { stdout: expected }
+  })
+}
+
+test "--from puts another room at the bottom" with scenarios {
+  with_tool(() => {
+    expect run_command("elm.txt --from 'apt 2'").stdout.contains(
+      "Residents, from Apt 2\n   2  Porch, Lounge, Apt 1\n   1  Hall, Sunroom\n   0  Apt 2\n"
+    )
+    expect run_command("elm.txt --from Den")
+      == CommandResult { exit_code: 2, stderr: "rooms: --from: no room is called 'Den'\n" }
+  })
+}
+
 test "reads a plan from a file or from standard input" with scenarios {
   with_tool(() => {
-    expect run_command("elm.txt") == CommandResult { stdout: "Elm House: 7 rooms, 7 doors\n" }
     expect run_command("-", input: elm_house) == run_command("elm.txt")
   })
 }

@@ -61,6 +61,12 @@ pub fn read(contents: [u8]) -> Plan {
   Plan { title: draft.title else "Residence", rooms: draft.rooms, doors: draft.doors.values() }
 }
 
+// Finds a room by its name, which is matched as it is in a plan's doors.
+pub fn find_room(plan: Plan, name: Str) -> RoomId? {
+  key = name_key(name)
+  plan.rooms.find_where(room => name_key(room.name) == key)
+}
+
 type DoorLine { line: Int, rooms: Text, is_staff_only: Bool }
 
 type Draft {

@@ -3,5 +3,5 @@
 set -eu
 
 printf 'public: Hall\ncommon: Lounge\ndoor: Hall - Lounge\n' > plan.txt
-"$PROGRAM" plan.txt | grep -qF '2 rooms'
+"$PROGRAM" plan.txt | grep -qF '1  Lounge'
 "$PROGRAM" --help | grep -q usage

@@ -1,0 +1,58 @@
+// Generated plans, and a slow, plain model of walking through one. It calls none of the real code.
+import ./access { Viewer }
+import ./plan { Door, Plan, Privacy, Room }
+
+pub const room_count = 8
+
+pub type Spot = Int where 0 <= it < room_count
+
+// A plan in a form that's easy to generate. `corridors` joins each room to an earlier one, since
+// random doors alone seldom reach far.
+pub data Sketch {
+  privacies: [Privacy; room_count],
+  corridors: [Spot?; room_count],
+  doors: List<(Spot, Spot, Bool)>,
+}
+
+pub fn Sketch.plan(self) -> Plan {
+  var wanted = List<(Int, Int, Bool)>(), doors = List<Door>()
+  for room in 1..room_count {
+    if @corridors[room] is some(back) { wanted.push((room - 1 - back % room, room, false)) }
+  }
+
+  for (one, other, is_staff_only) in @doors { wanted.push((one, other, is_staff_only)) }
+  for (one, other, is_staff_only) in wanted {
+    if one != other and not doors.any(door => joins(door, one, other)) {
+      doors.push(Door { one, other, is_staff_only })
+    }
+  }
+
+  rooms = List.filled_by(room_count, room => Room { name: "R{room}", privacy: @privacies[room] })
+  Plan { title: "Sketch", rooms, doors }
+}
+
+pub fn joins(door: Door, one: Int, other: Int) -> Bool {
+  (door.one, door.other) == (one, other) or (door.other, door.one) == (one, other)
+}
+
+pub fn permitted_doors(plan: Plan, viewer: Viewer) -> List<Door> {
+  match viewer {
+    :resident => plan.doors.filter(door => not door.is_staff_only)
+    :staff => plan.doors
+  }
+}
+
+// Tries every door once for each room, which is enough for the longest walk.
+pub fn fewest_doors(doors: [Door], start: Int) -> List<Size?> {
+  var fewest: List<Size?> = List.filled(room_count, none)
+  fewest[start] = 0
+  for _ in 0..room_count {
+    for door in doors {
+      for (from, to) in [(door.one, door.other), (door.other, door.one)] {
+        if fewest[from] is some(count) { fewest[to] = min(count + 1, fewest[to] else room_count) }
+      }
+    }
+  }
+
+  fewest
+}

@@ -1,0 +1,53 @@
+// All that one panel says about a residence.
+import ./access { Access, Viewer, can_walk }
+import ./plan { Plan, RoomId }
+
+pub data Survey { access: Access, start: RoomId, depths: List<Size?> }
+
+pub fn Survey.new(plan: Plan, viewer: Viewer, start: RoomId) -> Survey {
+  require start < plan.rooms.size
+  claim result.access.plan == plan and result.access.viewer == viewer and result.start == start
+  claim result.depths.size == plan.rooms.size
+
+  // A room's depth is the fewest permitted doors from the start, and it has none if there's no way.
+  claim every room, depth in result.depths {
+    every doors: Int {
+      can_walk(plan, viewer, start, room, doors) == (depth is some(fewest) and fewest <= doors)
+    }
+  }
+
+  access = Access(plan, viewer)
+  depths = access.depths(start)
+  Survey { access, start, depths }
+}
+
+// Returns the rooms at each depth, beginning with the start.
+pub fn Survey.rows(self) -> List<List<RoomId>> {
+  claim every depth, row in result {
+    every room in row { room < @depths.size and @depths[room] == depth }
+  }
+
+  claim every room, found in @depths {
+    if found is some(depth) { depth < result.size and result[depth].has(room) }
+  }
+
+  var rows = List<List<RoomId>>()
+  for room, found in @depths {
+    depth = found else continue
+    while rows.size <= depth { rows.push([]) }
+    rows[depth].push(room)
+  }
+
+  rows
+}
+
+pub fn Survey.out_of_reach(self) -> List<RoomId> {
+  var rooms = List<RoomId>()
+  for room, depth in @depths {
+    if depth is none { rooms.push(room) }
+  }
+
+  rooms
+}
+
+pub fn Survey.name(self, room: RoomId) -> Str { @access.plan.rooms[room].name }
