@@ -8,6 +8,17 @@ pub table Viewer | title: Str {
   staff          | "Staff"
 }
 
+// The rooms that a walk may not enter. It may still begin in one.
+pub type Avoid = nothing | room(RoomId) | private_rooms
+
+pub spec fn is_avoided(plan: Plan, avoid: Avoid, room: Int) -> Bool {
+  match avoid {
+    :nothing => false
+    :room(removed) => room == removed
+    :private_rooms => 0 <= room < plan.rooms.size and plan.rooms[room].privacy == :private
+  }
+}
+
 // Whether the plan has a door between two rooms that the viewer may use.
 pub spec fn has_door(plan: Plan, viewer: Viewer, from: Int, to: Int) -> Bool {
   any door in plan.doors {
@@ -17,14 +28,26 @@ pub spec fn has_door(plan: Plan, viewer: Viewer, from: Int, to: Int) -> Bool {
 }
 
 // Whether the viewer can walk from `start` to `room` through at most `doors` doors.
-pub spec fn can_walk(plan: Plan, viewer: Viewer, start: Int, room: Int, doors: Int) -> Bool {
+pub spec fn can_walk(
+  plan: Plan,
+  viewer: Viewer,
+  avoid: Avoid,
+  start: Int,
+  room: Int,
+  doors: Int,
+) -> Bool {
   decreases doors
 
   if doors < 0 { return false }
   if room == start { return true }
+  if is_avoided(plan, avoid, room) { return false }
   any before in 0..plan.rooms.size {
-    has_door(plan, viewer, before, room) and can_walk(plan, viewer, start, before, doors - 1)
+    has_door(plan, viewer, before, room) and can_walk(plan, viewer, avoid, start, before, doors - 1)
   }
+}
+
+pub spec fn can_reach(plan: Plan, viewer: Viewer, avoid: Avoid, start: Int, room: Int) -> Bool {
+  any doors: Int { can_walk(plan, viewer, avoid, start, room, doors) }
 }
 
 // A plan as one viewer finds it. Everything in a panel is worked out from `neighbors`, which is
@@ -60,12 +83,13 @@ pub fn Access.new(plan: Plan, viewer: Viewer) -> Access {
 }
 
 // Returns the fewest doors from `start` to each room, or none if there's no way to it.
-pub fn Access.depths(self, start: RoomId) -> List<Size?> {
+pub fn Access.depths(self, avoid: Avoid, start: RoomId) -> List<Size?> {
   require start < @plan.rooms.size
   claim result.size == @plan.rooms.size
   claim every room, depth in result {
     every doors: Int {
-      can_walk(@plan, @viewer, start, room, doors) == (depth is some(fewest) and fewest <= doors)
+      can_walk(@plan, @viewer, avoid, start, room, doors)
+        == (depth is some(fewest) and fewest <= doors)
     }
   }
 
@@ -81,22 +105,42 @@ pub fn Access.depths(self, start: RoomId) -> List<Size?> {
 
     invariant every room, found in depths {
       if found is some(doors) {
-        doors <= depth and can_walk(@plan, @viewer, start, room, doors)
+        doors <= depth and can_walk(@plan, @viewer, avoid, start, room, doors)
       }
     }
 
-    invariant has_no_shortcut(@plan, @viewer, depths, depth)
+    invariant has_no_shortcut(@plan, @viewer, avoid, depths, depth)
 
     depth += 1
-    row = @next_row(row, depth, edit depths)
+    row = @next_row(avoid, row, depth, edit depths)
   }
 
-  proof depths_are_fewest(@plan, @viewer, start, depths, depth)
+  proof depths_are_fewest(@plan, @viewer, avoid, start, depths, depth)
   depths
 }
 
+// Returns whether there's any way from `start` to each room.
+pub fn Access.reached(self, avoid: Avoid, start: RoomId) -> List<Bool> {
+  require start < @plan.rooms.size
+  claim result.size == @plan.rooms.size
+  claim every room, reached in result { reached == can_reach(@plan, @viewer, avoid, start, room) }
+
+  depths = @depths(avoid, start)
+  prove every room, depth in depths {
+    if depth is some(doors) { can_walk(@plan, @viewer, avoid, start, room, doors) }
+  }
+
+  depths.map(depth => depth is not none)
+}
+
 // Gives `depth` to each room beside `row` that has none yet, and returns those rooms.
-fn Access.next_row(self, row: [RoomId], depth: Size, edit depths: List<Size?>) -> List<RoomId> {
+fn Access.next_row(
+  self,
+  avoid: Avoid,
+  row: [RoomId],
+  depth: Size,
+  edit depths: List<Size?>,
+) -> List<RoomId> {
   proved require depths.size == @neighbors.size, every room in row { room < depths.size }
   claim depths.size == old depths.size
   claim every room, found in depths {
@@ -106,19 +150,22 @@ fn Access.next_row(self, row: [RoomId], depth: Size, edit depths: List<Size?>) -
   claim every other in result {
     other < depths.size
       and (old depths)[other] is none
+      and not is_avoided(@plan, avoid, other)
       and any room in row { has_door(@plan, @viewer, room, other) }
   }
 
   claim every room in row {
     every other, found in depths {
-      if has_door(@plan, @viewer, room, other) { found is not none }
+      if has_door(@plan, @viewer, room, other) and not is_avoided(@plan, avoid, other) {
+        found is not none
+      }
     }
   }
 
   var next = List<RoomId>()
   for room in row {
     for other in @neighbors[room] {
-      if depths[other] is none {
+      if depths[other] is none and @may_enter(avoid, other) {
         depths[other] = depth
         next.push(other)
       }
@@ -126,4 +173,12 @@ fn Access.next_row(self, row: [RoomId], depth: Size, edit depths: List<Size?>) -
   }
 
   next
+}
+
+fn Access.may_enter(self, avoid: Avoid, room: RoomId) -> Bool {
+  match avoid {
+    :nothing => true
+    :room(removed) => room != removed
+    :private_rooms => @plan.rooms[room].privacy != :private
+  }
 }

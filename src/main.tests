@@ -25,6 +25,8 @@ test "ranks the rooms from the entrance, for residents and for staff" with scena
        2  Lounge, Apt 1, Apt 2
        1  Hall
        0  Porch
+      Passage: Apt 2 is the only way to Sunroom
+      Behind private space: Sunroom
       Out of reach: Kitchen
 
     Staff, from Porch

@@ -2,8 +2,10 @@
 import ./plan { RoomId }
 import ./survey { Survey }
 
-pub table Topic | label: Str {
-  out_of_reach  | "Out of reach"
+pub table Topic  | label: Str {
+  passage        | "Passage"
+  behind_private | "Behind private space"
+  out_of_reach   | "Out of reach"
 }
 
 pub data Finding { topic: Topic, text: Text }
@@ -11,11 +13,15 @@ pub data Finding { topic: Topic, text: Text }
 // Returns what an architect should know about a panel, with the most serious first.
 pub fn findings(survey: Survey) -> List<Finding> {
   var found = List<Finding>()
-  out_of_reach = survey.out_of_reach()
-  if not out_of_reach.is_empty() {
-    found.push(Finding { topic: :out_of_reach, text: names(survey, out_of_reach) })
+  for passage in survey.passages {
+    found.push(Finding {
+      topic: :passage,
+      text: "{survey.name(passage.room)} is the only way to {names(survey, passage.cuts_off)}",
+    })
   }
 
+  found += listing(survey, :behind_private, survey.behind_private)
+  found += listing(survey, :out_of_reach, survey.out_of_reach())
   found
 }
 
@@ -32,6 +38,11 @@ pub fn text(title: Str, surveys: [Survey]) -> Text {
   }
 
   report
+}
+
+// Returns a finding that names the rooms, if there are any.
+fn listing(survey: Survey, topic: Topic, rooms: [RoomId]) -> List<Finding> {
+  if rooms.is_empty() { [] } else { [Finding { topic, text: names(survey, rooms) }] }
 }
 
 fn names(survey: Survey, rooms: [RoomId]) -> Text {

@@ -1,8 +1,15 @@
 // All that one panel says about a residence.
 import ./access { Access, Viewer, can_walk }
 import ./plan { Plan, RoomId }
+import ./privacy { Passage }
 
-pub data Survey { access: Access, start: RoomId, depths: List<Size?> }
+pub data Survey {
+  access: Access,
+  start: RoomId,
+  depths: List<Size?>,
+  passages: List<Passage>,
+  behind_private: List<RoomId>,
+}
 
 pub fn Survey.new(plan: Plan, viewer: Viewer, start: RoomId) -> Survey {
   require start < plan.rooms.size
@@ -12,13 +19,16 @@ pub fn Survey.new(plan: Plan, viewer: Viewer, start: RoomId) -> Survey {
   // A room's depth is the fewest permitted doors from the start, and it has none if there's no way.
   claim every room, depth in result.depths {
     every doors: Int {
-      can_walk(plan, viewer, start, room, doors) == (depth is some(fewest) and fewest <= doors)
+      can_walk(plan, viewer, :nothing, start, room, doors)
+        == (depth is some(fewest) and fewest <= doors)
     }
   }
 
   access = Access(plan, viewer)
-  depths = access.depths(start)
-  Survey { access, start, depths }
+  depths = access.depths(:nothing, start)
+  passages = privacy.passages(access, start)
+  behind_private = privacy.behind_private_rooms(access, start)
+  Survey { access, start, depths, passages, behind_private }
 }
 
 // Returns the rooms at each depth, beginning with the start.

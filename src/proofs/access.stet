@@ -2,31 +2,50 @@
 part of access
 
 // No door from a room that's shallower than `limit` leads more than one row up.
-spec fn has_no_shortcut(plan: Plan, viewer: Viewer, depths: [Size?], limit: Int) -> Bool {
+spec fn has_no_shortcut(
+  plan: Plan,
+  viewer: Viewer,
+  avoid: Avoid,
+  depths: [Size?],
+  limit: Int,
+) -> Bool {
   every from, from_depth in depths {
     every to, to_depth in depths {
-      if from_depth is some(low) and low < limit and has_door(plan, viewer, from, to) {
+      if from_depth is some(low)
+          and low < limit
+          and has_door(plan, viewer, from, to)
+          and not is_avoided(plan, avoid, to) {
         to_depth is some(high) and high <= low + 1
       }
     }
   }
 }
 
-proof fn depths_are_fewest(plan: Plan, viewer: Viewer, start: Int, depths: [Size?], limit: Int) {
+proof fn depths_are_fewest(
+  plan: Plan,
+  viewer: Viewer,
+  avoid: Avoid,
+  start: Int,
+  depths: [Size?],
+  limit: Int,
+) {
   require depths.size == plan.rooms.size, 0 <= start < depths.size, depths[start] == 0
-  require has_no_shortcut(plan, viewer, depths, limit)
+  require has_no_shortcut(plan, viewer, avoid, depths, limit)
   require every room, found in depths {
-    if found is some(doors) { doors < limit and can_walk(plan, viewer, start, room, doors) }
+    if found is some(doors) {
+      doors < limit and can_walk(plan, viewer, avoid, start, room, doors)
+    }
   }
 
   claim every room, depth in depths {
     every doors: Int {
-      can_walk(plan, viewer, start, room, doors) == (depth is some(fewest) and fewest <= doors)
+      can_walk(plan, viewer, avoid, start, room, doors)
+        == (depth is some(fewest) and fewest <= doors)
     }
   } by {
-    no_walk_is_shorter(plan, viewer, start, depths, limit, room, doors)
+    no_walk_is_shorter(plan, viewer, avoid, start, depths, limit, room, doors)
     if depth is some(fewest) {
-      spare_doors_do_no_harm(plan, viewer, start, room, fewest, doors)
+      spare_doors_do_no_harm(plan, viewer, avoid, start, room, fewest, doors)
     }
   }
 }
@@ -34,6 +53,7 @@ proof fn depths_are_fewest(plan: Plan, viewer: Viewer, start: Int, depths: [Size
 proof fn no_walk_is_shorter(
   plan: Plan,
   viewer: Viewer,
+  avoid: Avoid,
   start: Int,
   depths: [Size?],
   limit: Int,
@@ -42,12 +62,12 @@ proof fn no_walk_is_shorter(
 ) {
   require depths.size == plan.rooms.size, 0 <= start < depths.size, depths[start] == 0
   require 0 <= room < depths.size
-  require has_no_shortcut(plan, viewer, depths, limit)
+  require has_no_shortcut(plan, viewer, avoid, depths, limit)
   require every found in depths {
     if found is some(depth) { depth < limit }
   }
 
-  claim if can_walk(plan, viewer, start, room, doors) {
+  claim if can_walk(plan, viewer, avoid, start, room, doors) {
     depths[room] is some(depth) and depth <= doors
   }
 
@@ -55,11 +75,11 @@ proof fn no_walk_is_shorter(
 
   if doors > 0 {
     prove every before in 0..depths.size {
-      if can_walk(plan, viewer, start, before, doors - 1) {
+      if can_walk(plan, viewer, avoid, start, before, doors - 1) {
         depths[before] is some(depth) and depth < doors
       }
     } by {
-      no_walk_is_shorter(plan, viewer, start, depths, limit, before, doors - 1)
+      no_walk_is_shorter(plan, viewer, avoid, start, depths, limit, before, doors - 1)
     }
   }
 }
@@ -67,24 +87,25 @@ proof fn no_walk_is_shorter(
 proof fn spare_doors_do_no_harm(
   plan: Plan,
   viewer: Viewer,
+  avoid: Avoid,
   start: Int,
   room: Int,
   few: Int,
   many: Int,
 ) {
-  claim if few <= many and can_walk(plan, viewer, start, room, few) {
-    can_walk(plan, viewer, start, room, many)
+  claim if few <= many and can_walk(plan, viewer, avoid, start, room, few) {
+    can_walk(plan, viewer, avoid, start, room, many)
   }
 
   decreases few
 
   if 0 < few <= many {
     prove every before in 0..plan.rooms.size {
-      if can_walk(plan, viewer, start, before, few - 1) {
-        can_walk(plan, viewer, start, before, many - 1)
+      if can_walk(plan, viewer, avoid, start, before, few - 1) {
+        can_walk(plan, viewer, avoid, start, before, many - 1)
       }
     } by {
-      spare_doors_do_no_harm(plan, viewer, start, before, few - 1, many - 1)
+      spare_doors_do_no_harm(plan, viewer, avoid, start, before, few - 1, many - 1)
     }
   }
 }

@@ -1,0 +1,83 @@
+// Finds where people have to walk through private space to get to a shared room.
+import ./access { Access, Avoid, Viewer, can_reach }
+import ./plan { Plan, RoomId }
+
+// A private room, and the shared rooms that there's no way to without it.
+pub data Passage { room: RoomId, cuts_off: List<RoomId> }
+
+// Whether `room` is a shared room that can be reached, but only through what's to be avoided.
+pub spec fn is_cut_off(plan: Plan, viewer: Viewer, avoid: Avoid, start: Int, room: Int) -> Bool {
+  0 <= room < plan.rooms.size
+    and plan.rooms[room].privacy is :public | :common
+    and can_reach(plan, viewer, :nothing, start, room)
+    and not can_reach(plan, viewer, avoid, start, room)
+}
+
+// Returns the shared rooms that are lost to someone who won't enter what's to be avoided.
+fn cut_off(access: Access, avoid: Avoid, start: RoomId, is_reached: [Bool]) -> List<RoomId> {
+  require start < access.plan.rooms.size
+  proved require is_reached.size == access.plan.rooms.size
+  proved require every room, reached in is_reached {
+    reached == can_reach(access.plan, access.viewer, :nothing, start, room)
+  }
+
+  claim every room: RoomId {
+    result.has(room) == is_cut_off(access.plan, access.viewer, avoid, start, room)
+  }
+
+  is_still_reached = access.reached(avoid, start)
+  var lost = List<RoomId>()
+  for id, room in access.plan.rooms {
+    if room.privacy.is_shared and is_reached[id] and not is_still_reached[id] { lost.push(id) }
+  }
+
+  lost
+}
+
+pub fn passages(access: Access, start: RoomId) -> List<Passage> {
+  require start < access.plan.rooms.size
+
+  // A room is flagged only if it's private, and removing it cuts off a shared room.
+  claim every passage in result {
+    passage.room < access.plan.rooms.size
+      and access.plan.rooms[passage.room].privacy == :private
+      and passage.room != start
+      and passage.cuts_off.size > 0
+      and every room: RoomId {
+        passage.cuts_off.has(room)
+          == is_cut_off(access.plan, access.viewer, :room(passage.room), start, room)
+      }
+  }
+
+  // No such room is missed.
+  claim every id, room in access.plan.rooms {
+    every lost: RoomId {
+      if room.privacy == :private
+          and id != start
+          and is_cut_off(access.plan, access.viewer, :room(id), start, lost) {
+        result.any(passage => passage.room == id)
+      }
+    }
+  }
+
+  is_reached = access.reached(:nothing, start)
+  var found = List<Passage>()
+  for id, room in access.plan.rooms {
+    if room.privacy != :private or id == start { continue }
+    cuts_off = cut_off(access, :room(id), start, is_reached)
+    if not cuts_off.is_empty() { found.push(Passage { room: id, cuts_off }) }
+  }
+
+  found
+}
+
+// Returns the shared rooms that every way to leads through a private room. With two such ways,
+// neither private room is a passage, so `passages` alone would leave the fault out.
+pub fn behind_private_rooms(access: Access, start: RoomId) -> List<RoomId> {
+  require start < access.plan.rooms.size
+  claim every room: RoomId {
+    result.has(room) == is_cut_off(access.plan, access.viewer, :private_rooms, start, room)
+  }
+
+  cut_off(access, :private_rooms, start, access.reached(:nothing, start))
+}
