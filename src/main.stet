@@ -10,11 +10,14 @@ import ./survey { Survey }
 
 // Ranks the rooms of a residence by the doors between them and a starting point.
 data Options {
-  plan: cli.FileOrDash,  // the list of rooms and doors, or - for standard input
-  from: Text?,           // the room to put at the bottom, if not the first in the plan
+  plan: cli.FileOrDash,    // the list of rooms and doors, or - for standard input
+  from: Text?,             // the room to put at the bottom, if not the first in the plan
+  buried_after: Size = 4,  // flag common rooms that are more than N doors deep
 }
 
-Options is cli.Cli { plan as "PLAN", from as "--from ROOM" }
+Options is cli.Cli {
+  plan as "PLAN", from as "--from ROOM", buried_after as "--buried-after N"
+}
 
 data Failure { exit_code: u8, message: Text }
 
@@ -38,7 +41,7 @@ fn run(options: Options) {
   }
 
   start = starting_room(plan, options.from)
-  surveys = Viewer.all.map(viewer => Survey(plan, viewer, start))
+  surveys = Viewer.all.map(viewer => Survey(plan, viewer, start, options.buried_after))
   output = report.text(plan.title, surveys)
   io.with_stdout(add => add(output)) catch e {
     fail Failure { exit_code: lost_output, message: "couldn't write the output: {e}" }

@@ -50,6 +50,25 @@ test "--from puts another room at the bottom" with scenarios {
   })
 }
 
+test "a common room is buried one door past the limit, and no other kind of room is"
+    with scenarios {
+  wing = """
+    public: A, B, C, D, Stairs
+    common: Lounge, Library
+    private: Apt
+    door: B - A, C
+    door: D - C, Lounge
+    door: Lounge - Library, Stairs, Apt
+    """
+  with_tool(() => {
+    buried =
+      run_command("-", input: wing).stdout.lines().filter(line => line.contains("Buried")).join("")
+    expect buried == "  Buried: Library is 5 doors deep".repeat(2)
+    expect not run_command("- --buried-after 5", input: wing).stdout.contains("Buried")
+    expect run_command("- --buried-after -1", input: wing).exit_code == 2
+  })
+}
+
 test "reads a plan from a file or from standard input" with scenarios {
   with_tool(() => {
     expect run_command("-", input: elm_house) == run_command("elm.txt")

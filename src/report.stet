@@ -5,6 +5,7 @@ import ./survey { Survey }
 pub table Topic  | label: Str {
   passage        | "Passage"
   behind_private | "Behind private space"
+  buried         | "Buried"
   out_of_reach   | "Out of reach"
 }
 
@@ -21,6 +22,13 @@ pub fn findings(survey: Survey) -> List<Finding> {
   }
 
   found += listing(survey, :behind_private, survey.behind_private)
+  for room in survey.buried() {
+    found.push(Finding {
+      topic: :buried,
+      text: "{survey.name(room)} is {survey.depth(room).with_noun("door", "doors")} deep",
+    })
+  }
+
   found += listing(survey, :out_of_reach, survey.out_of_reach())
   found
 }

@@ -6,15 +6,16 @@ import ./privacy { Passage }
 pub data Survey {
   access: Access,
   start: RoomId,
+  depth_limit: Size,  // A common room that's deeper than this is buried.
   depths: List<Size?>,
   passages: List<Passage>,
   behind_private: List<RoomId>,
 }
 
-pub fn Survey.new(plan: Plan, viewer: Viewer, start: RoomId) -> Survey {
+pub fn Survey.new(plan: Plan, viewer: Viewer, start: RoomId, depth_limit: Size) -> Survey {
   require start < plan.rooms.size
   claim result.access.plan == plan and result.access.viewer == viewer and result.start == start
-  claim result.depths.size == plan.rooms.size
+  claim result.depth_limit == depth_limit and result.depths.size == plan.rooms.size
 
   // A room's depth is the fewest permitted doors from the start, and it has none if there's no way.
   claim every room, depth in result.depths {
@@ -28,7 +29,7 @@ pub fn Survey.new(plan: Plan, viewer: Viewer, start: RoomId) -> Survey {
   depths = access.depths(:nothing, start)
   passages = privacy.passages(access, start)
   behind_private = privacy.behind_private_rooms(access, start)
-  Survey { access, start, depths, passages, behind_private }
+  Survey { access, start, depth_limit, depths, passages, behind_private }
 }
 
 // Returns the rooms at each depth, beginning with the start.
@@ -51,7 +52,31 @@ pub fn Survey.rows(self) -> List<List<RoomId>> {
   rows
 }
 
+pub fn Survey.buried(self) -> List<RoomId> {
+  require @depths.size == @access.plan.rooms.size
+  claim every room: RoomId {
+    result.has(room)
+      == (room < @depths.size
+        and @access.plan.rooms[room].privacy == :common
+        and @depths[room] is some(depth)
+        and depth > @depth_limit)
+  }
+
+  var rooms = List<RoomId>()
+  for id, room in @access.plan.rooms {
+    if room.privacy == :common and @depths[id] is some(depth) and depth > @depth_limit {
+      rooms.push(id)
+    }
+  }
+
+  rooms
+}
+
 pub fn Survey.out_of_reach(self) -> List<RoomId> {
+  claim every room: RoomId {
+    result.has(room) == (room < @depths.size and @depths[room] is none)
+  }
+
   var rooms = List<RoomId>()
   for room, depth in @depths {
     if depth is none { rooms.push(room) }
@@ -59,5 +84,7 @@ pub fn Survey.out_of_reach(self) -> List<RoomId> {
 
   rooms
 }
+
+pub fn Survey.depth(self, room: RoomId) -> Size { @depths[room] else panic("the room is in reach") }
 
 pub fn Survey.name(self, room: RoomId) -> Str { @access.plan.rooms[room].name }
