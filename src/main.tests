@@ -28,11 +28,13 @@ test "ranks the rooms from the entrance, for residents and for staff" with scena
       Passage: Apt 2 is the only way to Sunroom
       Behind private space: Sunroom
       Out of reach: Kitchen
+      Best connected: Hall (1.2 doors from the rest, on average)
 
     Staff, from Porch
        2  Lounge, Sunroom, Apt 1, Apt 2
        1  Hall, Kitchen
        0  Porch
+      Best connected: Hall (1.3 doors from the rest, on average)
 
     """
   with_tool(() => {

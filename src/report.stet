@@ -7,6 +7,7 @@ pub table Topic  | label: Str {
   behind_private | "Behind private space"
   buried         | "Buried"
   out_of_reach   | "Out of reach"
+  best_connected | "Best connected"
 }
 
 pub data Finding { topic: Topic, text: Text }
@@ -30,6 +31,14 @@ pub fn findings(survey: Survey) -> List<Finding> {
   }
 
   found += listing(survey, :out_of_reach, survey.out_of_reach())
+  best = survey.connection.best_rooms()
+  if best.first() is some(room) and survey.connection.mean_doors(room) is some(mean) {
+    found.push(Finding {
+      topic: :best_connected,
+      text: "{names(survey, best)} ({mean.to_fixed(1)} doors from the rest, on average)",
+    })
+  }
+
   found
 }
 

@@ -1,5 +1,6 @@
 // All that one panel says about a residence.
 import ./access { Access, Viewer, can_walk }
+import ./connection { Connection }
 import ./plan { Plan, RoomId }
 import ./privacy { Passage }
 
@@ -10,6 +11,7 @@ pub data Survey {
   depths: List<Size?>,
   passages: List<Passage>,
   behind_private: List<RoomId>,
+  connection: Connection,
 }
 
 pub fn Survey.new(plan: Plan, viewer: Viewer, start: RoomId, depth_limit: Size) -> Survey {
@@ -29,7 +31,8 @@ pub fn Survey.new(plan: Plan, viewer: Viewer, start: RoomId, depth_limit: Size) 
   depths = access.depths(:nothing, start)
   passages = privacy.passages(access, start)
   behind_private = privacy.behind_private_rooms(access, start)
-  Survey { access, start, depth_limit, depths, passages, behind_private }
+  connection = Connection(access, start)
+  Survey { access, start, depth_limit, depths, passages, behind_private, connection }
 }
 
 // Returns the rooms at each depth, beginning with the start.
