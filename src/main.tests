@@ -35,6 +35,7 @@ test "ranks the rooms from the entrance, for residents and for staff" with scena
        1  Hall, Kitchen
        0  Porch
       Best connected: Hall (1.3 doors from the rest, on average)
+      Loop: Porch - Hall - Apt 2 - Sunroom - Kitchen - Porch
 
     """
   with_tool(() => {

@@ -1,4 +1,5 @@
 // Puts a survey into words.
+import ./loops
 import ./plan { RoomId }
 import ./survey { Survey }
 
@@ -8,6 +9,7 @@ pub table Topic  | label: Str {
   buried         | "Buried"
   out_of_reach   | "Out of reach"
   best_connected | "Best connected"
+  circular_walk  | "Loop"
 }
 
 pub data Finding { topic: Topic, text: Text }
@@ -36,6 +38,13 @@ pub fn findings(survey: Survey) -> List<Finding> {
     found.push(Finding {
       topic: :best_connected,
       text: "{names(survey, best)} ({mean.to_fixed(1)} doors from the rest, on average)",
+    })
+  }
+
+  for rooms in loops.find(survey) {
+    found.push(Finding {
+      topic: :circular_walk,
+      text: (rooms + [rooms[0]]).map(room => survey.name(room)).join(" - "),
     })
   }
 
