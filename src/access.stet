@@ -1,5 +1,5 @@
 // Who can get where, and through how many doors.
-import ./plan { Plan, RoomId }
+import ./plan { Door, Plan, RoomId }
 
 part proofs/access
 
@@ -7,6 +7,8 @@ pub table Viewer | title: Str {
   resident       | "Residents"
   staff          | "Staff"
 }
+
+pub fn Viewer.may_use(self, door: Door) -> Bool { self == :staff or not door.is_staff_only }
 
 // The rooms that a walk may not enter. It may still begin in one.
 pub type Avoid = nothing | room(RoomId) | private_rooms
@@ -74,7 +76,7 @@ pub fn Access.new(plan: Plan, viewer: Viewer) -> Access {
 
   var neighbors = List.filled(plan.rooms.size, List<RoomId>())
   for door in plan.doors {
-    if door.is_staff_only and viewer == :resident { continue }
+    if not viewer.may_use(door) { continue }
     neighbors[door.one].push(door.other)
     neighbors[door.other].push(door.one)
   }

@@ -1,7 +1,7 @@
 // All that one panel says about a residence.
 import ./access { Access, Viewer, can_walk }
 import ./connection { Connection }
-import ./plan { Plan, RoomId }
+import ./plan { Door, Plan, RoomId }
 import ./privacy { Passage }
 
 pub data Survey {
@@ -53,6 +53,18 @@ pub fn Survey.rows(self) -> List<List<RoomId>> {
   }
 
   rows
+}
+
+// Returns the doors that the panel draws: those in reach that the viewer may use.
+pub fn Survey.doors(self) -> List<Door> {
+  claim every door: Door {
+    result.has(door)
+      == (@access.plan.doors.has(door)
+        and (@access.viewer == :staff or not door.is_staff_only)
+        and @depths.get(door.one) is some(some(_)))
+  }
+
+  @access.plan.doors.filter(door => @access.viewer.may_use(door) and @depths[door.one] is not none)
 }
 
 pub fn Survey.buried(self) -> List<RoomId> {

@@ -1,0 +1,182 @@
+// Chooses the order of the rooms in each row, so that few doors cross and loops are tight.
+//
+// Each room hangs from one neighbor in the row below, which makes a tree. A tree's doors never
+// cross, whatever the order of each room's branches, so only that order is searched.
+import random
+import ./loops
+import ./plan { Door, RoomId }
+import ./survey { Survey }
+
+const most_trials = 20_000
+const most_work = 200_000_000  // A huge plan gets fewer trials, and so a more tangled picture.
+const crossing_cost = 12
+const jump_cost = 4  // for each room that a door within a row has to arch over
+
+// Returns the rooms of each row from left to right, beginning with the start's row.
+pub fn ordered_rows(survey: Survey) -> List<List<RoomId>> {
+  var tree = Tree(survey)
+  tangle = Tangle(survey, tree)
+
+  // Rooms that no loop depends on never move, so apartments stay in the order that they're listed.
+  movable = tree.rooms_leading_to(tangle.extra_doors)
+  if movable.is_empty() { return tree.rows() }
+
+  trials = min(most_trials, most_work / tangle.work())
+  var rng = random.new(1), best = tree.rows()
+  var cost = tangle.cost(best), best_cost = cost
+  for trial in 0..trials {
+    room = movable[rng.below(movable.size)]
+    was_at = tree.move(room, rng.below(tree.siblings(room).size))
+    rows = tree.rows()
+    new_cost = tangle.cost(rows)
+
+    // Early trials may make things worse, which lets the search out of a dead end.
+    slack = rng.below(1 + 3 * crossing_cost * (trials - trial) / trials)
+    if new_cost > cost + slack {
+      _ = tree.move(room, was_at)
+      continue
+    }
+
+    cost = new_cost
+    if cost < best_cost {
+      best = rows
+      best_cost = cost
+    }
+  }
+
+  best
+}
+
+type Tree { root: RoomId, parents: Map<RoomId, RoomId>, branches: List<List<RoomId>> }
+
+fn Tree.new(survey: Survey) -> Tree {
+  var parents = Map<RoomId, RoomId>(), branches = List.filled(survey.depths.size, List<RoomId>())
+  var heights = List.filled(survey.depths.size, 0)
+  for depth, row in reverse survey.rows() {
+    for room in row {
+      center_tallest(edit branches[room], heights)
+      parent = survey.access.neighbors[room].first_where(other => survey.depth(other) < depth)
+        else continue
+      parents[room] = parent
+      branches[parent].push(room)
+      heights[parent] = max(heights[parent], heights[room] + 1)
+    }
+  }
+
+  Tree { root: survey.start, parents, branches }
+}
+
+// A corridor that leads on looks best between the rooms that open off it.
+fn center_tallest(edit branches: List<RoomId>, heights: [Int]) {
+  tallest = branches.find_max_by(room => heights[room]) else return
+  if branches.count(room => heights[room] == heights[branches[tallest]]) > 1 { return }
+  room = branches.remove(tallest)
+  branches.insert(branches.size / 2, room)
+}
+
+fn Tree.rows(self) -> List<List<RoomId>> {
+  var rows = List<List<RoomId>>(), row: List<RoomId> = [@root]
+  while not row.is_empty() {
+    var next = List<RoomId>()
+    for room in row { next.extend(@branches[room]) }
+    rows.push(replace(edit row, next))
+  }
+
+  rows
+}
+
+fn Tree.has(self, door: Door) -> Bool {
+  @parents.get(door.one) == door.other or @parents.get(door.other) == door.one
+}
+
+fn Tree.siblings(self, room: RoomId) -> [RoomId] { @branches[@parents[room]] }
+
+// Returns the rooms that have siblings, and are on the way from the root to one of the doors.
+fn Tree.rooms_leading_to(self, doors: [Door]) -> List<RoomId> {
+  var rooms = Set<RoomId>()
+  for end in doors.flat_map(door => [door.one, door.other]) {
+    var room = end
+    while room != @root and rooms.add(room) { room = @parents[room] }
+  }
+
+  rooms.keys().filter(room => @siblings(room).size > 1)
+}
+
+// Moves a room to another position among its siblings, and returns where it was.
+fn Tree.move(edit self, room: RoomId, to: Size) -> Size {
+  edit siblings = @branches[@parents[room]]
+  from = siblings.find(room) else panic("a room is among its parent's branches")
+  siblings.insert(to, siblings.remove(from))
+  from
+}
+
+// What can make an order look tangled.
+type Tangle {
+  room_count: Size,
+  extra_doors: List<Door>,              // the doors that aren't in the tree
+  gaps: List<Gap>,                      // the doors that rise from each row
+  level_doors: List<(RoomId, RoomId)>,  // the doors within a row
+  loop_sides: List<(RoomId, RoomId)>,   // rooms that share both a loop and a row
+}
+
+// Each door is its lower room and then its upper one.
+type Gap { doors: List<(RoomId, RoomId)> = [], extra_doors: List<(RoomId, RoomId)> = [] }
+
+fn Tangle.new(survey: Survey, tree: Tree) -> Tangle {
+  var gaps = List.filled(survey.rows().size, Gap {}), level_doors = List<(RoomId, RoomId)>()
+  doors = survey.doors()
+  for door in doors {
+    rise = survey.depth(door.other) - survey.depth(door.one)
+    ends = if rise > 0 { (door.one, door.other) } else { (door.other, door.one) }
+    if rise == 0 {
+      level_doors.push(ends)
+      continue
+    }
+
+    edit gap = gaps[survey.depth(ends.0)]
+    gap.doors.push(ends)
+    if not tree.has(door) { gap.extra_doors.push(ends) }
+  }
+
+  var loop_sides = List<(RoomId, RoomId)>()
+  for rooms in loops.find(survey) {
+    for _, level in rooms.group_by(room => survey.depth(room)) {
+      for at in 1..level.size { loop_sides.push((level[at - 1], level[at])) }
+    }
+  }
+
+  extra_doors = doors.filter(door => not tree.has(door))
+  Tangle { room_count: survey.depths.size, extra_doors, gaps, level_doors, loop_sides }
+}
+
+// Roughly how many steps one trial takes.
+fn Tangle.work(self) -> Int {
+  10 * @room_count
+    + @level_doors.size
+    + @loop_sides.size
+    + @gaps.sum(gap => gap.doors.size * gap.extra_doors.size)
+}
+
+fn Tangle.cost(self, rows: [List<RoomId>]) -> Int {
+  var places = List.filled(@room_count, 0), crossings = 0
+  for row in rows {
+    for place, room in row { places[room] = place }
+  }
+
+  // Two extra doors that cross are counted twice, which does no harm.
+  for gap in @gaps {
+    for (lower, upper) in gap.extra_doors {
+      crossings += gap.doors.count(
+        ((low, high)) => (places[lower] - places[low]) * (places[upper] - places[high]) < 0
+      )
+    }
+  }
+
+  crossing_cost * crossings
+    + jump_cost * rooms_between(@level_doors, places)
+    + rooms_between(@loop_sides, places)
+}
+
+fn rooms_between(pairs: [(RoomId, RoomId)], places: [Int]) -> Int {
+  pairs.sum(((one, other)) => (places[one] - places[other]).abs() - 1)
+}

@@ -1,0 +1,26 @@
+import ./access { Viewer }
+import ./model { Sketch, Spot }
+import ./plan_file
+
+fn names_by_row(text: Str) -> List<Text> {
+  survey = Survey(plan_file.read(text), :resident, 0, 4)
+  ordered_rows(survey).map(row => row.map(room => survey.name(room)).join(" "))
+}
+
+test "ordering keeps each room in its own row" (sketch: Sketch, viewer: Viewer, start: Spot) {
+  survey = Survey(sketch.plan(), viewer, start, 4)
+  expect ordered_rows(survey).map(row => row.sorted()) == survey.rows()
+}
+
+test "a corridor that leads on goes between its apartments, which keep their order" {
+  expect names_by_row(
+    "public: Hall, Wing, End\nprivate: 1, 2, 3, 4\ndoor: Hall - Wing, 1, 2, 3, 4\ndoor: Wing - End"
+  ) == ["Hall", "1 2 Wing 3 4", "End"]
+}
+
+test "the two sides of a loop are drawn together, so that no door crosses another" {
+  rows = names_by_row(
+    "public: Hall, A, B, C, Top, Den\ndoor: Hall - A, B, C\ndoor: Top - A, C\ndoor: B - Den"
+  )
+  expect rows == ["Hall", "A C B", "Top Den"]
+}
