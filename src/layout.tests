@@ -1,0 +1,65 @@
+import ./access { Viewer }
+import ./model { Sketch, Spot }
+import ./plan_file
+
+type Area { left: Int, right: Int, top: Int, bottom: Int }
+
+fn Area.overlaps(self, other: Area) -> Bool {
+  @left < other.right and other.left < @right and @top < other.bottom and other.top < @bottom
+}
+
+fn Area.touches(self, point: Point) -> Bool {
+  @left <= point.x <= @right and @top <= point.y <= @bottom
+}
+
+fn Layout.area(self, room: RoomId) -> Area {
+  RoomBox { center, half_width, .. } = @boxes[room]
+  Area {
+    left: center.x - half_width,
+    right: center.x + half_width,
+    top: center.y - @grid.half_height,
+    bottom: center.y + @grid.half_height,
+  }
+}
+
+// A curve never leaves the area that holds its ends and its handles.
+fn Line.area(self) -> Area {
+  points = [@from, @from_handle, @to_handle, @to]
+  (xs, ys) = (points.map(point => point.x).sorted(), points.map(point => point.y).sorted())
+  Area { left: xs[0], right: xs[3], top: ys[0], bottom: ys[3] }
+}
+
+type Words = Int where 0 <= it <= 5
+
+test "each room is in its row, and clear of other rooms and of doors" (
+  sketch: Sketch,
+  viewer: Viewer,
+  start: Spot,
+  words: [Words; model.room_count],
+) {
+  var plan = sketch.plan()
+  for room, count in words { plan.rooms[room].name += " wing".repeat(count) }
+  survey = Survey(plan, viewer, start, 4)
+  layout = Layout(survey, Grid(plan))
+  for room, depth in model.fewest_doors(model.permitted_doors(plan, viewer), start) {
+    expect layout.boxes.get(room)?.center.y == depth.map(doors => -doors * layout.grid.row_pitch)
+  }
+
+  for room, _ in layout.boxes {
+    area = layout.area(room)
+    expect 0 <= area.left and area.right <= layout.width
+    expect layout.boxes.all((other, _) => other == room or not area.overlaps(layout.area(other)))
+    for door in survey.doors() {
+      line = layout.line(door.one, door.other)
+      expect not area.overlaps(line.area())
+      expect area.touches(line.from) == (room == door.one)
+        and area.touches(line.to) == (room == door.other)
+    }
+  }
+}
+
+test "a hall is centered below the rooms that open off it" {
+  plan = plan_file.read("public: Hall\nprivate: 1, 2, 3\ndoor: Hall - 1, 2, 3")
+  layout = Layout(Survey(plan, :resident, 0, 4), Grid(plan))
+  expect layout.boxes[0].center.x == layout.width / 2
+}
