@@ -3,6 +3,7 @@ import cli
 import io
 import system
 import ./access { Viewer }
+import ./picture
 import ./plan { Plan, RoomId }
 import ./plan_file
 import ./report
@@ -13,10 +14,12 @@ data Options {
   plan: cli.FileOrDash,    // the list of rooms and doors, or - for standard input
   from: Text?,             // the room to put at the bottom, if not the first in the plan
   buried_after: Size = 4,  // flag common rooms that are more than N doors deep
+  text: Bool,              // list the rows and findings in words, in place of the SVG
+  out: cli.File?,          // save to this file, in place of printing
 }
 
 Options is cli.Cli {
-  plan as "PLAN", from as "--from ROOM", buried_after as "--buried-after N"
+  plan as "PLAN", from as "--from ROOM", buried_after as "--buried-after N", out as "-o --out FILE"
 }
 
 data Failure { exit_code: u8, message: Text }
@@ -31,8 +34,18 @@ fn starting_room(plan: Plan, from: Text?) -> RoomId {
     else fail Failure { exit_code: bad_request, message: "--from: no room is called '{name}'" }
 }
 
+fn read_input(options: Options) -> List<u8> {
+  if options.plan.path() is some(input)
+      and options.out is some(out)
+      and io.is_same_file(input, out.path()) {
+    fail Failure { exit_code: bad_request, message: "--out would overwrite the plan" }
+  }
+
+  io.reader_or_stdin(options.plan.path()).read_all()
+}
+
 fn run(options: Options) {
-  contents = io.reader_or_stdin(options.plan.path()).read_all() catch e {
+  contents = read_input(options) catch io.Error(e) {
     fail Failure { exit_code: bad_request, message: "{e}" }
   }
 
@@ -42,8 +55,8 @@ fn run(options: Options) {
 
   start = starting_room(plan, options.from)
   surveys = Viewer.all.map(viewer => Survey(plan, viewer, start, options.buried_after))
-  output = report.text(plan.title, surveys)
-  io.with_stdout(add => add(output)) catch e {
+  output = if options.text { report.text(plan.title, surveys) } else { picture.svg(plan, surveys) }
+  io.save_or_print(options.out?.path(), add => add(output)) catch e {
     fail Failure { exit_code: lost_output, message: "couldn't write the output: {e}" }
   }
 }

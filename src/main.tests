@@ -1,5 +1,5 @@
 // These tests run the real main on a simulated machine.
-import server/scenarios { CommandResult, run_command }
+import server/scenarios { CommandResult, read_file, run_command }
 
 const elm_house = """
   title: Elm House
@@ -39,13 +39,13 @@ test "ranks the rooms from the entrance, for residents and for staff" with scena
 
     """
   with_tool(() => {
-    expect run_command("elm.txt") == CommandResult { stdout: expected }
+    expect run_command("elm.txt --text") == CommandResult { stdout: expected }
   })
 }
 
 test "--from puts another room at the bottom" with scenarios {
   with_tool(() => {
-    expect run_command("elm.txt --from 'apt 2'").stdout.contains(
+    expect run_command("elm.txt --text --from 'apt 2'").stdout.contains(
       "Residents, from Apt 2\n   2  Porch, Lounge, Apt 1\n   1  Hall, Sunroom\n   0  Apt 2\n"
     )
     expect run_command("elm.txt --from Den")
@@ -64,10 +64,12 @@ test "a common room is buried one door past the limit, and no other kind of room
     door: Lounge - Library, Stairs, Apt
     """
   with_tool(() => {
-    buried =
-      run_command("-", input: wing).stdout.lines().filter(line => line.contains("Buried")).join("")
+    buried = run_command("- --text", input: wing).stdout
+      .lines()
+      .filter(line => line.contains("Buried"))
+      .join("")
     expect buried == "  Buried: Library is 5 doors deep".repeat(2)
-    expect not run_command("- --buried-after 5", input: wing).stdout.contains("Buried")
+    expect not run_command("- --text --buried-after 5", input: wing).stdout.contains("Buried")
     expect run_command("- --buried-after -1", input: wing).exit_code == 2
   })
 }
@@ -75,6 +77,21 @@ test "a common room is buried one door past the limit, and no other kind of room
 test "reads a plan from a file or from standard input" with scenarios {
   with_tool(() => {
     expect run_command("-", input: elm_house) == run_command("elm.txt")
+  })
+}
+
+test "--out saves what would be printed, but never over the plan" with scenarios {
+  with_tool(() => {
+    expect run_command("elm.txt -o elm.svg") == CommandResult {}
+    picture = run_command("elm.txt").stdout
+    expect picture.starts_with("<svg") and read_file("elm.svg") == picture
+
+    expect run_command("- -o elm.svg", input: "a bad plan").exit_code == 1
+    expect read_file("elm.svg") == picture
+    expect run_command("elm.txt -o ./elm.txt")
+      == CommandResult { exit_code: 2, stderr: "rooms: --out would overwrite the plan\n" }
+    expect read_file("elm.txt") == elm_house
+    expect run_command("elm.txt -o nowhere/elm.svg").exit_code == 3
   })
 }
 

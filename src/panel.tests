@@ -1,0 +1,29 @@
+import ./access { Viewer }
+import ./model { Sketch, Spot }
+import ./plan { Plan }
+import ./plan_file
+
+fn drawn(plan: Plan, viewer: Viewer, start: Size) -> Text {
+  Panel(Survey(plan, viewer, start, 2), Grid(plan), model.room_count).contents.xml()
+}
+
+test "the residents' panel is the same without the staff doors" (sketch: Sketch, start: Spot) {
+  plan = sketch.plan()
+  without = Plan { ..plan, doors: plan.doors.filter(door => not door.is_staff_only) }
+  expect drawn(plan, :resident, start) == drawn(without, :resident, start)
+}
+
+test "each room and door in reach is drawn once" (sketch: Sketch, viewer: Viewer, start: Spot) {
+  plan = sketch.plan()
+  permitted = model.permitted_doors(plan, viewer)
+  depths = model.fewest_doors(permitted, start)
+  doors = permitted.filter(door => depths[door.other] is not none)
+  svg = drawn(plan, viewer, start)
+  expect svg.count("class='room ") == depths.count(depth => depth is not none)
+  expect svg.count("class='door'") == doors.count(door => not door.is_staff_only)
+  expect svg.count("class='staff-door'") == doors.count(door => door.is_staff_only)
+}
+
+test "a name can't add markup" {
+  expect drawn(plan_file.read("public: <b>&"), :staff, 0).contains(">&lt;b&gt;&amp;</text>")
+}

@@ -1,0 +1,44 @@
+// Puts the panels side by side in one SVG.
+import markup
+import ./layout { Grid }
+import ./lettering
+import ./panel { Panel }
+import ./plan { Plan }
+import ./shapes
+import ./survey { Survey }
+
+const style: Html = embed "style.html"
+const margin = 24
+const title_height = 88
+
+// The surveys are of the same plan, from the same start.
+pub fn svg(plan: Plan, surveys: [Survey]) -> Text {
+  require not surveys.is_empty()
+
+  grid = Grid(plan)
+  row_count = surveys.map(survey => survey.rows().size).max() else panic("there's a survey")
+  panels = surveys.map(survey => Panel(survey, grid, row_count))
+  card_height = panels.map(each => each.height).max() else panic("there's a panel")
+
+  subtitle = "Rooms ranked by the fewest doors from {surveys[0].name(surveys[0].start)}"
+  var body = shapes.text("title", margin, 46, plan.title), x = margin
+  body.add(shapes.text("quiet", margin, 68, subtitle))
+  for each in panels {
+    card: Html =
+      "<rect class='card' width='{each.width}' height='{card_height}' rx='10'/>\n{each.contents}"
+    body.add(shapes.moved(x, title_height, card))
+    x += each.width + margin
+  }
+
+  // The title is bold, and so a little wider than its size says.
+  width = max(x, 2 * margin + max(lettering.width(plan.title, 28), lettering.width(subtitle, 12)))
+  height = title_height + card_height + margin
+  document: Html = """
+    <svg xmlns="http://www.w3.org/2000/svg" width="{width}" height="{height}" viewBox="0 0 {width} {height}">
+    <title>{plan.title}</title>
+    {style}<rect class="paper" width="{width}" height="{height}"/>
+    {body}</svg>
+
+    """
+  document.xml()
+}

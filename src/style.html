@@ -1,0 +1,24 @@
+<style>
+svg { font-family: Helvetica, Arial, "Liberation Sans", sans-serif; }
+text { fill: #22303a; font-size: 12px; }
+.paper { fill: #f3f0e9; }
+.card { fill: #ffffff; stroke: #dcd7cb; }
+.band { fill: #f8f6f1; }
+.title { font-size: 26px; font-weight: bold; }
+.heading { font-size: 18px; font-weight: bold; }
+.quiet { fill: #68737b; }
+.centered { text-anchor: middle; }
+.door { fill: none; stroke: #56646e; stroke-width: 1.3; }
+.staff-door { fill: none; stroke: #56646e; stroke-width: 1.3; stroke-dasharray: 5 4; }
+.room rect { stroke: #56646e; stroke-width: 1; }
+.room text { text-anchor: middle; }
+.common rect { stroke: #22303a; stroke-width: 2.4; }
+.service rect { stroke-dasharray: 2 2; }
+.service text { font-style: italic; }
+.shade-0 rect { fill: #ffffff; }
+.shade-1 rect { fill: #e3f0f4; }
+.shade-2 rect { fill: #b9dbe6; }
+.shade-3 rect { fill: #7fbbd1; }
+.shade-4 rect { fill: #236f92; }
+.shade-4 text { fill: #ffffff; }
+</style>
