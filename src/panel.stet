@@ -1,7 +1,9 @@
 // Draws one viewer's card: a heading, and the rooms in their rows.
 import markup
 import ./layout { Grid, Layout }
-import ./shapes
+import ./loops
+import ./plan { RoomId }
+import ./shapes { Badge }
 import ./survey { Survey }
 
 const least_width = 460
@@ -20,14 +22,14 @@ pub fn Panel.new(survey: Survey, grid: Grid, row_count: Size) -> Panel {
   start_y = bottom - grid.row_pitch / 2
 
   var contents = shapes.text("heading", margin, 36, survey.access.viewer.title)
-  contents.add(shapes.moved(0, start_y, row_bands(grid, row_count, width)))
+  contents.add(shapes.moved(0, start_y, row_bands(grid, row_count, width, survey.depth_limit)))
   contents.add(
     shapes.moved((gutter + width - margin - placed.width) / 2, start_y, graph(survey, placed))
   )
   Panel { width, height: bottom + margin, contents }
 }
 
-fn row_bands(grid: Grid, row_count: Size, width: Int) -> Html {
+fn row_bands(grid: Grid, row_count: Size, width: Int, depth_limit: Size) -> Html {
   var bands: Html = ""
   for depth in 0..row_count {
     y = -depth * grid.row_pitch
@@ -47,11 +49,22 @@ fn row_bands(grid: Grid, row_count: Size, width: Int) -> Html {
     bands.add(shapes.text("quiet centered", gutter / 2, y + 14, unit))
   }
 
+  if depth_limit < row_count - 1 {
+    y = -depth_limit * grid.row_pitch - grid.row_pitch / 2
+    bands.add("<path class='depth-limit' d='M1 {y}H{width - 1}'/>\n")
+  }
+
   bands
 }
 
 fn graph(survey: Survey, placed: Layout) -> Html {
   var marks: Html = ""
+  for index, rooms in loops.find(survey) {
+    marks.add(
+      shapes.ring(loops.doors_along(rooms).map(((from, to)) => placed.line(from, to)), index)
+    )
+  }
+
   for door in survey.doors() {
     marks.add(shapes.door(placed.line(door.one, door.other), door.is_staff_only))
   }
@@ -61,5 +74,29 @@ fn graph(survey: Survey, placed: Layout) -> Html {
     marks.add(shapes.room(box, placed.grid.half_height, privacy, survey.connection.shade(room)))
   }
 
+  marks.add(flags(survey, placed))
   marks
+}
+
+fn flags(survey: Survey, placed: Layout) -> Html {
+  var marks: Html = ""
+  for passage in survey.passages {
+    marks.add(shapes.halo(placed.boxes[passage.room], placed.grid.half_height))
+    marks.add(corner_badge(placed, passage.room, :passage))
+  }
+
+  for room in survey.behind_private { marks.add(corner_badge(placed, room, :behind_private)) }
+  for room in survey.buried() { marks.add(corner_badge(placed, room, :buried)) }
+  marks
+}
+
+// A room can be both buried and behind private space, so those badges take different corners.
+fn corner_badge(placed: Layout, room: RoomId, badge: Badge) -> Html {
+  box = placed.boxes[room]
+  side = if badge == :buried { 1 } else { -1 }
+  shapes.badge(
+    badge,
+    box.center.x + side * (box.half_width - 4),
+    box.center.y - placed.grid.half_height - 1,
+  )
 }

@@ -24,6 +24,28 @@ test "each room and door in reach is drawn once" (sketch: Sketch, viewer: Viewer
   expect svg.count("class='staff-door'") == doors.count(door => door.is_staff_only)
 }
 
+test "each loop and flag is drawn once" (sketch: Sketch, viewer: Viewer, start: Spot) {
+  survey = Survey(sketch.plan(), viewer, start, 2)
+  svg = graph(survey, Layout(survey, Grid(sketch.plan()))).xml()
+  expect svg.count("class='loop ") == loops.find(survey).size
+  expect svg.count("badge passage") == survey.passages.size
+  expect svg.count("badge behind_private") == survey.behind_private.size
+  expect svg.count("badge buried") == survey.buried().size
+}
+
+test "flags go on the rooms that they're about" {
+  plan = plan_file.read("public: Hall\nprivate: Apt\ncommon: Garden\ndoor: Apt - Hall, Garden")
+  survey = Survey(plan, :resident, 0, 1)
+  placed = Layout(survey, Grid(plan))
+  expected = [
+    shapes.halo(placed.boxes[1], placed.grid.half_height),
+    corner_badge(placed, 1, :passage),
+    corner_badge(placed, 2, :behind_private),
+    corner_badge(placed, 2, :buried),
+  ]
+  expect flags(survey, placed).text() == Html.join(expected).text()
+}
+
 test "a name can't add markup" {
   expect drawn(plan_file.read("public: <b>&"), :staff, 0).contains(">&lt;b&gt;&amp;</text>")
 }

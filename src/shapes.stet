@@ -4,6 +4,16 @@ import ./connection { Shade }
 import ./layout { Line, RoomBox }
 import ./plan { Privacy }
 
+// How many colors style.html has for loops.
+const tint_count = 4
+
+// `symbol` is a path, drawn around 0, 0.
+pub table Badge  | symbol: Str {
+  passage        | "M0 -4.5V1M0 4.4V4.5"
+  behind_private | "M-4 0H4"
+  buried         | "M-3.5 -1.5L0 2.5L3.5 -1.5"
+}
+
 pub fn room(box: RoomBox, half_height: Int, privacy: Privacy, shade: Shade) -> Html {
   corner = match privacy {
     :public => min(box.half_width, half_height)
@@ -26,6 +36,22 @@ pub fn room(box: RoomBox, half_height: Int, privacy: Privacy, shade: Shade) -> H
 pub fn door(line: Line, is_staff_only: Bool) -> Html {
   class = if is_staff_only { "staff-door" } else { "door" }
   "<path class='{class}' d='M{line.from.x} {line.from.y}{curve(line)}'/>\n"
+}
+
+// Draws a ring through the lines, each of which ends at the room where the next begins. Loops take
+// turns at the colors by their `index`.
+pub fn ring(lines: [Line], index: Size) -> Html {
+  outline = lines.map(line => "{line.from.x} {line.from.y}{curve(line)}").join("L")
+  "<path class='loop tint-{index % tint_count}' d='M{outline}Z'/>\n"
+}
+
+pub fn badge(kind: Badge, x: Int, y: Int) -> Html {
+  "<g class='badge {kind.name}' transform='translate({x} {y})'><circle r='9'/><path d='{kind.symbol}'/></g>\n"
+}
+
+pub fn halo(box: RoomBox, half_height: Int) -> Html {
+  (width, height) = (2 * box.half_width, 2 * half_height)
+  "<rect class='halo' x='{box.center.x - box.half_width}' y='{box.center.y - half_height}' width='{width}' height='{height}'/>\n"
 }
 
 pub fn text(class: Str, x: Int, y: Int, words: Str) -> Html {
