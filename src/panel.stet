@@ -1,8 +1,10 @@
-// Draws one viewer's card: a heading, and the rooms in their rows.
+// Draws one viewer's card: a heading, the rooms in their rows, and the findings in words.
 import markup
 import ./layout { Grid, Layout }
+import ./lettering
 import ./loops
 import ./plan { RoomId }
+import ./report
 import ./shapes { Badge }
 import ./survey { Survey }
 
@@ -10,6 +12,7 @@ const least_width = 460
 const margin = 24
 const gutter = 64  // holds the rows' numbers
 const heading_height = 56
+const findings_indent = 188
 
 // `contents` has its top left corner at 0, 0.
 pub data Panel { width: Int, height: Int, contents: Html }
@@ -26,7 +29,37 @@ pub fn Panel.new(survey: Survey, grid: Grid, row_count: Size) -> Panel {
   contents.add(
     shapes.moved((gutter + width - margin - placed.width) / 2, start_y, graph(survey, placed))
   )
-  Panel { width, height: bottom + margin, contents }
+  var panel = Panel { width, height: bottom + margin, contents }
+  panel.add_findings(survey)
+  panel
+}
+
+// Lists the findings at the foot of the panel, each beside the mark that it has in the drawing.
+fn Panel.add_findings(edit self, survey: Survey) {
+  var loop_count = 0
+  for finding in report.findings(survey) {
+    (x, y) = (margin + 9, @height + 4)
+    match finding.topic {
+      :passage => @contents.add(shapes.badge(:passage, x, y))
+      :behind_private => @contents.add(shapes.badge(:behind_private, x, y))
+      :buried => @contents.add(shapes.badge(:buried, x, y))
+      :circular_walk => {
+        @contents.add(shapes.small_ring(loop_count, x, y))
+        loop_count += 1
+      }
+      :out_of_reach | :best_connected => {}
+    }
+
+    @contents.add(shapes.text("label", x + 18, y + 4, finding.topic.label))
+    for line in lettering.wrap(finding.text, layout.font_size, @width - findings_indent - margin) {
+      @contents.add(shapes.text("finding", findings_indent, @height + 8, line))
+      @height += 16
+    }
+
+    @height += 7
+  }
+
+  @height += 6
 }
 
 fn row_bands(grid: Grid, row_count: Size, width: Int, depth_limit: Size) -> Html {

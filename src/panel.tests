@@ -46,6 +46,13 @@ test "flags go on the rooms that they're about" {
   expect flags(survey, placed).text() == Html.join(expected).text()
 }
 
+test "findings are written below the rooms, and a long one is wrapped" {
+  stores = List.filled_by(30, number => "Store {number}").join(", ")
+  svg = drawn(plan_file.read("public: Hall\nservice: {stores}"), :resident, 0)
+  expect svg.contains(">Out of reach</text>") and svg.contains(" 29</text>")
+  expect svg.count("class='finding'") > 5
+}
+
 test "a name can't add markup" {
   expect drawn(plan_file.read("public: <b>&"), :staff, 0).contains(">&lt;b&gt;&amp;</text>")
 }

@@ -1,6 +1,7 @@
 // Puts the panels side by side in one SVG.
 import markup
 import ./layout { Grid }
+import ./legend
 import ./lettering
 import ./panel { Panel }
 import ./plan { Plan }
@@ -32,7 +33,13 @@ pub fn svg(plan: Plan, surveys: [Survey]) -> Text {
 
   // The title is bold, and so a little wider than its size says.
   width = max(x, 2 * margin + max(lettering.width(plan.title, 28), lettering.width(subtitle, 12)))
-  height = title_height + card_height + margin
+  var height = title_height + card_height + margin / 2
+  for line in legend.lines(width - 2 * margin, surveys[0].depth_limit) {
+    body.add(shapes.moved(margin, height + legend.line_height / 2, line))
+    height += legend.line_height
+  }
+
+  height += margin / 2
   document: Html = """
     <svg xmlns="http://www.w3.org/2000/svg" width="{width}" height="{height}" viewBox="0 0 {width} {height}">
     <title>{plan.title}</title>

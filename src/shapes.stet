@@ -45,6 +45,11 @@ pub fn ring(lines: [Line], index: Size) -> Html {
   "<path class='loop tint-{index % tint_count}' d='M{outline}Z'/>\n"
 }
 
+// Stands for the loop with this `index`, beside words about it.
+pub fn small_ring(index: Size, x: Int, y: Int) -> Html {
+  "<circle class='small-loop tint-{index % tint_count}' cx='{x}' cy='{y}' r='6.5'/>\n"
+}
+
 pub fn badge(kind: Badge, x: Int, y: Int) -> Html {
   "<g class='badge {kind.name}' transform='translate({x} {y})'><circle r='9'/><path d='{kind.symbol}'/></g>\n"
 }

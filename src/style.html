@@ -6,6 +6,7 @@ text { fill: #22303a; font-size: 12px; }
 .band { fill: #f8f6f1; }
 .title { font-size: 26px; font-weight: bold; }
 .heading { font-size: 18px; font-weight: bold; }
+.label { font-weight: bold; }
 .quiet { fill: #68737b; }
 .centered { text-anchor: middle; }
 .door { fill: none; stroke: #56646e; stroke-width: 1.3; }
@@ -22,6 +23,7 @@ text { fill: #22303a; font-size: 12px; }
 .shade-4 rect { fill: #236f92; }
 .shade-4 text { fill: #ffffff; }
 .loop { fill-opacity: 0.16; stroke-opacity: 0.5; stroke-width: 8; stroke-linejoin: round; }
+.small-loop { fill-opacity: 0.16; stroke-opacity: 0.7; stroke-width: 3.5; }
 .tint-0 { fill: #3fae6a; stroke: #3fae6a; }
 .tint-1 { fill: #f0b323; stroke: #f0b323; }
 .tint-2 { fill: #22b8b0; stroke: #22b8b0; }
