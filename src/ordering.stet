@@ -9,18 +9,22 @@ import ./survey { Survey }
 
 const most_trials = 20_000
 const most_work = 200_000_000  // A huge plan gets fewer trials, and so a more tangled picture.
-const crossing_cost = 12
-const jump_cost = 4  // for each room that a door within a row has to arch over
+
+// Two siblings that aren't in the order that the plan lists them cost 1. That only breaks ties, so
+// that one panel isn't the mirror image of the other.
+const crossing_cost = 36
+const loop_width_cost = 3  // for each room between the two sides of a loop
+const jump_cost = 12       // for each room that a door within a row has to arch over
 
 // Returns the rooms of each row from left to right, beginning with the start's row.
 pub fn ordered_rows(survey: Survey) -> List<List<RoomId>> {
   var tree = Tree(survey)
-  tangle = Tangle(survey, tree)
 
   // Rooms that no loop depends on never move, so apartments stay in the order that they're listed.
-  movable = tree.rooms_leading_to(tangle.extra_doors)
+  movable = tree.rooms_leading_to(survey.doors().filter(door => not tree.has(door)))
   if movable.is_empty() { return tree.rows() }
 
+  tangle = Tangle(survey, tree, movable)
   trials = min(most_trials, most_work / tangle.work())
   var rng = random.new(1), best = tree.rows()
   var cost = tangle.cost(best), best_cost = cost
@@ -113,19 +117,18 @@ fn Tree.move(edit self, room: RoomId, to: Size) -> Size {
 // What can make an order look tangled.
 type Tangle {
   room_count: Size,
-  extra_doors: List<Door>,              // the doors that aren't in the tree
-  gaps: List<Gap>,                      // the doors that rise from each row
-  level_doors: List<(RoomId, RoomId)>,  // the doors within a row
-  loop_sides: List<(RoomId, RoomId)>,   // rooms that share both a loop and a row
+  gaps: List<Gap>,                       // the doors that rise from each row
+  level_doors: List<(RoomId, RoomId)>,   // the doors within a row
+  loop_sides: List<(RoomId, RoomId)>,    // rooms that share both a loop and a row
+  listed_pairs: List<(RoomId, RoomId)>,  // movable siblings, in the plan's order
 }
 
-// Each door is its lower room and then its upper one.
+// Each door is its lower room and then its upper one. The extra doors are those outside the tree.
 type Gap { doors: List<(RoomId, RoomId)> = [], extra_doors: List<(RoomId, RoomId)> = [] }
 
-fn Tangle.new(survey: Survey, tree: Tree) -> Tangle {
+fn Tangle.new(survey: Survey, tree: Tree, movable: [RoomId]) -> Tangle {
   var gaps = List.filled(survey.rows().size, Gap {}), level_doors = List<(RoomId, RoomId)>()
-  doors = survey.doors()
-  for door in doors {
+  for door in survey.doors() {
     rise = survey.depth(door.other) - survey.depth(door.one)
     ends = if rise > 0 { (door.one, door.other) } else { (door.other, door.one) }
     if rise == 0 {
@@ -141,12 +144,20 @@ fn Tangle.new(survey: Survey, tree: Tree) -> Tangle {
   var loop_sides = List<(RoomId, RoomId)>()
   for rooms in loops.find(survey) {
     for _, level in rooms.group_by(room => survey.depth(room)) {
-      for at in 1..level.size { loop_sides.push((level[at - 1], level[at])) }
+      loop_sides += consecutive_pairs(level)
     }
   }
 
-  extra_doors = doors.filter(door => not tree.has(door))
-  Tangle { room_count: survey.depths.size, extra_doors, gaps, level_doors, loop_sides }
+  var listed_pairs = List<(RoomId, RoomId)>()
+  for _, siblings in movable.sorted().group_by(room => tree.parents[room]) {
+    listed_pairs += consecutive_pairs(siblings)
+  }
+
+  Tangle { room_count: survey.depths.size, gaps, level_doors, loop_sides, listed_pairs }
+}
+
+fn consecutive_pairs(rooms: [RoomId]) -> List<(RoomId, RoomId)> {
+  List.filled_by(rooms.size - 1, at => (rooms[at], rooms[at + 1]))
 }
 
 // Roughly how many steps one trial takes.
@@ -174,7 +185,8 @@ fn Tangle.cost(self, rows: [List<RoomId>]) -> Int {
 
   crossing_cost * crossings
     + jump_cost * rooms_between(@level_doors, places)
-    + rooms_between(@loop_sides, places)
+    + loop_width_cost * rooms_between(@loop_sides, places)
+    + @listed_pairs.count(((first, second)) => places[first] > places[second])
 }
 
 fn rooms_between(pairs: [(RoomId, RoomId)], places: [Int]) -> Int {

@@ -24,3 +24,11 @@ test "the two sides of a loop are drawn together, so that no door crosses anothe
   )
   expect rows == ["Hall", "A C B", "Top Den"]
 }
+
+test "of two mirror images, the one in the plan's order is drawn" {
+  doors = "door: Hall - West, East\ndoor: West - 1, Yard\ndoor: East - 2, Yard"
+  expect names_by_row("public: Hall, West, East, Yard\nprivate: 1, 2\n{doors}")
+    == ["Hall", "West East", "1 Yard 2"]
+  expect names_by_row("public: Hall, East, West, Yard\nprivate: 1, 2\n{doors}")
+    == ["Hall", "East West", "2 Yard 1"]
+}
