@@ -3,13 +3,24 @@ import ./plan { RoomId }
 import ./survey { Survey }
 
 // The rooms of a circular walk, in order. A door leads from the last back to the first.
-pub type Loop = List<RoomId> where it.size >= 3
+pub data Loop { rooms: List<RoomId>, has_staff_door: Bool } where rooms.size >= 3
+
+// Returns the panel's loops. Each has a door that no earlier one has.
+pub fn find(survey: Survey) -> List<Loop> {
+  staff_doors = Set.of(survey.doors()
+    .filter(door => door.is_staff_only)
+    .flat_map(door => [(door.one, door.other), (door.other, door.one)]))
+  circular_walks(survey).map(rooms => Loop {
+    rooms,
+    has_staff_door: doors_along(rooms).any(door => staff_doors.has(door)),
+  })
+}
 
 // A residence can have far too many circular walks to draw, so this returns a set of short ones
 // from which all the others can be put together. It rebuilds the plan a room at a time, from the
 // start upward. A room's first door attaches it, and each further door closes one new loop.
-pub fn find(survey: Survey) -> List<Loop> {
-  var built = Map<RoomId, List<RoomId>>(), loops = List<Loop>()
+fn circular_walks(survey: Survey) -> List<List<RoomId>> {
+  var built = Map<RoomId, List<RoomId>>(), walks = List<List<RoomId>>()
   for room in survey.rows().join([]) {
     var waiting = survey.access.neighbors[room].filter(other => built.has(other))
     built[room] = []
@@ -18,7 +29,7 @@ pub fn find(survey: Survey) -> List<Loop> {
       if not built[room].is_empty() {
         way = shortest_way(built, room, Set.of(waiting))
         other = way[0]
-        loops.push(from_lowest_room(survey, way))
+        walks.push(from_lowest_room(survey, way))
       }
 
       waiting.retain(each => each != other)
@@ -27,7 +38,7 @@ pub fn find(survey: Survey) -> List<Loop> {
     }
   }
 
-  loops
+  walks
 }
 
 // Returns the rooms on a shortest way from the nearest of `goals` to `room`, with both ends.
@@ -61,12 +72,12 @@ fn trace_back(came_from: Map<RoomId, RoomId>, end: RoomId) -> List<RoomId> {
 }
 
 // Returns the two rooms of each door along a loop.
-pub fn doors_along(rooms: Loop) -> List<(RoomId, RoomId)> {
+pub fn doors_along(rooms: [RoomId]) -> List<(RoomId, RoomId)> {
   List.filled_by(rooms.size, at => (rooms[at], rooms[(at + 1) % rooms.size]))
 }
 
 // Begins a loop where someone who comes from the start would join it.
-fn from_lowest_room(survey: Survey, rooms: [RoomId]) -> Loop {
+fn from_lowest_room(survey: Survey, rooms: [RoomId]) -> List<RoomId> {
   lowest = rooms.find_min_by(room => survey.depth(room)) else panic("a loop has rooms")
   rooms[lowest..] + rooms[..lowest]
 }

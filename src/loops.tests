@@ -16,8 +16,10 @@ test "every loop can be walked, and every door on a circular walk is on one" (
   expect found.size == doors.size - depths.count(depth => depth is not none) + 1
 
   var walked = List<Door>()
-  for rooms in found {
+  for Loop { rooms, has_staff_door } in found {
     expect Set.of(rooms).size == rooms.size
+    expect has_staff_door == doors_along(rooms)
+      .any(((from, to)) => doors.any(door => door.is_staff_only and model.joins(door, from, to)))
     walked_before = walked.size
     var previous = rooms[rooms.size - 1]
     for room in rooms {
@@ -41,6 +43,6 @@ test "every loop can be walked, and every door on a circular walk is on one" (
 test "two courtyards side by side are two small loops, and not a large one" {
   plan =
     plan_file.read("public: A, B, C, D, E, F\ndoor: A - B, D\ndoor: C - B, F\ndoor: E - D, B, F")
-  expect find(Survey(plan, :resident, 0, 4)).map(rooms => rooms.sorted()).sorted()
+  expect find(Survey(plan, :resident, 0, 4)).map(found => found.rooms.sorted()).sorted()
     == [[0, 1, 3, 4], [1, 2, 4, 5]]
 }

@@ -27,7 +27,7 @@ test "ranks the rooms from the entrance, for residents and for staff" with scena
        0  Porch
       Passage: Apt 2 is the only way to Sunroom
       Behind private space: Sunroom
-      Out of reach: Kitchen
+      No way in (service): Kitchen
       Best connected: Hall (1.2 doors from the rest, on average)
 
     Staff, from Porch
@@ -35,7 +35,7 @@ test "ranks the rooms from the entrance, for residents and for staff" with scena
        1  Hall, Kitchen
        0  Porch
       Best connected: Hall (1.3 doors from the rest, on average)
-      Loop: Porch - Hall - Apt 2 - Sunroom - Kitchen - Porch
+      Staff loop: Porch - Hall - Apt 2 - Sunroom - Kitchen - Porch
 
     """
   with_tool(() => {
@@ -71,6 +71,14 @@ test "a common room is buried one door past the limit, and no other kind of room
     expect buried == "  Buried: Library is 5 doors deep".repeat(2)
     expect not run_command("- --text --buried-after 5", input: wing).stdout.contains("Buried")
     expect run_command("- --buried-after -1", input: wing).exit_code == 2
+  })
+}
+
+test "a garden behind a staff door is named apart from the service rooms" with scenarios {
+  plan = "public: Hall\ncommon: Garden\nservice: Store\nstaff door: Hall - Garden, Store"
+  with_tool(() => {
+    expect run_command("- --text", input: plan).stdout
+      .contains("   0  Hall\n  Out of reach: Garden\n  No way in (service): Store\n\nStaff")
   })
 }
 

@@ -142,8 +142,8 @@ fn Tangle.new(survey: Survey, tree: Tree, movable: [RoomId]) -> Tangle {
   }
 
   var loop_sides = List<(RoomId, RoomId)>()
-  for rooms in loops.find(survey) {
-    for _, level in rooms.group_by(room => survey.depth(room)) {
+  for found in loops.find(survey) {
+    for _, level in found.rooms.group_by(room => survey.depth(room)) {
       loop_sides += consecutive_pairs(level)
     }
   }

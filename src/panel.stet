@@ -36,18 +36,16 @@ pub fn Panel.new(survey: Survey, grid: Grid, row_count: Size) -> Panel {
 
 // Lists the findings at the foot of the panel, each beside the mark that it has in the drawing.
 fn Panel.add_findings(edit self, survey: Survey) {
-  var loop_count = 0
   for finding in report.findings(survey) {
     (x, y) = (margin + 9, @height + 4)
     match finding.topic {
       :passage => @contents.add(shapes.badge(:passage, x, y))
       :behind_private => @contents.add(shapes.badge(:behind_private, x, y))
       :buried => @contents.add(shapes.badge(:buried, x, y))
-      :circular_walk => {
-        @contents.add(shapes.small_ring(loop_count, x, y))
-        loop_count += 1
-      }
-      :out_of_reach | :best_connected => {}
+      :circular_walk => @contents.add(shapes.small_ring(false, x, y))
+      :staff_walk => @contents.add(shapes.small_ring(true, x, y))
+      :out_of_reach => @contents.add(shapes.badge(:out_of_reach, x, y))
+      :closed_service | :best_connected => {}
     }
 
     @contents.add(shapes.text("label", x + 18, y + 4, finding.topic.label))
@@ -92,9 +90,14 @@ fn row_bands(grid: Grid, row_count: Size, width: Int, depth_limit: Size) -> Html
 
 fn graph(survey: Survey, placed: Layout) -> Html {
   var marks: Html = ""
-  for index, rooms in loops.find(survey) {
+
+  // Where two rings share a door, the one that residents can walk goes on top.
+  for found in loops.find(survey).sorted_by(each => not each.has_staff_door) {
     marks.add(
-      shapes.ring(loops.doors_along(rooms).map(((from, to)) => placed.line(from, to)), index)
+      shapes.ring(
+        loops.doors_along(found.rooms).map(((from, to)) => placed.line(from, to)),
+        found.has_staff_door,
+      )
     )
   }
 

@@ -47,8 +47,8 @@ test "flags go on the rooms that they're about" {
 }
 
 test "findings are written below the rooms, and a long one is wrapped" {
-  stores = List.filled_by(30, number => "Store {number}").join(", ")
-  svg = drawn(plan_file.read("public: Hall\nservice: {stores}"), :resident, 0)
+  names = List.filled_by(30, number => "Apt {number}").join(", ")
+  svg = drawn(plan_file.read("public: Hall\nprivate: {names}"), :resident, 0)
   expect svg.contains(">Out of reach</text>") and svg.contains(" 29</text>")
   expect svg.count("class='finding'") > 5
 }

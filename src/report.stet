@@ -8,8 +8,10 @@ pub table Topic  | label: Str {
   behind_private | "Behind private space"
   buried         | "Buried"
   out_of_reach   | "Out of reach"
+  closed_service | "No way in (service)"
   best_connected | "Best connected"
   circular_walk  | "Loop"
+  staff_walk     | "Staff loop"
 }
 
 pub data Finding { topic: Topic, text: Text }
@@ -32,7 +34,19 @@ pub fn findings(survey: Survey) -> List<Finding> {
     })
   }
 
-  found += listing(survey, :out_of_reach, survey.out_of_reach())
+  // A kitchen that residents can't enter is no fault, so it mustn't hide a garden that they can't.
+  unreached = survey.out_of_reach()
+  listed = survey.access.plan.rooms
+  found += listing(
+    survey,
+    :out_of_reach,
+    unreached.filter(room => listed[room].privacy != :service),
+  )
+  found += listing(
+    survey,
+    :closed_service,
+    unreached.filter(room => listed[room].privacy == :service),
+  )
   best = survey.connection.best_rooms()
   if best.first() is some(room) and survey.connection.mean_doors(room) is some(mean) {
     found.push(Finding {
@@ -41,9 +55,10 @@ pub fn findings(survey: Survey) -> List<Finding> {
     })
   }
 
-  for rooms in loops.find(survey) {
+  for loops.Loop { rooms, has_staff_door } in loops.find(survey)
+      .sorted_by(each => each.has_staff_door) {
     found.push(Finding {
-      topic: :circular_walk,
+      topic: if has_staff_door { :staff_walk } else { :circular_walk },
       text: (rooms + [rooms[0]]).map(room => survey.name(room)).join(" - "),
     })
   }

@@ -4,14 +4,12 @@ import ./connection { Shade }
 import ./layout { Line, RoomBox }
 import ./plan { Privacy }
 
-// How many colors style.html has for loops.
-const tint_count = 4
-
 // `symbol` is a path, drawn around 0, 0.
 pub table Badge  | symbol: Str {
   passage        | "M0 -4.5V1M0 4.4V4.5"
   behind_private | "M-4 0H4"
   buried         | "M-3.5 -1.5L0 2.5L3.5 -1.5"
+  out_of_reach   | "M-3 -3L3 3M3 -3L-3 3"
 }
 
 pub fn room(box: RoomBox, half_height: Int, privacy: Privacy, shade: Shade) -> Html {
@@ -38,16 +36,15 @@ pub fn door(line: Line, is_staff_only: Bool) -> Html {
   "<path class='{class}' d='M{line.from.x} {line.from.y}{curve(line)}'/>\n"
 }
 
-// Draws a ring through the lines, each of which ends at the room where the next begins. Loops take
-// turns at the colors by their `index`.
-pub fn ring(lines: [Line], index: Size) -> Html {
+// Draws a ring through the lines, each of which ends at the room where the next begins.
+pub fn ring(lines: [Line], has_staff_door: Bool) -> Html {
   outline = lines.map(line => "{line.from.x} {line.from.y}{curve(line)}").join("L")
-  "<path class='loop tint-{index % tint_count}' d='M{outline}Z'/>\n"
+  "<path class='loop {loop_class(has_staff_door)}' d='M{outline}Z'/>\n"
 }
 
-// Stands for the loop with this `index`, beside words about it.
-pub fn small_ring(index: Size, x: Int, y: Int) -> Html {
-  "<circle class='small-loop tint-{index % tint_count}' cx='{x}' cy='{y}' r='6.5'/>\n"
+// Stands for a loop, beside words about it.
+pub fn small_ring(has_staff_door: Bool, x: Int, y: Int) -> Html {
+  "<circle class='small-loop {loop_class(has_staff_door)}' cx='{x}' cy='{y}' r='6.5'/>\n"
 }
 
 pub fn badge(kind: Badge, x: Int, y: Int) -> Html {
@@ -65,6 +62,10 @@ pub fn text(class: Str, x: Int, y: Int, words: Str) -> Html {
 
 pub fn moved(x: Int, y: Int, contents: Html) -> Html {
   "<g transform='translate({x} {y})'>\n{contents}</g>\n"
+}
+
+fn loop_class(has_staff_door: Bool) -> Str {
+  if has_staff_door { "for-staff" } else { "for-all" }
 }
 
 fn curve(line: Line) -> Text {
