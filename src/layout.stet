@@ -11,7 +11,6 @@ const wrap_width = 66
 const padding = 11
 const space_between = 12
 const space_for_door = 34
-const space_between_rows = 54
 const settling_rounds = 60
 
 pub data Point { x: Int, y: Int }
@@ -21,13 +20,19 @@ pub data RoomBox { center: Point, half_width: Int, label: List<Text> }
 pub data Line { from: Point, from_handle: Point, to_handle: Point, to: Point }
 
 // The heights that a picture's panels share, so that their rows line up.
-pub data Grid { half_height: Int, row_pitch: Int }
+pub data Grid { half_height: Int, space_between_rows: Int }
 
-pub fn Grid.new(plan: Plan) -> Grid {
+// `longest_row` counts rooms. Long rows get more space between them, or their doors would fan out
+// too flat to tell apart.
+pub fn Grid.new(plan: Plan, longest_row: Size) -> Grid {
   lines = plan.rooms.map(room => label(room.name).size).max() else panic("a plan has rooms")
-  half_height = lines * line_height / 2 + 7
-  Grid { half_height, row_pitch: 2 * half_height + space_between_rows }
+  Grid {
+    half_height: lines * line_height / 2 + 7,
+    space_between_rows: (4 * longest_row).clamp(54, 240),
+  }
 }
+
+pub fn Grid.row_pitch(self) -> Int { 2 * @half_height + @space_between_rows }
 
 pub data Layout { grid: Grid, width: Int, rows: List<List<RoomId>>, boxes: Map<RoomId, RoomBox> }
 
@@ -44,7 +49,7 @@ pub fn Layout.new(survey: Survey, grid: Grid) -> Layout {
     placed.map(room => centers[room] + half_widths[room]).max() else panic("the start is placed")
   var boxes = Map<RoomId, RoomBox>()
   for room in placed {
-    center = Point { x: centers[room] - left, y: -survey.depth(room) * grid.row_pitch }
+    center = Point { x: centers[room] - left, y: -survey.depth(room) * grid.row_pitch() }
     boxes[room] = RoomBox { center, half_width: half_widths[room], label: labels[room] }
   }
 
@@ -57,12 +62,12 @@ pub fn Layout.line(self, from: RoomId, to: RoomId) -> Line {
   (a, b) = (@boxes[from].center, @boxes[to].center)
   if a.y != b.y {
     toward = (b.y - a.y).sign()
-    return upright_line(a, toward, b, -toward, @grid.half_height, space_between_rows * 2 / 5)
+    return upright_line(a, toward, b, -toward, @grid.half_height, @grid.space_between_rows * 2 / 5)
   }
 
-  row = @rows[-a.y / @grid.row_pitch]
+  row = @rows[-a.y / @grid.row_pitch()]
   if row.any(room => min(a.x, b.x) < @boxes[room].center.x < max(a.x, b.x)) {
-    arch = min(18 + (b.x - a.x).abs() / 12, space_between_rows - 6)
+    arch = min(18 + (b.x - a.x).abs() / 12, @grid.space_between_rows - 6)
     return upright_line(a, -1, b, -1, @grid.half_height, arch)
   }
 

@@ -21,8 +21,8 @@ pub data Panel { width: Int, height: Int, contents: Html }
 pub fn Panel.new(survey: Survey, grid: Grid, row_count: Size) -> Panel {
   placed = Layout(survey, grid)
   width = max(least_width, gutter + placed.width + margin)
-  bottom = heading_height + row_count * grid.row_pitch
-  start_y = bottom - grid.row_pitch / 2
+  bottom = heading_height + row_count * grid.row_pitch()
+  start_y = bottom - grid.row_pitch() / 2
 
   var contents = shapes.text("heading", margin, 36, survey.access.viewer.title)
   contents.add(shapes.moved(0, start_y, row_bands(grid, row_count, width, survey.depth_limit)))
@@ -63,10 +63,10 @@ fn Panel.add_findings(edit self, survey: Survey) {
 fn row_bands(grid: Grid, row_count: Size, width: Int, depth_limit: Size) -> Html {
   var bands: Html = ""
   for depth in 0..row_count {
-    y = -depth * grid.row_pitch
+    y = -depth * grid.row_pitch()
     if depth % 2 == 0 {
       bands.add(
-        "<rect class='band' x='1' y='{y - grid.row_pitch / 2}' width='{width - 2}' height='{grid.row_pitch}'/>\n"
+        "<rect class='band' x='1' y='{y - grid.row_pitch() / 2}' width='{width - 2}' height='{grid.row_pitch()}'/>\n"
       )
     }
 
@@ -81,7 +81,7 @@ fn row_bands(grid: Grid, row_count: Size, width: Int, depth_limit: Size) -> Html
   }
 
   if depth_limit < row_count - 1 {
-    y = -depth_limit * grid.row_pitch - grid.row_pitch / 2
+    y = -depth_limit * grid.row_pitch() - grid.row_pitch() / 2
     bands.add("<path class='depth-limit' d='M1 {y}H{width - 1}'/>\n")
   }
 

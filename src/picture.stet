@@ -16,7 +16,9 @@ const title_height = 88
 pub fn svg(plan: Plan, surveys: [Survey]) -> Text {
   require not surveys.is_empty()
 
-  grid = Grid(plan)
+  longest_row =
+    surveys.flat_map(survey => survey.rows().map(row => row.size)).max() else panic("there's a row")
+  grid = Grid(plan, longest_row)
   row_count = surveys.map(survey => survey.rows().size).max() else panic("there's a survey")
   panels = surveys.map(survey => Panel(survey, grid, row_count))
   card_height = panels.map(each => each.height).max() else panic("there's a panel")
