@@ -2,7 +2,7 @@
 import ./access { Access, Viewer, can_walk }
 import ./connection { Connection }
 import ./plan { Door, Plan, RoomId }
-import ./privacy { Passage }
+import ./privacy { Passage, is_cut_off }
 
 pub data Survey {
   access: Access,
@@ -25,6 +25,12 @@ pub fn Survey.new(plan: Plan, viewer: Viewer, start: RoomId, depth_limit: Size) 
       can_walk(plan, viewer, :nothing, start, room, doors)
         == (depth is some(fewest) and fewest <= doors)
     }
+  }
+
+  // The flags are for this viewer and this start, and none is dropped on the way to the panel.
+  claim result.passages == privacy.passages(result.access, start)
+  claim every room: RoomId {
+    result.behind_private.has(room) == is_cut_off(plan, viewer, :private_rooms, start, room)
   }
 
   access = Access(plan, viewer)
