@@ -14,7 +14,7 @@ pub table Badge  | symbol: Str {
 
 pub fn room(box: RoomBox, half_height: Int, privacy: Privacy, shade: Shade) -> Html {
   corner = match privacy {
-    :public => min(box.half_width, half_height)
+    :public => min(min(box.half_width, half_height), 24)  // Any rounder would cut into a long name.
     :common => 8
     :private | :service => 0
   }
