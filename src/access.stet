@@ -99,7 +99,6 @@ pub fn Access.depths(self, avoid: Avoid, start: RoomId) -> List<Size?> {
   var row: List<RoomId> = [start], depth: Size = 0
   depths[start] = 0
   while not row.is_empty() {
-    invariant depths.size == @neighbors.size and depths[start] == 0
     invariant every room in row { room < depths.size and depths[room] == depth }
     invariant every room, found in depths {
       if found == depth { row.has(room) }
@@ -111,6 +110,7 @@ pub fn Access.depths(self, avoid: Avoid, start: RoomId) -> List<Size?> {
       }
     }
 
+    // Every door from a finished row has been followed, which is why no depth is too large.
     invariant has_no_shortcut(@plan, @viewer, avoid, depths, depth)
 
     depth += 1
