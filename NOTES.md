@@ -25,3 +25,20 @@
 5. Every loop is a walk that one can really take, and every door on a circular walk is on a loop.
 6. No room in the picture hides another, and no door's line runs through a room that it doesn't join.
 7. A plan with a mistake is refused, with the line that has it. Nothing is guessed or left out.
+
+## Other rules
+- Names match whatever their case and spacing. One can't have a comma, a dash between spaces, or a
+  control character. A `#` only begins a comment at the start of a line.
+- Doors open both ways, and a door from a room to itself is a mistake.
+- Two doors between the same two rooms count as one, and don't make a loop. If one is a staff door
+  and the other isn't, the plan is refused, since the second line may have been meant to close the
+  first to residents. If there really are two, list the one that residents use.
+- Only doors keep residents out. They can walk through a service room that has ordinary doors.
+- The staff's panel has the same flags, worked out with all the doors.
+- A panel has one loop for each door beyond those needed to join its rooms. Longer walks that are made
+  of those loops aren't drawn separately, and a loop may pass through private rooms.
+- Each panel's five shades span its own worst and best rooms, so they can't be compared between
+  panels. If all rooms are equally well connected, none is shaded.
+- The same plan and options always give the same picture.
+- `--out` replaces its file whole or not at all, and refuses to replace the plan that's named.
+- A plan with no title is called "Residence".
