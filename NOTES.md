@@ -29,6 +29,8 @@
 ## Other rules
 - Names match whatever their case and spacing. One can't have a comma, a dash between spaces, or a
   control character. A `#` only begins a comment at the start of a line.
+- A line ends with LF or CR LF. Any other line break in the middle of one, such as a bare carriage
+  return or U+2028, is a mistake, even in a comment, since editors disagree on whether it ends the line.
 - Doors open both ways, and a door from a room to itself is a mistake.
 - Two doors between the same two rooms count as one, and don't make a loop. If one is a staff door
   and the other isn't, the plan is refused, since the second line may have been meant to close the

@@ -7,6 +7,7 @@ pub data Mistake { line: Int?, problem: Problem }
 
 pub type Problem =
   | not_utf8
+  | stray_line_break
   | control_character
   | no_heading
   | unknown_heading(Text)
@@ -25,6 +26,7 @@ const separator = " - "
 pub fn Mistake.message(self) -> Text {
   reason: Text = match @problem {
     :not_utf8 => "the text isn't UTF-8"
+    :stray_line_break => "the line has an unusual line break in it. End each line with LF or CR LF"
     :control_character => "the text has a control character"
     :no_heading => "expected a heading and a colon, as in 'common: Lounge'"
     :unknown_heading(heading) =>
@@ -78,7 +80,11 @@ type Draft {
 
 // Adds a line's title or rooms to the draft. A line of doors is returned, to be added later.
 fn Draft.read_line(edit self, line: Int, bytes: [u8]) -> DoorLine? {
-  text = single_spaced(bytes.utf8() else fail Problem.not_utf8)
+  written = unicode.trim(bytes.utf8() else fail Problem.not_utf8)
+
+  // This comes first, or what an editor shows as the next line could vanish into a comment.
+  if written.chars.any(char => is_line_break(char)) { fail Problem.stray_line_break }
+  text = single_spaced(written)
   if text.is_empty() or text.starts_with("#") { return none }
   if text.chars.any(char => char.is_unsafe_to_print()) { fail Problem.control_character }
 
@@ -141,6 +147,11 @@ fn names_in(list: Str) -> List<Text> {
 
 // Two names are the same room's if they differ only in case or spacing.
 fn name_key(name: Str) -> Text { unicode.name_key(single_spaced(name)) }
+
+// Some editors start a new line at these and others don't, so either reading would be a guess.
+fn is_line_break(char: Char) -> Bool {
+  char is '\r' | '\u{b}' | '\u{c}' | '\u{85}' | '\u{2028}' | '\u{2029}'
+}
 
 fn single_spaced(text: Str) -> Text {
   var spaced = ""

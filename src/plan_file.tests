@@ -68,6 +68,21 @@ test "each mistake is refused, with its line" {
   expect mistake_in("# nothing\n") == Mistake { line: none, problem: :no_rooms }
 }
 
+const line_breaks: List<Text> = ["\r", "\u{b}", "\u{c}", "\u{85}", "\u{2028}", "\u{2029}"]
+
+test "a room can't vanish into the comment, the title or the name before it" {
+  expect mistake_in("public: Hall\n# note\rcommon: Lounge\n")
+    == Mistake { line: 2, problem: :stray_line_break }
+  before = each("# note", "title: Elm House", "private: Apt", "door: Hall - Porch")
+  expect problem_with("{before}{each(line_breaks)}common: Lounge") == :stray_line_break
+}
+
+test "a line break at either end of a line hides nothing, and is allowed" {
+  extra = each(line_breaks)
+  expect read("{extra}public: Hall{extra}\r\n{extra}\n# note{extra}\ncommon: Lounge{extra}")
+    == read("public: Hall\ncommon: Lounge")
+}
+
 test "a damaged plan is read or refused, and never panics" (position: u8, new_byte: u8?) {
   var text = copy "title: T\npublic: A, É\nprivate: C\ndoor: A - É, C\nstaff door: É - C\n".bytes
   index = Int(position) % text.size
