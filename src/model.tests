@@ -31,6 +31,22 @@ pub fn Sketch.plan(self) -> Plan {
   Plan { title: "Sketch", rooms, doors }
 }
 
+// Lists a plan as an architect might. Rooms or doors in a row that can share a line do.
+pub fn written(plan: Plan) -> List<Text> {
+  var lines: List<Text> = ["title: {plan.title}"]
+  for rooms in plan.rooms.chunks_by(room => room.privacy) {
+    lines.push("{rooms[0].privacy.name}: {rooms.map(room => room.name).join(", ")}")
+  }
+
+  for doors in plan.doors.chunks_by(door => (door.one, door.is_staff_only)) {
+    heading = if doors[0].is_staff_only { "staff door" } else { "door" }
+    others = doors.map(door => plan.rooms[door.other].name).join(", ")
+    lines.push("{heading}: {plan.rooms[doors[0].one].name} - {others}")
+  }
+
+  lines
+}
+
 pub fn joins(door: Door, one: Int, other: Int) -> Bool {
   (door.one, door.other) == (one, other) or (door.other, door.one) == (one, other)
 }

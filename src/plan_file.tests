@@ -1,3 +1,5 @@
+import ./model { Sketch }
+
 fn mistake_in(contents: [u8]) -> Mistake? {
   _ = read(contents) catch mistake { return mistake }
   none
@@ -45,6 +47,8 @@ test "case, spacing, line endings and a byte-order mark don't matter" {
     == read("public: Great hall, Café\nstaff door: Great hall - Café")
 }
 
+test "a plan with no title is called Residence" { expect read("public: Hall").title == "Residence" }
+
 test "a door that's listed twice counts once" {
   expect read("public: A, B\ndoor: A - B, B\ndoor: B - A").doors.size == 1
 }
@@ -62,10 +66,56 @@ test "each mistake is refused, with its line" {
   expect problem_with("door: Hall, Porch - Hall") == :not_a_door
   expect problem_with("door: Hall - Porch # staff") == :unknown_room("Porch # staff")
   expect problem_with("door: Hall - hall") == :door_to_itself("hall")
+  expect problem_with("door: Hall - Porch,") == :blank_name
   expect problem_with("staff door: Porch - Hall") == :conflicting_doors("Porch", "Hall")
+  expect mistake_in("public: A, B\nstaff door: A - B\ndoor: B - A")
+    == Mistake { line: 3, problem: :conflicting_doors("B", "A") }
   expect mistake_in("title: A\ntitle: B") == Mistake { line: 2, problem: :second_title }
   expect mistake_in([10, 255]) == Mistake { line: 2, problem: :not_utf8 }
   expect mistake_in("# nothing\n") == Mistake { line: none, problem: :no_rooms }
+}
+
+type Filler = blank | spaces | comment | commented_door
+
+table filler_line(filler: Filler) -> Str {
+  :blank          => ""
+  :spaces         => " \t"
+  :comment        => "# common: Lounge"
+  :commented_door => "  #staff door: R0 - R1"
+}
+
+// Returns a plan's lines, with others among them that mean nothing.
+fn padded(plan: Plan, fillers: [(u8, Filler)]) -> List<Text> {
+  var lines = model.written(plan)
+  for (at, filler) in fillers {
+    lines.insert(Int(at) % (lines.size + 1), filler_line(filler))
+  }
+
+  lines
+}
+
+test "a plan reads back whole, with nothing added" (
+  sketch: Sketch,
+  fillers: List<(u8, Filler)>,
+  has_doors_first: Bool,
+  has_crlf: Bool,
+) {
+  var lines = padded(sketch.plan(), fillers)
+  if has_doors_first { lines.sort_by(line => not line.contains("door:")) }
+  expect read(lines.join(if has_crlf { "\r\n" } else { "\n" })) == sketch.plan()
+}
+
+test "a mistake anywhere in a plan is refused, with its line" (
+  sketch: Sketch,
+  fillers: List<(u8, Filler)>,
+  position: u8,
+) {
+  for bad_line in ["R0", "hall: R9", "public: R8, R8", "door: R0 - R1, R9", "staff door: R1 - R1"] {
+    var lines = padded(sketch.plan(), fillers)
+    at = Int(position) % (lines.size + 1)
+    lines.insert(at, bad_line)
+    expect mistake_in(lines.join("\n"))?.line == at + 1
+  }
 }
 
 const line_breaks: List<Text> = ["\r", "\u{b}", "\u{c}", "\u{85}", "\u{2028}", "\u{2029}"]
