@@ -40,7 +40,8 @@ is a comment.
 ## The picture
 - **Rows** count the fewest doors from the start. Staff doors are dashed, and only staff use them.
 - **Shade** is darker where a room is fewer doors, on average, from the others in its panel.
-- **Rings** are circular walks: green if residents can take them, and amber if they have a staff door.
+- **Rings** are circular walks: green if residents can take them, and amber if only staff can,
+  because the walk has a staff door or residents can't get to it from the start.
 - **A red !** is a passage: a private room that's the only way to a public or common room.
 - **An orange bar** is a public or common room that can only be reached through private space.
 - **A violet arrow** is a common room above the dotted line, which is 4 doors deep unless

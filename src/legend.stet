@@ -64,8 +64,8 @@ fn room_entries() -> List<Entry> {
 
 fn flag_entries(depth_limit: Size) -> List<Entry> {
   [
-    flag_entry(shapes.small_ring(false, 9, 0), "circular walk"),
-    flag_entry(shapes.small_ring(true, 9, 0), "one with a staff door"),
+    flag_entry(shapes.small_ring(false, 9, 0), "circular walk for all"),
+    flag_entry(shapes.small_ring(true, 9, 0), "one for staff only"),
     flag_entry(shapes.badge(:passage, 9, 0), "private room that's the only way to a shared one"),
     flag_entry(
       shapes.badge(:behind_private, 9, 0),

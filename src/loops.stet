@@ -1,18 +1,20 @@
 // Finds circular walks.
+import ./access { Access }
 import ./plan { RoomId }
 import ./survey { Survey }
 
-// The rooms of a circular walk, in order. A door leads from the last back to the first.
-pub data Loop { rooms: List<RoomId>, has_staff_door: Bool } where rooms.size >= 3
+// The rooms of a circular walk, in order. A door leads from the last back to the first. A loop is
+// for staff only if it has a staff door, or if residents can't get to it from the start.
+pub data Loop { rooms: List<RoomId>, is_staff_only: Bool } where rooms.size >= 3
 
 // Returns the panel's loops. Each has a door that no earlier one has.
 pub fn find(survey: Survey) -> List<Loop> {
-  staff_doors = Set.of(survey.doors()
-    .filter(door => door.is_staff_only)
-    .flat_map(door => [(door.one, door.other), (door.other, door.one)]))
+  residents = Access(survey.access.plan, :resident)
+  is_reached = residents.reached(:nothing, survey.start)
   circular_walks(survey).map(rooms => Loop {
     rooms,
-    has_staff_door: doors_along(rooms).any(door => staff_doors.has(door)),
+    is_staff_only: not is_reached[rooms[0]]
+      or doors_along(rooms).any(((from, to)) => not residents.neighbors[from].has(to)),
   })
 }
 

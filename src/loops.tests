@@ -15,11 +15,13 @@ test "every loop can be walked, and every door on a circular walk is on one" (
   found = find(Survey(plan, viewer, start, 4))
   expect found.size == doors.size - depths.count(depth => depth is not none) + 1
 
+  for_residents = model.fewest_doors(model.permitted_doors(plan, :resident), start)
   var walked = List<Door>()
-  for Loop { rooms, has_staff_door } in found {
+  for Loop { rooms, is_staff_only } in found {
     expect Set.of(rooms).size == rooms.size
-    expect has_staff_door == doors_along(rooms)
+    has_staff_door = doors_along(rooms)
       .any(((from, to)) => doors.any(door => door.is_staff_only and model.joins(door, from, to)))
+    expect is_staff_only == (has_staff_door or rooms.any(room => for_residents[room] is none))
     walked_before = walked.size
     var previous = rooms[rooms.size - 1]
     for room in rooms {
@@ -45,4 +47,16 @@ test "two courtyards side by side are two small loops, and not a large one" {
     plan_file.read("public: A, B, C, D, E, F\ndoor: A - B, D\ndoor: C - B, F\ndoor: E - D, B, F")
   expect find(Survey(plan, :resident, 0, 4)).map(found => found.rooms.sorted()).sorted()
     == [[0, 1, 3, 4], [1, 2, 4, 5]]
+}
+
+test "a loop of ordinary doors is for staff only if residents can't get to it" {
+  plan = plan_file.read("""
+    public: Hall
+    service: Kitchen, Pantry, Store
+    staff door: Hall - Kitchen
+    door: Kitchen - Pantry, Store
+    door: Pantry - Store
+    """)
+  expect find(Survey(plan, :staff, 0, 4)).map(found => found.is_staff_only) == [true]
+  expect find(Survey(plan, :staff, 1, 4)).map(found => found.is_staff_only) == [false]
 }

@@ -92,11 +92,11 @@ fn graph(survey: Survey, placed: Layout) -> Html {
   var marks: Html = ""
 
   // Where two rings share a door, the one that residents can walk goes on top.
-  for found in loops.find(survey).sorted_by(each => not each.has_staff_door) {
+  for found in loops.find(survey).sorted_by(each => not each.is_staff_only) {
     marks.add(
       shapes.ring(
         loops.doors_along(found.rooms).map(((from, to)) => placed.line(from, to)),
-        found.has_staff_door,
+        found.is_staff_only,
       )
     )
   }

@@ -55,10 +55,10 @@ pub fn findings(survey: Survey) -> List<Finding> {
     })
   }
 
-  for loops.Loop { rooms, has_staff_door } in loops.find(survey)
-      .sorted_by(each => each.has_staff_door) {
+  for loops.Loop { rooms, is_staff_only } in loops.find(survey)
+      .sorted_by(each => each.is_staff_only) {
     found.push(Finding {
-      topic: if has_staff_door { :staff_walk } else { :circular_walk },
+      topic: if is_staff_only { :staff_walk } else { :circular_walk },
       text: (rooms + [rooms[0]]).map(room => survey.name(room)).join(" - "),
     })
   }

@@ -37,14 +37,14 @@ pub fn door(line: Line, is_staff_only: Bool) -> Html {
 }
 
 // Draws a ring through the lines, each of which ends at the room where the next begins.
-pub fn ring(lines: [Line], has_staff_door: Bool) -> Html {
+pub fn ring(lines: [Line], is_staff_only: Bool) -> Html {
   outline = lines.map(line => "{line.from.x} {line.from.y}{curve(line)}").join("L")
-  "<path class='loop {loop_class(has_staff_door)}' d='M{outline}Z'/>\n"
+  "<path class='loop {loop_class(is_staff_only)}' d='M{outline}Z'/>\n"
 }
 
 // Stands for a loop, beside words about it.
-pub fn small_ring(has_staff_door: Bool, x: Int, y: Int) -> Html {
-  "<circle class='small-loop {loop_class(has_staff_door)}' cx='{x}' cy='{y}' r='6.5'/>\n"
+pub fn small_ring(is_staff_only: Bool, x: Int, y: Int) -> Html {
+  "<circle class='small-loop {loop_class(is_staff_only)}' cx='{x}' cy='{y}' r='6.5'/>\n"
 }
 
 pub fn badge(kind: Badge, x: Int, y: Int) -> Html {
@@ -64,8 +64,8 @@ pub fn moved(x: Int, y: Int, contents: Html) -> Html {
   "<g transform='translate({x} {y})'>\n{contents}</g>\n"
 }
 
-fn loop_class(has_staff_door: Bool) -> Str {
-  if has_staff_door { "for-staff" } else { "for-all" }
+fn loop_class(is_staff_only: Bool) -> Str {
+  if is_staff_only { "for-staff" } else { "for-all" }
 }
 
 fn curve(line: Line) -> Text {
