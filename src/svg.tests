@@ -1,0 +1,164 @@
+// Reads a finished SVG as a viewer would: where each mark lands, and how its style sheet paints it.
+// It calls none of the code that draws.
+import colors
+import xml
+
+pub data Point { x: Int, y: Int }
+pub data Area { left: Int, right: Int, top: Int, bottom: Int }
+
+// Returns the smallest area that holds the points.
+pub fn around(points: [Point]) -> Area {
+  (xs, ys) = (points.map(point => point.x).sorted(), points.map(point => point.y).sorted())
+  Area { left: xs[0], right: xs[xs.size - 1], top: ys[0], bottom: ys[ys.size - 1] }
+}
+
+pub fn Area.overlaps(self, other: Area) -> Bool {
+  @left < other.right and other.left < @right and @top < other.bottom and other.top < @bottom
+}
+
+pub fn Area.touches(self, point: Point) -> Bool {
+  @left <= point.x <= @right and @top <= point.y <= @bottom
+}
+
+pub fn Area.holds(self, other: Area) -> Bool {
+  @left <= other.left and other.right <= @right and @top <= other.top and other.bottom <= @bottom
+}
+
+// `origin` is where the element's 0, 0 is in the whole picture.
+pub data Element {
+  tag: Text,
+  classes: List<Text>,
+  attributes: Map<Text, Text>,
+  origin: Point,
+  style: Map<Text, Text> = Map(),
+  text: Text = "",
+  children: List<Element> = [],
+}
+
+// Panics unless the source is well-formed XML.
+pub fn read(source: Str) -> Element {
+  var open = List<Element>(), rules = List<Rule>()
+  for event in xml.read_all(source, xml.Limits {}) catch _ { panic("the SVG isn't XML") } {
+    match event {
+      :open(tag) => {
+        attributes = Map.of(tag.attributes, each => (each.name, each.value))
+        classes: List<Text> = (attributes.get("class") else "").words().map(word => copy word)
+        var origin = open.last()?.origin else Point { x: 0, y: 0 }
+        if attributes.get("transform") is some(transform) {
+          [by] = points_in(transform.trim_prefix("translate(")) else panic("unknown transform")
+          origin = Point { x: origin.x + by.x, y: origin.y + by.y }
+        }
+
+        var element = Element { tag: tag.name, classes, attributes, origin }
+        for rule in rules {
+          if rule.selects(element, open) { element.style[rule.property] = rule.value }
+        }
+
+        open.push(element)
+      }
+      :text(text) => open[open.size - 1].text.add(text)
+      :close => {
+        element = open.pop() else panic("an element is open")
+        if open.is_empty() { return element }
+        if element.tag == "style" { rules = rules_in(element.text) }
+        open[open.size - 1].children.push(element)
+      }
+    }
+  }
+
+  panic("the SVG is empty")
+}
+
+// Returns the elements inside this one that a tag or a `.class` selects, in the order they're
+// drawn.
+pub fn Element.all(self, selector: Str) -> List<Element> {
+  var found = List<Element>()
+  for child in @children {
+    if child.matches(selector) { found.push(child) }
+    found += child.all(selector)
+  }
+
+  found
+}
+
+pub fn Element.only(self, selector: Str) -> Element {
+  [found] = @all(selector) else panic("expected one {selector}")
+  found
+}
+
+pub fn Element.matches(self, selector: Str) -> Bool {
+  if selector.strip_prefix(".") is some(class) { @classes.has(class) } else { @tag == selector }
+}
+
+pub fn Element.number(self, attribute: Str) -> Int {
+  (@attributes.get(attribute) else "0").to_int() else panic("{attribute} isn't a whole number")
+}
+
+// Returns where a text's baseline is anchored, a rectangle's first corner or a circle's center.
+pub fn Element.place(self) -> Point {
+  prefix = if @tag == "circle" { "c" } else { "" }
+  Point { x: @origin.x + @number("{prefix}x"), y: @origin.y + @number("{prefix}y") }
+}
+
+pub fn Element.area(self) -> Area {
+  Point { x, y } = @place()
+  Area { left: x, right: x + @number("width"), top: y, bottom: y + @number("height") }
+}
+
+// Returns a path's curves, each as its start, its two handles and its end.
+pub fn Element.curves(self) -> List<List<Point>> {
+  @attributes["d"].split('L').map(curve => points_in(curve)
+    .map(point => Point { x: @origin.x + point.x, y: @origin.y + point.y }))
+}
+
+pub fn Element.is_dashed(self) -> Bool { @style.has("stroke-dasharray") }
+
+pub fn Element.color(self, property: Str) -> colors.Color {
+  colors.parse(@style[property]) else panic("the {property} isn't a color")
+}
+
+fn points_in(text: Str) -> List<Point> {
+  numbers = text.split_in(ascii_set("MCZ )"))
+    .filter(word => not word.is_empty())
+    .map(word => word.to_int() else panic("'{word}' isn't a whole number"))
+  List.filled_by(numbers.size / 2, at => Point { x: numbers[2 * at], y: numbers[2 * at + 1] })
+}
+
+// One line of a style sheet. `within` selects an element around the one that's styled.
+data Rule { within: Text?, selector: Text, property: Text, value: Text }
+
+fn Rule.selects(self, element: Element, ancestors: [Element]) -> Bool {
+  if not element.matches(@selector) { return false }
+  outer = @within else return true
+  ancestors.any(ancestor => ancestor.matches(outer))
+}
+
+// Returns the rules so that a later one overrides an earlier one.
+fn rules_in(sheet: Str) -> List<Rule> {
+  var rules = List<Rule>()
+  for block in sheet.split('}') {
+    (head, some(body)) = block.cut('{') else continue
+    var words: List<Text> = head.words().map(word => copy word)
+    selector = words.pop() else panic("a rule has a selector")
+    within = words.pop()
+    for declaration in body.split(';') {
+      (property, some(value)) = declaration.cut(':') else continue
+      rules.push(Rule { within, selector, property: property.trim(), value: value.trim() })
+    }
+  }
+
+  rules.sorted_by(rule => (rule.within is not none, rule.selector.starts_with(".")))
+}
+
+test "a mark is moved by the groups around it, and the closest rule styles it" {
+  picture = read("""
+    <svg><style>.a rect \{ fill: red; } .b \{ fill: blue; stroke: blue; } rect \{ stroke: red; }</style>
+    <g class='a' transform='translate(10 20)'><g transform='translate(1 -2)'>
+    <rect class='b' x='3' width='4' height='5'/><path d='M0 0C1 1 2 2 3 -3'/>
+    </g></g></svg>
+    """)
+  box = picture.only(".b")
+  expect box.area() == Area { left: 14, right: 18, top: 18, bottom: 23 }
+  expect box.style["fill"] == "red" and box.style["stroke"] == "blue"
+  expect picture.only("path").curves()[0][3] == Point { x: 14, y: 15 }
+}
