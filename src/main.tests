@@ -1,5 +1,9 @@
 // These tests run the real main on a simulated machine.
 import server/scenarios { CommandResult, read_file, run_command }
+import ./inspection
+import ./model { Sketch, Spot }
+
+const maple_court: Str = embed "../examples/maple-court.txt"
 
 const elm_house = """
   title: Elm House
@@ -111,4 +115,28 @@ test "a bad plan exits with 1, and a bad request with 2" with scenarios {
       == CommandResult { exit_code: 2, stderr: "rooms: \"x\": no such file or folder\n" }
     expect run_command("").exit_code == 2
   })
+}
+
+// Runs the command on a plan, and checks all that it draws against the model.
+fn inspect(plan: Plan, start: RoomId) {
+  input = model.written(plan).join("\n")
+  request = "- --from '{plan.rooms[start].name}'"
+  inspection.check_picture(run_command(request, input).stdout, plan, start)
+}
+
+type Words = Int where 0 <= it <= 3
+
+test "the picture of a generated plan shows what the model does" (
+  sketch: Sketch,
+  words: [Words; model.room_count],
+  start: Spot,
+) with scenarios {
+  var plan = sketch.plan()
+  for room, count in words { plan.rooms[room].name += " wing".repeat(count) }
+  with_tool(() => inspect(plan, start))
+}
+
+test "so does the sample's, from its entrance and from an apartment" with scenarios {
+  plan = plan_file.read(maple_court)
+  with_tool(() => inspect(plan, starting_room(plan, each("Entrance", "Guest suite"))))
 }

@@ -59,16 +59,25 @@ pub fn permitted_doors(plan: Plan, viewer: Viewer) -> List<Door> {
 }
 
 // Tries every door once for each room, which is enough for the longest walk.
-pub fn fewest_doors(doors: [Door], start: Int) -> List<Size?> {
-  var fewest: List<Size?> = List.filled(room_count, none)
+pub fn fewest_doors(doors: [Door], start: Int, rooms: Size = room_count) -> List<Size?> {
+  var fewest: List<Size?> = List.filled(rooms, none)
   fewest[start] = 0
-  for _ in 0..room_count {
+  for _ in 0..rooms {
     for door in doors {
       for (from, to) in [(door.one, door.other), (door.other, door.one)] {
-        if fewest[from] is some(count) { fewest[to] = min(count + 1, fewest[to] else room_count) }
+        if fewest[from] is some(count) { fewest[to] = min(count + 1, fewest[to] else rooms) }
       }
     }
   }
 
   fewest
+}
+
+// What one viewer's panel should show. `doors` are those in reach that the viewer may use.
+pub data View { plan: Plan, start: Size, depths: List<Size?>, doors: List<Door> }
+
+pub fn View.new(plan: Plan, viewer: Viewer, start: Size) -> View {
+  permitted = permitted_doors(plan, viewer)
+  depths = fewest_doors(permitted, start, plan.rooms.size)
+  View { plan, start, depths, doors: permitted.filter(door => depths[door.other] is not none) }
 }

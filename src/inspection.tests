@@ -1,0 +1,95 @@
+// Checks a finished picture as an architect would read it, against the model. It goes by where the
+// marks are and how they look, and calls none of the code that draws them.
+import ./access { Viewer }
+import ./model { View }
+import ./plan { Plan, RoomId }
+import ./svg { Element, Point }
+
+pub fn check_picture(source: Str, plan: Plan, start: RoomId) {
+  picture = svg.read(source)
+  expect picture.only(".title").text == plan.title
+  expect picture.all("text")
+    .any(each => each.text == "Rooms ranked by the fewest doors from {plan.rooms[start].name}")
+
+  groups = picture.children.filter(child => not child.all(".card").is_empty())
+  expect groups.map(group => group.all(".heading")[0].text) == ["Residents", "Staff"]
+  (left, right) = (groups[0].only(".card").area(), groups[1].only(".card").area())
+  expect left.right < right.left and left.top == right.top
+  expect picture.attributes["viewBox"] == "0 0 {picture.area().right} {picture.area().bottom}"
+  expect picture.area().holds(left) and picture.area().holds(right)
+
+  for at, viewer in [Viewer.resident, :staff] {
+    card = Card(groups[at], View(plan, viewer, start))
+    card.check_rows()
+    card.check_boxes()
+    card.check_doors()
+  }
+}
+
+// One panel, beside what it should show. `rooms` has each room's box and name.
+data Card { group: Element, view: View, rooms: Map<RoomId, Element> }
+
+fn Card.new(group: Element, view: View) -> Card {
+  var rooms = Map<RoomId, Element>()
+  for room in group.all(".room") {
+    name = room.all("text").map(line => line.text).join(" ")
+    id = view.plan.rooms.find_where(listed => listed.name == name) else panic("no room is {name}")
+    expect not rooms.has(id)
+    rooms[id] = room
+  }
+
+  Card { group, view, rooms }
+}
+
+fn Card.box(self, room: RoomId) -> svg.Area { @rooms[room].only("rect").area() }
+
+// Returns the room whose box a point is in or on.
+fn Card.room_at(self, point: Point) -> RoomId {
+  [room] = @rooms.keys().filter(each => @box(each).touches(point)) else panic("not at one room")
+  room
+}
+
+fn Card.row_numbers(self) -> List<Element> {
+  @group.all(".heading").filter(text => text.matches(".centered"))
+}
+
+// The number beside each room is its fewest doors, and the numbers count up the page.
+fn Card.check_rows(self) {
+  numbers = @row_numbers().sorted_by(number => -number.place().y)
+  for row, number in numbers { expect number.text == "{row}" }
+  for room, depth in @view.depths {
+    expect @rooms.has(room) == (depth is not none)
+    doors = depth else continue
+    box = @box(room)
+    beside = numbers.filter(number => box.top < number.place().y < box.bottom)
+    expect beside.map(number => number.text) == ["{doors}"]
+    expect beside[0].place().x < box.left
+  }
+}
+
+fn Card.check_boxes(self) {
+  for room, drawn in @rooms {
+    box = @box(room)
+    expect @group.only(".card").area().holds(box)
+    expect @rooms.all((other, _) => other == room or not box.overlaps(@box(other)))
+    expect drawn.all("text").all(line => box.touches(line.place()))
+  }
+}
+
+// The lines join just the rooms that the viewer's doors do, and only a staff door is dashed.
+fn Card.check_doors(self) {
+  var drawn = List<(Int, Int, Bool)>()
+  for line in @group.all(".door") + @group.all(".staff-door") {
+    [curve] = line.curves() else panic("a door is one curve")
+    (one, other) = (@room_at(curve[0]), @room_at(curve[3]))
+    drawn.push((min(one, other), max(one, other), line.is_dashed()))
+
+    // A curve never leaves the area that holds its ends and its handles.
+    expect @rooms.all((room, _) => not @box(room).overlaps(svg.around(curve)))
+  }
+
+  expect drawn.sorted()
+    == @view.doors
+      .map(door => (min(door.one, door.other), max(door.one, door.other), door.is_staff_only))
+      .sorted()
+}
