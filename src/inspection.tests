@@ -5,7 +5,7 @@ import ./model { View }
 import ./plan { Plan, RoomId }
 import ./svg { Element, Point }
 
-pub fn check_picture(source: Str, plan: Plan, start: RoomId) {
+pub fn check_picture(source: Str, plan: Plan, start: RoomId, depth_limit: Size) {
   picture = svg.read(source)
   expect picture.only(".title").text == plan.title
   expect picture.all("text")
@@ -19,10 +19,12 @@ pub fn check_picture(source: Str, plan: Plan, start: RoomId) {
   expect picture.area().holds(left) and picture.area().holds(right)
 
   for at, viewer in [Viewer.resident, :staff] {
-    card = Card(groups[at], View(plan, viewer, start))
+    card = Card(groups[at], View(plan, viewer, start, depth_limit))
     card.check_rows()
     card.check_boxes()
     card.check_doors()
+    card.check_flags()
+    card.check_dotted_line()
   }
 }
 
@@ -92,4 +94,67 @@ fn Card.check_doors(self) {
     == @view.doors
       .map(door => (min(door.one, door.other), max(door.one, door.other), door.is_staff_only))
       .sorted()
+}
+
+// Describes a badge as README.md does.
+fn look_of_badge(badge: Element) -> Text {
+  path = badge.only("path").attributes["d"]
+  symbol = if path.has('V') {
+    "!"
+  } else if path.has('H') {
+    "bar"
+  } else if path.count("M") == 1 {
+    "arrow"
+  } else {
+    "cross"
+  }
+
+  "{svg.color_name(badge.only("circle").color("fill"))} {symbol}"
+}
+
+// The group that has the rooms, and the marks on and between them.
+fn Card.drawing(self) -> Element {
+  @group.children.first_where(child => not child.all(".room").is_empty()) else panic("no rooms")
+}
+
+// Each flag is on just the rooms that it's about, and none hides another.
+fn Card.check_flags(self) {
+  var drawn = List<(RoomId, Text)>(), covered = List<svg.Area>()
+  for badge in @drawing().all(".badge") {
+    Point { x, y } = badge.only("circle").place()
+    radius = badge.only("circle").number("r")
+    area = svg.Area { left: x - radius, right: x + radius, top: y - radius, bottom: y + radius }
+    expect not covered.any(other => other.overlaps(area))
+    covered.push(area)
+    for room, _ in @rooms {
+      if @box(room).overlaps(area) { drawn.push((room, look_of_badge(badge))) }
+    }
+  }
+
+  var expected = List<(RoomId, Text)>()
+  for room in @view.passages() { expected.push((room, "red !")) }
+  for room in @view.behind_private() { expected.push((room, "orange bar")) }
+  for room in @view.buried() { expected.push((room, "violet arrow")) }
+  expect drawn.sorted() == expected.sorted() and covered.size == expected.size
+
+  halos = @group.all(".halo")
+  expect halos.map(halo => halo.area()) == @view.passages().map(room => @box(room))
+  expect halos.all(halo => svg.color_name(halo.color("stroke")) == "red")
+}
+
+// The rooms above the dotted line are just those past the limit.
+fn Card.check_dotted_line(self) {
+  lines = @group.all(".depth-limit")
+  expect lines.size == if @row_numbers().size > @view.depth_limit + 1 { 1 } else { 0 }
+  line = lines.first() else return
+  expect line.is_dashed()
+
+  numbers = line.attributes["d"].split_in(ascii_set("M H")).filter_map(word => word.to_int())
+  [from, down, to] = numbers else panic("the line isn't level")
+  for room, _ in @rooms {
+    (box, y) = (@box(room), line.origin.y + down)
+    expect line.origin.x + from < box.left and box.right < line.origin.x + to
+    is_too_deep = @view.depths[room] is some(depth) and depth > @view.depth_limit
+    expect if is_too_deep { box.bottom < y } else { y < box.top }
+  }
 }

@@ -118,10 +118,10 @@ test "a bad plan exits with 1, and a bad request with 2" with scenarios {
 }
 
 // Runs the command on a plan, and checks all that it draws against the model.
-fn inspect(plan: Plan, start: RoomId) {
+fn inspect(plan: Plan, start: RoomId, depth_limit: Size) {
   input = model.written(plan).join("\n")
-  request = "- --from '{plan.rooms[start].name}'"
-  inspection.check_picture(run_command(request, input).stdout, plan, start)
+  request = "- --from '{plan.rooms[start].name}' --buried-after {depth_limit}"
+  inspection.check_picture(run_command(request, input).stdout, plan, start, depth_limit)
 }
 
 type Words = Int where 0 <= it <= 3
@@ -130,13 +130,14 @@ test "the picture of a generated plan shows what the model does" (
   sketch: Sketch,
   words: [Words; model.room_count],
   start: Spot,
+  depth_limit: Spot,
 ) with scenarios {
   var plan = sketch.plan()
   for room, count in words { plan.rooms[room].name += " wing".repeat(count) }
-  with_tool(() => inspect(plan, start))
+  with_tool(() => inspect(plan, start, depth_limit))
 }
 
 test "so does the sample's, from its entrance and from an apartment" with scenarios {
   plan = plan_file.read(maple_court)
-  with_tool(() => inspect(plan, starting_room(plan, each("Entrance", "Guest suite"))))
+  with_tool(() => inspect(plan, starting_room(plan, each("Entrance", "Guest suite")), 4))
 }

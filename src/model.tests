@@ -74,10 +74,44 @@ pub fn fewest_doors(doors: [Door], start: Int, rooms: Size = room_count) -> List
 }
 
 // What one viewer's panel should show. `doors` are those in reach that the viewer may use.
-pub data View { plan: Plan, start: Size, depths: List<Size?>, doors: List<Door> }
+pub data View { plan: Plan, start: Size, depth_limit: Size, depths: List<Size?>, doors: List<Door> }
 
-pub fn View.new(plan: Plan, viewer: Viewer, start: Size) -> View {
+pub fn View.new(plan: Plan, viewer: Viewer, start: Size, depth_limit: Size) -> View {
   permitted = permitted_doors(plan, viewer)
   depths = fewest_doors(permitted, start, plan.rooms.size)
-  View { plan, start, depths, doors: permitted.filter(door => depths[door.other] is not none) }
+  doors = permitted.filter(door => depths[door.other] is not none)
+  View { plan, start, depth_limit, depths, doors }
+}
+
+pub fn View.rooms_where(self, is_wanted: fn(Size, Privacy) -> Bool) -> List<Size> {
+  List
+    .filled_by(@plan.rooms.size, room => Size(room))
+    .filter(room => is_wanted(room, @plan.rooms[room].privacy))
+}
+
+// The shared rooms that are out of reach once the removed rooms' doors are walled up.
+pub fn View.lost_without(self, removed: [Size]) -> List<Size> {
+  doors = @doors.filter(door => not removed.has(door.one) and not removed.has(door.other))
+  after = fewest_doors(doors, @start, @plan.rooms.size)
+  @rooms_where(
+    (room, privacy) => privacy is :public | :common
+      and @depths[room] is not none
+      and after[room] is none
+  )
+}
+
+fn View.other_private_rooms(self) -> List<Size> {
+  @rooms_where((room, privacy) => privacy == :private and room != @start)
+}
+
+pub fn View.passages(self) -> List<Size> {
+  @other_private_rooms().filter(room => not @lost_without([room]).is_empty())
+}
+
+pub fn View.behind_private(self) -> List<Size> { @lost_without(@other_private_rooms()) }
+
+pub fn View.buried(self) -> List<Size> {
+  @rooms_where(
+    (room, privacy) => privacy == :common and @depths[room] is some(depth) and depth > @depth_limit
+  )
 }

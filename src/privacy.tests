@@ -1,44 +1,14 @@
-import ./model { Sketch, Spot }
+import ./model { Sketch, Spot, View }
 import ./plan_file
 
 fn for_residents(text: Str) -> Access { Access(plan_file.read(text), :resident) }
 
-// The shared rooms that are out of reach once the removed rooms' doors are walled up.
-fn lost_without(
-  plan: Plan,
-  viewer: Viewer,
-  start: Int,
-  is_removed: fn(Int) -> Bool,
-) -> List<RoomId> {
-  doors = model.permitted_doors(plan, viewer)
-  before = model.fewest_doors(doors, start)
-  after = model.fewest_doors(
-    doors.filter(door => not is_removed(door.one) and not is_removed(door.other)),
-    start,
-  )
-  var lost = List<RoomId>()
-  for id, room in plan.rooms {
-    if room.privacy is :public | :common and before[id] is not none and after[id] is none {
-      lost.push(id)
-    }
-  }
-
-  lost
-}
-
 test "flags match a model that removes rooms" (sketch: Sketch, viewer: Viewer, start: Spot) {
-  plan = sketch.plan()
-  var expected = List<Passage>(), private_rooms = List<Int>()
-  for id, room in plan.rooms {
-    if room.privacy != :private or id == start { continue }
-    private_rooms.push(id)
-    cuts_off = lost_without(plan, viewer, start, removed => removed == id)
-    if cuts_off.size > 0 { expected.push(Passage { room: id, cuts_off }) }
-  }
-
-  expect passages(Access(plan, viewer), start) == expected
-  expect behind_private_rooms(Access(plan, viewer), start)
-    == lost_without(plan, viewer, start, removed => private_rooms.has(removed))
+  access = Access(sketch.plan(), viewer)
+  view = View(sketch.plan(), viewer, start, 4)
+  expect passages(access, start)
+    == view.passages().map(room => Passage { room, cuts_off: view.lost_without([room]) })
+  expect behind_private_rooms(access, start) == view.behind_private()
 }
 
 const rooms =

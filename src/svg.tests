@@ -117,6 +117,30 @@ pub fn Element.color(self, property: Str) -> colors.Color {
   colors.parse(@style[property]) else panic("the {property} isn't a color")
 }
 
+// Returns what someone would call a color, by its hue.
+pub fn color_name(color: colors.Color) -> Str {
+  (red, green, blue) = (Int(color.red()), Int(color.green()), Int(color.blue()))
+  strongest = max(red, max(green, blue))
+  span = strongest - min(red, min(green, blue))
+  if span < 40 { return "gray" }
+  hue = if strongest == red {
+    60 * (green - blue) / span
+  } else if strongest == green {
+    120 + 60 * (blue - red) / span
+  } else {
+    240 + 60 * (red - green) / span
+  }
+
+  match hue.floor_mod(360) {
+    0..=14 | 345..=359 => "red"
+    15..=34 => "orange"
+    35..=55 => "amber"
+    90..=160 => "green"
+    255..=295 => "violet"
+    else => "another color"
+  }
+}
+
 fn points_in(text: Str) -> List<Point> {
   numbers = text.split_in(ascii_set("MCZ )"))
     .filter(word => not word.is_empty())
