@@ -25,6 +25,8 @@ pub fn check_picture(source: Str, plan: Plan, start: RoomId, depth_limit: Size) 
     card.check_doors()
     card.check_flags()
     card.check_dotted_line()
+    card.check_shades()
+    card.check_rings(View(plan, :resident, start, depth_limit))
   }
 }
 
@@ -156,5 +158,70 @@ fn Card.check_dotted_line(self) {
     expect line.origin.x + from < box.left and box.right < line.origin.x + to
     is_too_deep = @view.depths[room] is some(depth) and depth > @view.depth_limit
     expect if is_too_deep { box.bottom < y } else { y < box.top }
+  }
+}
+
+fn Card.lightness(self, room: RoomId) -> F64 {
+  svg.lightness(@rooms[room].only("rect").color("fill"))
+}
+
+// The span from the worst connected room to the best is cut into fifths, each darker than the last.
+fn Card.check_shades(self) {
+  totals = @view.totals()
+  sorted = totals.values().sorted()
+  (best, worst) = (sorted[0], sorted[sorted.size - 1])
+  fifths = Map.of(
+    totals.entry_list(),
+    entry => (
+      entry.key,
+      [1, 2, 3, 4].count(cut => best < worst and 5 * (worst - entry.value) >= cut * (worst - best)),
+    ),
+  )
+  for room, fifth in fifths {
+    expect (@lightness(room) > 0.99) == (fifth == 0)
+    for other, other_fifth in fifths {
+      expect (@lightness(room) < @lightness(other)) == (fifth > other_fifth)
+    }
+
+    for line in @rooms[room].all("text") {
+      expect (svg.lightness(line.color("fill")) - @lightness(room)).abs() > 0.4
+    }
+  }
+}
+
+// Returns the rooms that a ring passes through, in order.
+fn Card.rooms_on(self, ring: Element) -> List<RoomId> {
+  ring.curves().map(curve => @room_at(curve[0]))
+}
+
+// Each ring follows the lines of doors all the way around, and is green just if residents can take
+// it. Between them, the rings have every door that's on a circular walk.
+fn Card.check_rings(self, residents: View) {
+  lines = (@group.all(".door") + @group.all(".staff-door")).map(line => line.curves()[0])
+  rings = @group.all(".loop")
+  expect rings.size == @view.doors.size - @rooms.size + 1
+
+  var walked = Set<(RoomId, RoomId)>(), door_sets = Set<List<(RoomId, RoomId)>>()
+  for ring in rings {
+    rooms = @rooms_on(ring)
+    expect rooms.size >= 3 and Set.of(rooms).size == rooms.size and @view.can_circle(rooms)
+    var doors = List<(RoomId, RoomId)>()
+    for at, curve in ring.curves() {
+      next = rooms[(at + 1) % rooms.size]
+      expect @room_at(curve[3]) == next and (lines.has(curve) or lines.has(curve.reversed()))
+      doors.push((min(rooms[at], next), max(rooms[at], next)))
+    }
+
+    walked.extend(doors)
+    expect door_sets.add(doors.sorted())
+    expect ring.attributes["d"].ends_with("Z")
+    color = if residents.can_circle(rooms) { "green" } else { "amber" }
+    expect svg.color_name(ring.color("stroke")) == color
+      and svg.color_name(ring.color("fill")) == color
+  }
+
+  for door in @view.doors {
+    expect walked.has((min(door.one, door.other), max(door.one, door.other)))
+      == @view.is_on_circular_walk(door)
   }
 }

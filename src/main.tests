@@ -141,3 +141,14 @@ test "so does the sample's, from its entrance and from an apartment" with scenar
   plan = plan_file.read(maple_court)
   with_tool(() => inspect(plan, starting_room(plan, each("Entrance", "Guest suite")), 4))
 }
+
+test "so does one with a ring of ordinary doors behind a staff door" with scenarios {
+  plan = plan_file.read("""
+    public: Hall
+    service: Kitchen, Pantry, Store
+    staff door: Hall - Kitchen
+    door: Kitchen - Pantry, Store
+    door: Pantry - Store
+    """)
+  with_tool(() => inspect(plan, each(0..4), 1))
+}

@@ -115,3 +115,27 @@ pub fn View.buried(self) -> List<Size> {
     (room, privacy) => privacy == :common and @depths[room] is some(depth) and depth > @depth_limit
   )
 }
+
+// The doors from each room in reach to all the others, added up.
+pub fn View.totals(self) -> Map<Size, Int> {
+  Map.of(
+    @rooms_where((room, _) => @depths[room] is not none),
+    room => (room, fewest_doors(@doors, room, @plan.rooms.size).filter_map(count => count).sum()),
+  )
+}
+
+// Whether the viewer can get to these rooms, and walk around them in this order.
+pub fn View.can_circle(self, rooms: [Size]) -> Bool {
+  var previous = rooms[rooms.size - 1]
+  for room in rooms {
+    if not @doors.any(door => joins(door, previous, room)) { return false }
+    previous = room
+  }
+
+  true
+}
+
+pub fn View.is_on_circular_walk(self, door: Door) -> Bool {
+  others = @doors.filter(other => other != door)
+  fewest_doors(others, door.one, @plan.rooms.size)[door.other] is not none
+}

@@ -141,6 +141,9 @@ pub fn color_name(color: colors.Color) -> Str {
   }
 }
 
+// Runs from 0 for black to 1 for white.
+pub fn lightness(color: colors.Color) -> F64 { color.to_oklab().0 }
+
 fn points_in(text: Str) -> List<Point> {
   numbers = text.split_in(ascii_set("MCZ )"))
     .filter(word => not word.is_empty())
