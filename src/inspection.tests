@@ -5,19 +5,22 @@ import ./model { View }
 import ./plan { Plan, RoomId }
 import ./svg { Element, Point }
 
-pub fn check_picture(source: Str, plan: Plan, start: RoomId, depth_limit: Size) {
+// `report` is what the same request prints with --text, which has to say the same.
+pub fn check_picture(source: Str, report: Str, plan: Plan, start: RoomId, depth_limit: Size) {
   picture = svg.read(source)
   expect picture.only(".title").text == plan.title
   expect picture.all("text")
     .any(each => each.text == "Rooms ranked by the fewest doors from {plan.rooms[start].name}")
 
   groups = picture.children.filter(child => not child.all(".card").is_empty())
-  expect groups.map(group => group.all(".heading")[0].text) == ["Residents", "Staff"]
+  headings = groups.map(group => group.all(".heading")[0].text)
+  expect headings == ["Residents", "Staff"]
   (left, right) = (groups[0].only(".card").area(), groups[1].only(".card").area())
   expect left.right < right.left and left.top == right.top
   expect picture.attributes["viewBox"] == "0 0 {picture.area().right} {picture.area().bottom}"
   expect picture.area().holds(left) and picture.area().holds(right)
 
+  var words: List<Text> = [plan.title]
   for at, viewer in [Viewer.resident, :staff] {
     card = Card(groups[at], View(plan, viewer, start, depth_limit))
     card.check_rows()
@@ -27,7 +30,12 @@ pub fn check_picture(source: Str, plan: Plan, start: RoomId, depth_limit: Size) 
     card.check_dotted_line()
     card.check_shades()
     card.check_rings(View(plan, :resident, start, depth_limit))
+    card.check_findings()
+    words += ["", "{headings[at]}, from {plan.rooms[start].name}"]
+    words += card.view.rows_in_words() + card.findings().map(finding => "  {finding.words}")
   }
+
+  expect report == words.join("\n") + "\n"
 }
 
 // One panel, beside what it should show. `rooms` has each room's box and name.
@@ -98,9 +106,10 @@ fn Card.check_doors(self) {
       .sorted()
 }
 
-// Describes a badge as README.md does.
-fn look_of_badge(badge: Element) -> Text {
-  path = badge.only("path").attributes["d"]
+// Describes a badge or a small ring as README.md does.
+fn look_of(mark: Element) -> Text {
+  if mark.tag == "circle" { return "{svg.color_name(mark.color("stroke"))} ring" }
+  path = mark.only("path").attributes["d"]
   symbol = if path.has('V') {
     "!"
   } else if path.has('H') {
@@ -111,7 +120,7 @@ fn look_of_badge(badge: Element) -> Text {
     "cross"
   }
 
-  "{svg.color_name(badge.only("circle").color("fill"))} {symbol}"
+  "{svg.color_name(mark.only("circle").color("fill"))} {symbol}"
 }
 
 // The group that has the rooms, and the marks on and between them.
@@ -129,7 +138,7 @@ fn Card.check_flags(self) {
     expect not covered.any(other => other.overlaps(area))
     covered.push(area)
     for room, _ in @rooms {
-      if @box(room).overlaps(area) { drawn.push((room, look_of_badge(badge))) }
+      if @box(room).overlaps(area) { drawn.push((room, look_of(badge))) }
     }
   }
 
@@ -223,5 +232,59 @@ fn Card.check_rings(self, residents: View) {
   for door in @view.doors {
     expect walked.has((min(door.one, door.other), max(door.one, door.other)))
       == @view.is_on_circular_walk(door)
+  }
+}
+
+// `mark` describes what's drawn beside the words, if anything is.
+data Finding { mark: Text, words: Text }
+
+fn Card.findings(self) -> List<Finding> {
+  var found = List<Finding>()
+  for child in @group.children {
+    if child.matches(".label") {
+      marks = @group.children.filter(
+        mark => (mark.matches(".badge") or mark.matches(".small-loop"))
+          and (mark.place().y - child.place().y).abs() < 8
+      )
+      found.push(Finding {
+        mark: marks.map(mark => look_of(mark)).join(", "),
+        words: "{child.text}:",
+      })
+    } else if child.matches(".finding") {
+      found[found.size - 1].words.add(" {child.text}")
+    }
+  }
+
+  found
+}
+
+table mark_beside(label: Str) -> Str {
+  "Passage"              => "red !"
+  "Behind private space" => "orange bar"
+  "Buried"               => "violet arrow"
+  "Out of reach"         => "gray cross"
+  "Loop"                 => "green ring"
+  "Staff loop"           => "amber ring"
+  else                   => ""
+}
+
+// The words say what the model does, name each ring, and stand clear of the rooms and each other.
+fn Card.check_findings(self) {
+  (found, expected) = (@findings(), @view.findings())
+  expect found.first_items(expected.size).map(finding => finding.words) == expected
+  for finding in found { expect finding.mark == mark_beside(finding.words.cut(':').0) }
+
+  walks = @group.all(".loop").map(ring => {
+    label = if svg.color_name(ring.color("stroke")) == "green" { "Loop" } else { "Staff loop" }
+    rooms = @rooms_on(ring)
+    "{label}: {@view.names(rooms + [rooms[0]], " - ")}"
+  })
+
+  expect found[expected.size..].map(finding => finding.words).sorted() == walks.sorted()
+
+  var above = @box(@view.start).bottom
+  for line in @group.all(".finding") {
+    expect above + 12 <= line.place().y < @group.only(".card").area().bottom
+    above = line.place().y
   }
 }

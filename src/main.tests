@@ -117,11 +117,13 @@ test "a bad plan exits with 1, and a bad request with 2" with scenarios {
   })
 }
 
-// Runs the command on a plan, and checks all that it draws against the model.
+// Runs the command on a plan, and checks all that it draws and says against the model.
 fn inspect(plan: Plan, start: RoomId, depth_limit: Size) {
   input = model.written(plan).join("\n")
   request = "- --from '{plan.rooms[start].name}' --buried-after {depth_limit}"
-  inspection.check_picture(run_command(request, input).stdout, plan, start, depth_limit)
+  (drawn, told) = (run_command(request, input), run_command("{request} --text", input))
+  expect drawn.exit_code == 0 and told.exit_code == 0
+  inspection.check_picture(drawn.stdout, told.stdout, plan, start, depth_limit)
 }
 
 type Words = Int where 0 <= it <= 3

@@ -139,3 +139,50 @@ pub fn View.is_on_circular_walk(self, door: Door) -> Bool {
   others = @doors.filter(other => other != door)
   fewest_doors(others, door.one, @plan.rooms.size)[door.other] is not none
 }
+
+pub fn View.names(self, rooms: [Size], separator: Str = ", ") -> Text {
+  rooms.map(room => @plan.rooms[room].name).join(separator)
+}
+
+// The rows as --text lists them.
+pub fn View.rows_in_words(self) -> List<Text> {
+  var rows = List<Text>()
+  for depth in reverse 0..@plan.rooms.size {
+    row = @rooms_where((room, _) => @depths[room] == depth)
+    if not row.is_empty() { rows.push("{"{depth}".pad_start(4)}  {@names(row)}") }
+  }
+
+  rows
+}
+
+// The findings in words, apart from the loops, which can be chosen in more than one way.
+pub fn View.findings(self) -> List<Text> {
+  var found = List<Text>()
+  for room in @passages() {
+    found.push("Passage: {@names([room])} is the only way to {@names(@lost_without([room]))}")
+  }
+
+  found += @listing("Behind private space", @behind_private())
+  for room in @buried() {
+    depth = @depths[room] else panic("a buried room is in reach")
+    found.push("Buried: {@names([room])} is {depth} door{if depth == 1 { "" } else { "s" }} deep")
+  }
+
+  unreached = @rooms_where((room, _) => @depths[room] is none)
+  closed = @rooms_where((room, privacy) => unreached.has(room) and privacy == :service)
+  found += @listing("Out of reach", unreached.filter(room => not closed.has(room)))
+  found += @listing("No way in (service)", closed)
+
+  totals = @totals()
+  best = totals.keys().filter(room => totals.all((_, total) => totals[room] <= total))
+  if best.size < totals.size {
+    mean = (F64(totals[best[0]]) / F64(totals.size - 1)).to_fixed(1)
+    found.push("Best connected: {@names(best)} ({mean} doors from the rest, on average)")
+  }
+
+  found
+}
+
+fn View.listing(self, label: Str, rooms: [Size]) -> List<Text> {
+  if rooms.is_empty() { [] } else { ["{label}: {@names(rooms)}"] }
+}
