@@ -2,7 +2,7 @@
 // marks are and how they look, and calls none of the code that draws them.
 import ./access { Viewer }
 import ./model { View }
-import ./plan { Plan, RoomId }
+import ./plan { Plan, Privacy, RoomId }
 import ./svg { Element, Point }
 
 // `report` is what the same request prints with --text, which has to say the same.
@@ -20,11 +20,14 @@ pub fn check_picture(source: Str, report: Str, plan: Plan, start: RoomId, depth_
   expect picture.attributes["viewBox"] == "0 0 {picture.area().right} {picture.area().bottom}"
   expect picture.area().holds(left) and picture.area().holds(right)
 
+  key = key_of(picture)
+  check_key(key, depth_limit)
+
   var words: List<Text> = [plan.title]
   for at, viewer in [Viewer.resident, :staff] {
     card = Card(groups[at], View(plan, viewer, start, depth_limit))
     card.check_rows()
-    card.check_boxes()
+    card.check_boxes(key)
     card.check_doors()
     card.check_flags()
     card.check_dotted_line()
@@ -79,8 +82,10 @@ fn Card.check_rows(self) {
   }
 }
 
-fn Card.check_boxes(self) {
+// Each box is in the clear, and has the outline that the key gives its privacy.
+fn Card.check_boxes(self, key: Map<Text, Element>) {
   for room, drawn in @rooms {
+    expect outline_of(drawn) == outline_of(key["{@view.plan.rooms[room].privacy.name} room"])
     box = @box(room)
     expect @group.only(".card").area().holds(box)
     expect @rooms.all((other, _) => other == room or not box.overlaps(@box(other)))
@@ -287,4 +292,48 @@ fn Card.check_findings(self) {
     expect above + 12 <= line.place().y < @group.only(".card").area().bottom
     above = line.place().y
   }
+}
+
+// Returns each sample in the key, by the caption that follows it.
+fn key_of(picture: Element) -> Map<Text, Element> {
+  var key = Map<Text, Element>()
+  for line in picture.children.filter(child => child.tag == "g" and child.all(".card").is_empty()) {
+    for entry in line.children.chunks(2) {
+      place = entry[1].place()
+      expect picture.area().touches(place)
+      expect picture.all(".card").all(card => card.area().bottom < place.y - 12)
+      key[entry[1].text] = entry[0]
+    }
+  }
+
+  key
+}
+
+fn outline_of(room: Element) -> Text {
+  box = room.only("rect")
+  corners = match box.number("rx") {
+    0 => "square"
+    1..=10 => "soft"
+    else => "round"
+  }
+
+  "{corners}, {box.style["stroke-width"]} wide, {if box.is_dashed() { "dashed" } else { "solid" }}"
+}
+
+// The key explains the marks as README.md does.
+fn check_key(key: Map<Text, Element>, depth_limit: Size) {
+  expect Set.of(Privacy.all.map(privacy => outline_of(key["{privacy.name} room"]))).size == 4
+  expect not key["door"].only("path").is_dashed() and key["staff door"].only("path").is_dashed()
+
+  ramp = key["darker: fewer doors to the panel's other rooms"].all("rect")
+    .sorted_by(box => box.place().x)
+  expect ramp.size == 5 and ramp.map(box => -svg.lightness(box.color("fill"))).is_sorted()
+
+  too_deep =
+    "common room more than {depth_limit} door{if depth_limit == 1 { "" } else { "s" }} deep"
+  expect look_of(key["circular walk for all"].children[0]) == "green ring"
+  expect look_of(key["one for staff only"].children[0]) == "amber ring"
+  expect look_of(key["private room that's the only way to a shared one"].children[0]) == "red !"
+  expect look_of(key["shared room reached only through private space"].children[0]) == "orange bar"
+  expect look_of(key[too_deep].children[0]) == "violet arrow"
 }
