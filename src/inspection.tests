@@ -1,6 +1,8 @@
 // Checks a finished picture as an architect would read it, against the model. It goes by where the
-// marks are and how they look, and calls none of the code that draws them.
+// marks are and how they look, and calls none of the code that draws them, except to estimate how
+// wide a text is.
 import ./access { Viewer }
+import ./lettering
 import ./model { View }
 import ./plan { Plan, Privacy, RoomId }
 import ./svg { Element, Point }
@@ -89,7 +91,10 @@ fn Card.check_boxes(self, key: Map<Text, Element>) {
     box = @box(room)
     expect @group.only(".card").area().holds(box)
     expect @rooms.all((other, _) => other == room or not box.overlaps(@box(other)))
-    expect drawn.all("text").all(line => box.touches(line.place()))
+    for line in drawn.all("text") {
+      (Point { x, y }, half) = (line.place(), lettering.width(line.text, 12) / 2)
+      expect box.holds(svg.Area { left: x - half, right: x + half, top: y - 10, bottom: y + 3 })
+    }
   }
 }
 
@@ -290,6 +295,7 @@ fn Card.check_findings(self) {
   var above = @box(@view.start).bottom
   for line in @group.all(".finding") {
     expect above + 12 <= line.place().y < @group.only(".card").area().bottom
+    expect line.place().x + lettering.width(line.text, 12) < @group.only(".card").area().right
     above = line.place().y
   }
 }

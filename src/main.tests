@@ -154,3 +154,9 @@ test "so does one with a ring of ordinary doors behind a staff door" with scenar
     """)
   with_tool(() => inspect(plan, each(0..4), 1))
 }
+
+test "so does one whose findings have a long name with no spaces" with scenarios {
+  name = "BUILDING_A_LEVEL_02_EAST_WING_MULTIPURPOSE_ROOM_0214"
+  plan = plan_file.read("public: Hall\ncommon: {name}\nstaff door: Hall - {name}")
+  with_tool(() => inspect(plan, 0, 0))
+}

@@ -4,7 +4,7 @@ import ./layout { Grid, Layout }
 import ./lettering
 import ./loops
 import ./plan { RoomId }
-import ./report
+import ./report { Finding }
 import ./shapes { Badge }
 import ./survey { Survey }
 
@@ -20,7 +20,9 @@ pub data Panel { width: Int, height: Int, contents: Html }
 // `row_count` may be more than this panel needs, so that it lines up with the one beside it.
 pub fn Panel.new(survey: Survey, grid: Grid, row_count: Size) -> Panel {
   placed = Layout(survey, grid)
-  width = max(least_width, gutter + placed.width + margin)
+  findings = report.findings(survey)
+  width =
+    max(least_width, max(gutter + placed.width, findings_indent + widest_word(findings)) + margin)
   bottom = heading_height + row_count * grid.row_pitch()
   start_y = bottom - grid.row_pitch() / 2
 
@@ -30,13 +32,25 @@ pub fn Panel.new(survey: Survey, grid: Grid, row_count: Size) -> Panel {
     shapes.moved((gutter + width - margin - placed.width) / 2, start_y, graph(survey, placed))
   )
   var panel = Panel { width, height: bottom + margin, contents }
-  panel.add_findings(survey)
+  panel.add_findings(findings)
   panel
 }
 
+// A word isn't broken, so the panel has to be wide enough for each.
+fn widest_word(findings: [Finding]) -> Int {
+  var widest = 0
+  for finding in findings {
+    for word in finding.text.words() {
+      widest = max(widest, lettering.width(word, layout.font_size))
+    }
+  }
+
+  widest
+}
+
 // Lists the findings at the foot of the panel, each beside the mark that it has in the drawing.
-fn Panel.add_findings(edit self, survey: Survey) {
-  for finding in report.findings(survey) {
+fn Panel.add_findings(edit self, findings: [Finding]) {
+  for finding in findings {
     (x, y) = (margin + 9, @height + 4)
     match finding.topic {
       :passage => @contents.add(shapes.badge(:passage, x, y))
