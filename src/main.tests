@@ -1,5 +1,7 @@
 // These tests run the real main on a simulated machine.
-import server/scenarios { CommandResult, read_file, run_command }
+import server/scenarios {
+  CommandResult, check_all_or_nothing, check_concurrent, read_file, run_command, write_file,
+}
 import ./inspection
 import ./model { Sketch, Spot }
 
@@ -105,6 +107,17 @@ test "--out saves what would be printed, but never over the plan" with scenarios
     expect read_file("elm.txt") == elm_house
     expect run_command("elm.txt -o nowhere/elm.svg").exit_code == 3
   })
+}
+
+test "--out replaces its file whole or not at all, whatever fails" with scenarios {
+  with_tool(() => {
+    write_file("elm.svg", "the last picture")
+    check_all_or_nothing("elm.txt -o elm.svg")
+  })
+}
+
+test "two runs that save to one file leave one of their pictures" with scenarios {
+  with_tool(() => check_concurrent("elm.txt -o elm.svg", "elm.txt --from Lounge -o elm.svg"))
 }
 
 test "a bad plan exits with 1, and a bad request with 2" with scenarios {
