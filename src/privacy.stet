@@ -34,31 +34,34 @@ fn cut_off(access: Access, avoid: Avoid, start: RoomId, is_reached: [Bool]) -> L
   lost
 }
 
-pub fn passages(access: Access, start: RoomId) -> List<Passage> {
-  require start < access.plan.rooms.size
-
+pub spec fn are_the_passages(plan: Plan, viewer: Viewer, start: Int, flagged: [Passage]) -> Bool {
   // A room is flagged only if it's private, and removing it cuts off a shared room.
-  claim every passage in result {
-    passage.room < access.plan.rooms.size
-      and access.plan.rooms[passage.room].privacy == :private
+  none_is_extra = every passage in flagged {
+    passage.room < plan.rooms.size
+      and plan.rooms[passage.room].privacy == :private
       and passage.room != start
       and passage.cuts_off.size > 0
       and every room: RoomId {
-        passage.cuts_off.has(room)
-          == is_cut_off(access.plan, access.viewer, :room(passage.room), start, room)
+        passage.cuts_off.has(room) == is_cut_off(plan, viewer, :room(passage.room), start, room)
       }
   }
 
-  // No such room is missed.
-  claim every id, room in access.plan.rooms {
+  none_is_missed = every id, room in plan.rooms {
     every lost: RoomId {
       if room.privacy == :private
           and id != start
-          and is_cut_off(access.plan, access.viewer, :room(id), start, lost) {
-        result.any(passage => passage.room == id)
+          and is_cut_off(plan, viewer, :room(id), start, lost) {
+        flagged.any(passage => passage.room == id)
       }
     }
   }
+
+  none_is_extra and none_is_missed
+}
+
+pub fn passages(access: Access, start: RoomId) -> List<Passage> {
+  require start < access.plan.rooms.size
+  claim are_the_passages(access.plan, access.viewer, start, result)
 
   is_reached = access.reached(:nothing, start)
   var found = List<Passage>()

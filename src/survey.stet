@@ -2,36 +2,39 @@
 import ./access { Access, Viewer, can_walk }
 import ./connection { Connection }
 import ./plan { Door, Plan, RoomId }
-import ./privacy { Passage, is_cut_off }
+import ./privacy { Passage, are_the_passages, is_cut_off }
 
-pub data Survey {
-  access: Access,
-  start: RoomId,
-  depth_limit: Size,  // A common room that's deeper than this is buried.
-  depths: List<Size?>,
-  passages: List<Passage>,
-  behind_private: List<RoomId>,
-  connection: Connection,
+// Only this module can make or change a survey, so its claims hold wherever one is drawn.
+pub type Survey {
+  pub readonly access: Access,
+  pub readonly start: RoomId,
+  pub readonly depth_limit: Size,  // A common room that's deeper than this is buried.
+  pub readonly depths: List<Size?>,
+  pub readonly passages: List<Passage>,
+  pub readonly behind_private: List<RoomId>,
+  pub readonly connection: Connection,
 }
-
-pub fn Survey.new(plan: Plan, viewer: Viewer, start: RoomId, depth_limit: Size) -> Survey {
-  require start < plan.rooms.size
-  claim result.access.plan == plan and result.access.viewer == viewer and result.start == start
-  claim result.depth_limit == depth_limit and result.depths.size == plan.rooms.size
+  claim @start < @access.plan.rooms.size and @depths.size == @access.plan.rooms.size
 
   // A room's depth is the fewest permitted doors from the start, and it has none if there's no way.
-  claim every room, depth in result.depths {
+  claim every room, depth in @depths {
     every doors: Int {
-      can_walk(plan, viewer, :nothing, start, room, doors)
+      can_walk(@access.plan, @access.viewer, :nothing, @start, room, doors)
         == (depth is some(fewest) and fewest <= doors)
     }
   }
 
-  // The flags are for this viewer and this start, and none is dropped on the way to the panel.
-  claim result.passages == privacy.passages(result.access, start)
+  // The flags are for this viewer and this start.
+  claim are_the_passages(@access.plan, @access.viewer, @start, @passages)
   claim every room: RoomId {
-    result.behind_private.has(room) == is_cut_off(plan, viewer, :private_rooms, start, room)
+    @behind_private.has(room)
+      == is_cut_off(@access.plan, @access.viewer, :private_rooms, @start, room)
   }
+
+pub fn Survey.new(plan: Plan, viewer: Viewer, start: RoomId, depth_limit: Size) -> Survey {
+  require start < plan.rooms.size
+  claim result.access.plan == plan and result.access.viewer == viewer and result.start == start
+  claim result.depth_limit == depth_limit
 
   access = Access(plan, viewer)
   depths = access.depths(:nothing, start)
@@ -74,7 +77,6 @@ pub fn Survey.doors(self) -> List<Door> {
 }
 
 pub fn Survey.buried(self) -> List<RoomId> {
-  require @depths.size == @access.plan.rooms.size
   claim every room: RoomId {
     result.has(room)
       == (room < @depths.size
