@@ -1,14 +1,37 @@
 // Finds circular walks.
-import ./access { Access }
-import ./plan { RoomId }
+import ./access { Access, Viewer, can_reach, can_walk, has_door }
+import ./plan { Plan, RoomId }
 import ./survey { Survey }
+
+part proofs/loops
 
 // The rooms of a circular walk, in order. A door leads from the last back to the first. A loop is
 // for staff only if it has a staff door, or if residents can't get to it from the start.
 pub data Loop { rooms: List<RoomId>, is_staff_only: Bool } where rooms.size >= 3
 
+// Whether the viewer has a door from each room to the next.
+pub spec fn is_walk(plan: Plan, viewer: Viewer, rooms: [RoomId]) -> Bool {
+  every at in 1..rooms.size { has_door(plan, viewer, rooms[at - 1], rooms[at]) }
+}
+
+// Whether the viewer can get to the rooms from the start, and walk all the way around them.
+pub spec fn can_circle(plan: Plan, viewer: Viewer, start: Int, rooms: [RoomId]) -> Bool {
+  rooms.size > 0
+    and is_walk(plan, viewer, rooms)
+    and has_door(plan, viewer, rooms[rooms.size - 1], rooms[0])
+    and can_reach(plan, viewer, :nothing, start, rooms[0])
+}
+
 // Returns the panel's loops. Each has a door that no earlier one has.
 pub fn find(survey: Survey) -> List<Loop> {
+  claim every found in result {
+    can_circle(survey.access.plan, survey.access.viewer, survey.start, found.rooms)
+  }
+
+  claim every found in result {
+    found.is_staff_only == not can_circle(survey.access.plan, :resident, survey.start, found.rooms)
+  }
+
   residents = Access(survey.access.plan, :resident)
   is_reached = residents.reached(:nothing, survey.start)
   circular_walks(survey).map(rooms => Loop {
@@ -22,11 +45,29 @@ pub fn find(survey: Survey) -> List<Loop> {
 // from which all the others can be put together. It rebuilds the plan a room at a time, from the
 // start upward. A room's first door attaches it, and each further door closes one new loop.
 fn circular_walks(survey: Survey) -> List<List<RoomId>> {
+  claim every walk in result {
+    can_circle(survey.access.plan, survey.access.viewer, survey.start, walk)
+  }
+
   var built = Map<RoomId, List<RoomId>>(), walks = List<List<RoomId>>()
   for room in survey.rows().join([]) {
+    invariant has_only_doors(survey.access, built)
+    invariant every walk in walks {
+      can_circle(survey.access.plan, survey.access.viewer, survey.start, walk)
+    }
+
     var waiting = survey.access.neighbors[room].filter(other => built.has(other))
     built[room] = []
     while not waiting.is_empty() {
+      invariant has_only_doors(survey.access, built)
+      invariant every walk in walks {
+        can_circle(survey.access.plan, survey.access.viewer, survey.start, walk)
+      }
+
+      invariant every other in waiting {
+        has_door(survey.access.plan, survey.access.viewer, room, other)
+      }
+
       var other = waiting[0]
       if not built[room].is_empty() {
         way = shortest_way(built, room, Set.of(waiting))
@@ -49,10 +90,21 @@ fn shortest_way(
   room: RoomId,
   goals: Set<RoomId>,
 ) -> List<RoomId> {
+  claim result.size > 0 and goals.has(result[0]) and result[result.size - 1] == room
+  claim every at in 1..result.size {
+    built.has(result[at]) and built[result[at]].has(result[at - 1])
+  }
+
   var came_from = Map.of_pairs([(room, room)]), queue = Deque<RoomId>()
   queue.push_back(room)
   while queue.pop_front() is some(here) {
+    invariant leads_back(came_from, built, room)
+    invariant every queued in queue.items() { came_from.has(queued) }
+
     for next in built[here] {
+      invariant leads_back(came_from, built, room) and came_from.has(here)
+      invariant every queued in queue.items() { came_from.has(queued) }
+
       if came_from.has(next) { continue }
       came_from[next] = here
       if goals.has(next) { return trace_back(came_from, next) }
@@ -64,8 +116,19 @@ fn shortest_way(
 }
 
 fn trace_back(came_from: Map<RoomId, RoomId>, end: RoomId) -> List<RoomId> {
+  claim result.size > 0 and result[0] == end
+  claim came_from.get(result[result.size - 1]) == result[result.size - 1]
+  claim every at in 1..result.size {
+    came_from.get(result[at - 1]) == result[at] and result[at - 1] != result[at]
+  }
+
   var way: List<RoomId> = [end], here = end
   while came_from[here] != here {
+    invariant way.size > 0 and way[0] == end and way[way.size - 1] == here
+    invariant every at in 1..way.size {
+      came_from.get(way[at - 1]) == way[at] and way[at - 1] != way[at]
+    }
+
     here = came_from[here]
     way.push(here)
   }
@@ -80,6 +143,18 @@ pub fn doors_along(rooms: [RoomId]) -> List<(RoomId, RoomId)> {
 
 // Begins a loop where someone who comes from the start would join it.
 fn from_lowest_room(survey: Survey, rooms: [RoomId]) -> List<RoomId> {
+  proved require rooms.size > 0, is_walk(survey.access.plan, survey.access.viewer, rooms)
+  proved require has_door(survey.access.plan, survey.access.viewer, rooms[rooms.size - 1], rooms[0])
+  claim can_circle(survey.access.plan, survey.access.viewer, survey.start, result)
+
   lowest = rooms.find_min_by(room => survey.depth(room)) else panic("a loop has rooms")
+  prove can_walk(
+    survey.access.plan,
+    survey.access.viewer,
+    :nothing,
+    survey.start,
+    rooms[lowest],
+    survey.depth(rooms[lowest]),
+  )
   rooms[lowest..] + rooms[..lowest]
 }
