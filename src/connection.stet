@@ -1,5 +1,5 @@
 // How well connected each room is: the fewer doors from it to all the others, the better.
-import ./access { Access }
+import ./access { Access, can_reach }
 import ./plan { RoomId }
 
 pub const darkest = 4
@@ -8,8 +8,19 @@ pub type Shade = Int where 0 <= it <= darkest
 
 // `totals` has the doors from each room in reach to all the others, added up.
 pub type Connection { totals: Map<RoomId, Int>, best: Int, worst: Int }
+  claim every _, total in @totals { @best <= total <= @worst }
+  claim @totals.values().has(@best) and @totals.values().has(@worst)
 
 pub fn Connection.new(access: Access, start: RoomId) -> Connection {
+  claim every room in 0..access.plan.rooms.size {
+    result.totals.has(room) == can_reach(access.plan, access.viewer, :nothing, start, room)
+  }
+
+  claim every room, total in result.totals {
+    room < access.plan.rooms.size
+      and total == access.depths(:nothing, room).sum(depth => depth else 0)
+  }
+
   var totals = Map<RoomId, Int>()
   for room, is_reached in access.reached(:nothing, start) {
     // The rooms that are out of reach have no depth, and count for nothing.
@@ -26,9 +37,20 @@ pub fn Connection.new(access: Access, start: RoomId) -> Connection {
 // Splits the span from the worst room to the best into equal bands. If no room stands out, none is
 // shaded.
 pub fn Connection.shade(self, room: RoomId) -> Shade {
+  require @totals.has(room)
+  claim if @totals[room] == @worst { result == 0 }
+  claim if @totals[room] == @best and @best < @worst { result == darkest }
+
   if @best == @worst { return 0 }
   if @totals[room] == @best { return darkest }
   (@worst - @totals[room]) * (darkest + 1) / (@worst - @best)
+}
+
+pub proof fn better_is_never_lighter(connection: Connection, room: RoomId, other: RoomId) {
+  require connection.totals.has(room), connection.totals.has(other)
+  claim if connection.totals[room] <= connection.totals[other] {
+    connection.shade(room) >= connection.shade(other)
+  }
 }
 
 // Returns the rooms that tie for first place, unless all of them do.
