@@ -36,7 +36,23 @@ pub fn Grid.row_pitch(self) -> Int { 2 * @half_height + @space_between_rows }
 
 pub data Layout { grid: Grid, width: Int, rows: List<List<RoomId>>, boxes: Map<RoomId, RoomBox> }
 
+// Whether each box is as many rows above the start as its room is doors deep.
+pub spec fn are_in_their_rows(survey: Survey, grid: Grid, boxes: Map<RoomId, RoomBox>) -> Bool {
+  every room, box in boxes {
+    room < survey.depths.size
+      and survey.depths[room] is some(depth)
+      and box.center.y == -depth * grid.row_pitch()
+  }
+}
+
 pub fn Layout.new(survey: Survey, grid: Grid) -> Layout {
+  claim result.grid == grid
+
+  claim are_in_their_rows(survey, grid, result.boxes)
+  claim every room, depth in survey.depths {
+    if depth is not none { result.boxes.has(room) }
+  }
+
   rows = ordering.ordered_rows(survey)
   labels = survey.access.plan.rooms.map(room => label(room.name))
   half_widths = labels.map(lines => half_width(lines))
@@ -48,9 +64,23 @@ pub fn Layout.new(survey: Survey, grid: Grid) -> Layout {
   right =
     placed.map(room => centers[room] + half_widths[room]).max() else panic("the start is placed")
   var boxes = Map<RoomId, RoomBox>()
-  for room in placed {
-    center = Point { x: centers[room] - left, y: -survey.depth(room) * grid.row_pitch() }
-    boxes[room] = RoomBox { center, half_width: half_widths[room], label: labels[room] }
+  for depth, row in rows {
+    invariant are_in_their_rows(survey, grid, boxes)
+    invariant every lower in 0..depth {
+      every room in rows[lower] { boxes.has(room) }
+    }
+
+    for at, room in row {
+      invariant are_in_their_rows(survey, grid, boxes)
+      invariant every lower in 0..depth {
+        every done in rows[lower] { boxes.has(done) }
+      }
+
+      invariant every done in 0..at { boxes.has(row[done]) }
+
+      center = Point { x: centers[room] - left, y: -depth * grid.row_pitch() }
+      boxes[room] = RoomBox { center, half_width: half_widths[room], label: labels[room] }
+    }
   }
 
   Layout { grid, width: right - left, rows, boxes }

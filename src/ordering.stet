@@ -18,6 +18,24 @@ const jump_cost = 12       // for each room that a door within a row has to arch
 
 // Returns the rooms of each row from left to right, beginning with the start's row.
 pub fn ordered_rows(survey: Survey) -> List<List<RoomId>> {
+  claim survey.has_rows(result)
+
+  // The search only chooses the order, so a slip in it can't lose a room or change its row.
+  places = places_in(untangled_rows(survey), survey.depths.size)
+  survey.rows().map(row => row.sorted_by(room => places[room]))
+}
+
+// Returns each room's position in its row.
+fn places_in(rows: [List<RoomId>], room_count: Size) -> List<Int> {
+  var places = List.filled(room_count, 0)
+  for row in rows {
+    for place, room in row { places[room] = place }
+  }
+
+  places
+}
+
+fn untangled_rows(survey: Survey) -> List<List<RoomId>> {
   var tree = Tree(survey)
 
   // Rooms that no loop depends on never move, so apartments stay in the order that they're listed.
@@ -169,10 +187,8 @@ fn Tangle.work(self) -> Int {
 }
 
 fn Tangle.cost(self, rows: [List<RoomId>]) -> Int {
-  var places = List.filled(@room_count, 0), crossings = 0
-  for row in rows {
-    for place, room in row { places[room] = place }
-  }
+  places = places_in(rows, @room_count)
+  var crossings = 0
 
   // Two extra doors that cross are counted twice, which does no harm.
   for gap in @gaps {

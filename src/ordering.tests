@@ -10,6 +10,7 @@ fn names_by_row(text: Str) -> List<Text> {
 test "ordering keeps each room in its own row" (sketch: Sketch, viewer: Viewer, start: Spot) {
   survey = Survey(sketch.plan(), viewer, start, 4)
   expect ordered_rows(survey).map(row => row.sorted()) == survey.rows()
+  expect ordered_rows(survey) == untangled_rows(survey)
 }
 
 test "a corridor that leads on goes between its apartments, which keep their order" {

@@ -44,15 +44,22 @@ pub fn Survey.new(plan: Plan, viewer: Viewer, start: RoomId, depth_limit: Size) 
   Survey { access, start, depth_limit, depths, passages, behind_private, connection }
 }
 
-// Returns the rooms at each depth, beginning with the start.
-pub fn Survey.rows(self) -> List<List<RoomId>> {
-  claim every depth, row in result {
+// Whether each row has just the rooms at its depth.
+pub spec fn Survey.has_rows(self, rows: [List<RoomId>]) -> Bool {
+  none_is_extra = every depth, row in rows {
     every room in row { room < @depths.size and @depths[room] == depth }
   }
 
-  claim every room, found in @depths {
-    if found is some(depth) { depth < result.size and result[depth].has(room) }
+  none_is_missed = every room, found in @depths {
+    if found is some(depth) { depth < rows.size and rows[depth].has(room) }
   }
+
+  none_is_extra and none_is_missed
+}
+
+// Returns the rooms at each depth, beginning with the start.
+pub fn Survey.rows(self) -> List<List<RoomId>> {
+  claim @has_rows(result)
 
   var rows = List<List<RoomId>>()
   for room, found in @depths {
