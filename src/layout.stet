@@ -5,12 +5,15 @@ import ./ordering
 import ./plan { Plan, RoomId }
 import ./survey { Survey }
 
+part proofs/layout
+
 pub const font_size = 12
 pub const line_height = 14
 const wrap_width = 66
 const padding = 11
 const space_between = 12
 const space_for_door = 34
+const least_space_between_rows = 54
 const settling_rounds = 60
 
 pub data Point { x: Int, y: Int }
@@ -21,6 +24,7 @@ pub data Line { from: Point, from_handle: Point, to_handle: Point, to: Point }
 
 // The heights that a picture's panels share, so that their rows line up.
 pub data Grid { half_height: Int, space_between_rows: Int }
+  where half_height > 0, space_between_rows >= least_space_between_rows
 
 // `longest_row` counts rooms. Long rows get more space between them, or their doors would fan out
 // too flat to tell apart.
@@ -28,13 +32,33 @@ pub fn Grid.new(plan: Plan, longest_row: Size) -> Grid {
   lines = plan.rooms.map(room => label(room.name).size).max() else panic("a plan has rooms")
   Grid {
     half_height: lines * line_height / 2 + 7,
-    space_between_rows: (4 * longest_row).clamp(54, 240),
+    space_between_rows: (4 * longest_row).clamp(least_space_between_rows, 240),
   }
 }
 
 pub fn Grid.row_pitch(self) -> Int { 2 * @half_height + @space_between_rows }
 
-pub data Layout { grid: Grid, width: Int, rows: List<List<RoomId>>, boxes: Map<RoomId, RoomBox> }
+pub type Layout {
+  pub readonly grid: Grid,
+  pub readonly width: Int,
+  pub readonly boxes: Map<RoomId, RoomBox>,
+  rows: List<List<RoomId>>,
+}
+  claim every _, box in @boxes { box.half_width > 0 }
+
+  // No room hides another. Two boxes are a whole row apart, or else side by side with space
+  // between.
+  claim every room, box in @boxes {
+    every other, other_box in @boxes { room == other or are_apart(@grid, box, other_box) }
+  }
+
+pub spec fn are_apart(grid: Grid, a: RoomBox, b: RoomBox) -> Bool {
+  if a.center.y == b.center.y {
+    (a.center.x - b.center.x).abs() >= a.half_width + space_between + b.half_width
+  } else {
+    (a.center.y - b.center.y).abs() >= 2 * grid.half_height + grid.space_between_rows
+  }
+}
 
 // Whether each box is as many rows above the start as its room is doors deep.
 pub spec fn are_in_their_rows(survey: Survey, grid: Grid, boxes: Map<RoomId, RoomBox>) -> Bool {
@@ -65,13 +89,13 @@ pub fn Layout.new(survey: Survey, grid: Grid) -> Layout {
     placed.map(room => centers[room] + half_widths[room]).max() else panic("the start is placed")
   var boxes = Map<RoomId, RoomBox>()
   for depth, row in rows {
-    invariant are_in_their_rows(survey, grid, boxes)
+    invariant are_in_their_rows(survey, grid, boxes) and are_at(boxes, centers, left, half_widths)
     invariant every lower in 0..depth {
       every room in rows[lower] { boxes.has(room) }
     }
 
     for at, room in row {
-      invariant are_in_their_rows(survey, grid, boxes)
+      invariant are_in_their_rows(survey, grid, boxes) and are_at(boxes, centers, left, half_widths)
       invariant every lower in 0..depth {
         every done in rows[lower] { boxes.has(done) }
       }
@@ -83,6 +107,7 @@ pub fn Layout.new(survey: Survey, grid: Grid) -> Layout {
     }
   }
 
+  proof boxes_are_apart(survey, grid, rows, boxes, centers, left, half_widths)
   Layout { grid, width: right - left, rows, boxes }
 }
 
@@ -127,6 +152,8 @@ fn upright_line(
 fn label(name: Str) -> List<Text> { lettering.wrap(name, font_size, wrap_width) }
 
 fn half_width(label: [Text]) -> Int {
+  claim result > 0
+
   widest =
     label.map(line => lettering.width(line, font_size)).max() else panic("a name isn't blank")
   widest.ceil_div(2) + padding
@@ -134,23 +161,56 @@ fn half_width(label: [Text]) -> Int {
 
 // Sweeps up and down the rows, and moves each room toward the rooms above and below that it joins.
 fn settled_centers(survey: Survey, rows: [List<RoomId>], half_widths: [Int]) -> List<Int> {
+  proved require survey.has_rows(rows), half_widths.size == survey.depths.size
+  proved require every half in half_widths { half > 0 }
+  claim result.size == half_widths.size
+  claim every row in rows { is_spaced(row, result, half_widths) }
+
   offsets = rows.map(row => packed_offsets(survey, row, half_widths))
   var centers = List.filled(half_widths.size, 0)
   for round in 0..settling_rounds {
+    invariant centers.size == half_widths.size
+    invariant round == 0 or every row in rows { is_spaced(row, centers, half_widths) }
+
     for step in 0..rows.size {
+      invariant centers.size == half_widths.size
+      invariant every done, row in rows {
+        if round > 0 or done < step { is_spaced(row, centers, half_widths) }
+      }
+
       depth = if round % 2 == 0 { step } else { rows.size - 1 - step }
       pulls = rows[depth].map(room => pull_on(survey, room, centers))
-      for at, center in spread(pulls, offsets[depth]) { centers[rows[depth][at]] = center }
+      move_row(rows[depth], spread(pulls, offsets[depth]), edit centers)
     }
   }
 
   centers
 }
 
+fn move_row(row: [RoomId], new_centers: [Int], edit centers: List<Int>) {
+  proved require row.size == new_centers.size
+  claim centers.size == old centers.size
+  claim every room, center in centers {
+    if row.has(room) {
+      any at in 0..row.size { row[at] == room and center == new_centers[at] }
+    } else {
+      center == (old centers)[room]
+    }
+  }
+
+  for at, room in row { centers[room] = new_centers[at] }
+}
+
 // Returns where each room's center would be if the row were packed as tightly as it may be.
 fn packed_offsets(survey: Survey, row: [RoomId], half_widths: [Int]) -> List<Int> {
+  proved require every half in half_widths { half > 0 }
+  proved require every room in row { room < half_widths.size }
+  claim result.size >= row.size and leave_space(row, result, half_widths, row.size)
+
   var offsets: List<Int> = [0]
   for at in 1..row.size {
+    invariant offsets.size == at and leave_space(row, offsets, half_widths, min(at, row.size))
+
     (left, right) = (row[at - 1], row[at])
     space = if survey.access.neighbors[right].has(left) { space_for_door } else { space_between }
     offsets.push(offsets[at - 1] + half_widths[left] + space + half_widths[right])
@@ -160,9 +220,13 @@ fn packed_offsets(survey: Survey, row: [RoomId], half_widths: [Int]) -> List<Int
 }
 
 // `count` positions that add up to `total`. A room would like to be at their mean.
-type Pull { total: Int, count: Int }
+type Pull { total: Int, count: Int } where count > 0
 
-fn Pull.mean(self) -> Int { (2 * @total + @count).floor_div(2 * @count) }
+fn Pull.mean(self) -> Int {
+  claim result == mean_of(self)
+
+  (2 * @total + @count).floor_div(2 * @count)
+}
 
 fn pull_on(survey: Survey, room: RoomId, centers: [Int]) -> Pull {
   joined = survey.access.neighbors[room].filter(other => survey.depth(other) != survey.depth(room))
@@ -176,14 +240,25 @@ type Huddle { pull: Pull, size: Size }
 // Returns the centers that are nearest to where the rooms are pulled, but no closer together than
 // `offsets`. This is the "pool adjacent violators" algorithm.
 fn spread(pulls: [Pull], offsets: [Int]) -> List<Int> {
+  claim result.size == pulls.size and result.size <= offsets.size
+  claim every right in 0..result.size {
+    every left in 0..right {
+      result[right] - result[left] >= offsets[right] - offsets[left]
+    }
+  }
+
   var huddles = List<Huddle>()
   for at, pull in pulls {
+    invariant are_in_order(huddles) and huddles.sum(each => each.size) == at
+
     var huddle = Huddle {
       pull: Pull { ..pull, total: pull.total - pull.count * offsets[at] },
       size: 1,
     }
 
     while huddles.last() is some(left) and left.pull.mean() > huddle.pull.mean() {
+      invariant are_in_order(huddles) and huddles.sum(each => each.size) + huddle.size == at + 1
+
       huddle.pull.total += left.pull.total
       huddle.pull.count += left.pull.count
       huddle.size += left.size
@@ -194,8 +269,35 @@ fn spread(pulls: [Pull], offsets: [Int]) -> List<Int> {
   }
 
   var centers = List<Int>()
-  for huddle in huddles {
-    for _ in 0..huddle.size { centers.push(huddle.pull.mean() + offsets[centers.size]) }
+  for at, huddle in huddles {
+    invariant centers.size == huddles[..at].sum(each => each.size) and centers.size <= offsets.size
+    invariant every right in 0..centers.size {
+      every left in 0..right {
+        centers[right] - centers[left] >= offsets[right] - offsets[left]
+      }
+    }
+
+    invariant every done in 0..centers.size {
+      every later in at..huddles.size {
+        centers[done] - offsets[done] <= mean_of(huddles[later].pull)
+      }
+    }
+
+    for member in 0..huddle.size {
+      invariant centers.size == huddles[..at].sum(each => each.size) + member
+        and centers.size <= offsets.size
+      invariant every right in 0..centers.size {
+        every left in 0..right {
+          centers[right] - centers[left] >= offsets[right] - offsets[left]
+        }
+      }
+
+      invariant every done in 0..centers.size {
+        centers[done] - offsets[done] <= mean_of(huddle.pull)
+      }
+
+      centers.push(huddle.pull.mean() + offsets[centers.size])
+    }
   }
 
   centers
