@@ -1,6 +1,8 @@
 // Gives each room a box and each door a line. x runs right from 0. y runs down, as in SVG, and is 0
 // in the middle of the start's row.
+import ./access { can_walk, has_door }
 import ./lettering
+import ./loops { can_circle }
 import ./ordering
 import ./plan { Plan, RoomId }
 import ./survey { Survey }
@@ -45,6 +47,7 @@ pub type Layout {
   rows: List<List<RoomId>>,
 }
   claim every _, box in @boxes { box.half_width > 0 }
+  claim are_listed(@grid, @rows, @boxes)
 
   // No room hides another. Two boxes are a whole row apart, or else side by side with space
   // between.
@@ -69,13 +72,17 @@ pub spec fn are_in_their_rows(survey: Survey, grid: Grid, boxes: Map<RoomId, Roo
   }
 }
 
+// Whether just the rooms in reach have boxes, each in its row.
+pub spec fn Layout.is_for(self, survey: Survey) -> Bool {
+  are_in_their_rows(survey, @grid, @boxes) and every room, depth in survey.depths {
+    if depth is not none { @boxes.has(room) }
+  }
+}
+
 pub fn Layout.new(survey: Survey, grid: Grid) -> Layout {
   claim result.grid == grid
 
-  claim are_in_their_rows(survey, grid, result.boxes)
-  claim every room, depth in survey.depths {
-    if depth is not none { result.boxes.has(room) }
-  }
+  claim result.is_for(survey)
 
   rows = ordering.ordered_rows(survey)
   labels = survey.access.plan.rooms.map(room => label(room.name))
@@ -111,9 +118,37 @@ pub fn Layout.new(survey: Survey, grid: Grid) -> Layout {
   Layout { grid, width: right - left, rows, boxes }
 }
 
+// A curve never leaves the area that holds its ends and its handles, so it misses a box if those
+// are all on one side of it.
+pub spec fn misses(line: Line, box: RoomBox, half_height: Int) -> Bool {
+  points = [line.from, line.from_handle, line.to_handle, line.to]
+  points.all(point => point.x <= box.center.x - box.half_width)
+    or points.all(point => point.x >= box.center.x + box.half_width)
+    or points.all(point => point.y <= box.center.y - half_height)
+    or points.all(point => point.y >= box.center.y + half_height)
+}
+
+pub spec fn touches(point: Point, box: RoomBox, half_height: Int) -> Bool {
+  (point.x - box.center.x).abs() <= box.half_width and (point.y - box.center.y).abs() <= half_height
+}
+
+// Whether two rooms are drawn in the same row, or in rows that are next to each other.
+pub spec fn Layout.can_join(self, from: RoomId, to: RoomId) -> Bool {
+  from != to
+    and @boxes.has(from)
+    and @boxes.has(to)
+    and (@boxes[from].center.y - @boxes[to].center.y).abs()
+      <= 2 * @grid.half_height + @grid.space_between_rows
+}
+
 // Returns the line for a door. It stays in the space between two rows, or between two boxes that
 // are side by side, so it can't run through a room.
 pub fn Layout.line(self, from: RoomId, to: RoomId) -> Line {
+  proved require @can_join(from, to)
+  claim touches(result.from, @boxes[from], @grid.half_height)
+  claim touches(result.to, @boxes[to], @grid.half_height)
+  claim every _, box in @boxes { misses(result, box, @grid.half_height) }
+
   (a, b) = (@boxes[from].center, @boxes[to].center)
   if a.y != b.y {
     toward = (b.y - a.y).sign()

@@ -103,10 +103,19 @@ fn row_bands(grid: Grid, row_count: Size, width: Int, depth_limit: Size) -> Html
 }
 
 fn graph(survey: Survey, placed: Layout) -> Html {
+  proved require placed.is_for(survey)
+
   var marks: Html = ""
 
   // Where two rings share a door, the one that residents can walk goes on top.
   for found in loops.find(survey).sorted_by(each => not each.is_staff_only) {
+    proof layout.a_walk_can_be_drawn(survey, placed, found.rooms, found.rooms.size)
+    proof layout.a_door_can_be_drawn(
+      survey,
+      placed,
+      found.rooms[found.rooms.size - 1],
+      found.rooms[0],
+    )
     marks.add(
       shapes.ring(
         loops.doors_along(found.rooms).map(((from, to)) => placed.line(from, to)),
@@ -116,6 +125,7 @@ fn graph(survey: Survey, placed: Layout) -> Html {
   }
 
   for door in survey.doors() {
+    proof layout.a_door_can_be_drawn(survey, placed, door.one, door.other)
     marks.add(shapes.door(placed.line(door.one, door.other), door.is_staff_only))
   }
 

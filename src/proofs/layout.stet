@@ -1,4 +1,4 @@
-// Why no two boxes overlap.
+// Why no two boxes overlap, and no door's line runs through one.
 part of layout
 
 spec fn mean_of(pull: Pull) -> Int {
@@ -59,5 +59,49 @@ proof fn boxes_are_apart(
   require every row in rows { is_spaced(row, centers, half_widths) }
   claim every room, box in boxes {
     every other, other_box in boxes { room == other or are_apart(grid, box, other_box) }
+  }
+}
+
+// Whether each room is in the row that its box's height says.
+spec fn are_listed(grid: Grid, rows: [List<RoomId>], boxes: Map<RoomId, RoomBox>) -> Bool {
+  every room, box in boxes {
+    depth = -box.center.y / (2 * grid.half_height + grid.space_between_rows)
+    0 <= depth < rows.size and rows[depth].has(room)
+  }
+}
+
+pub proof fn a_door_can_be_drawn(survey: Survey, layout: Layout, from: RoomId, to: RoomId) {
+  require layout.is_for(survey), layout.boxes.has(from)
+  require has_door(survey.access.plan, survey.access.viewer, from, to)
+  claim layout.can_join(from, to)
+
+  if survey.depths[from] is some(depth) {
+    prove can_walk(survey.access.plan, survey.access.viewer, :nothing, survey.start, from, depth)
+    prove can_walk(survey.access.plan, survey.access.viewer, :nothing, survey.start, to, depth + 1)
+  }
+
+  if survey.depths[to] is some(depth) {
+    prove can_walk(survey.access.plan, survey.access.viewer, :nothing, survey.start, to, depth)
+    prove can_walk(
+      survey.access.plan,
+      survey.access.viewer,
+      :nothing,
+      survey.start,
+      from,
+      depth + 1,
+    )
+  }
+}
+
+pub proof fn a_walk_can_be_drawn(survey: Survey, layout: Layout, rooms: [RoomId], count: Int) {
+  require layout.is_for(survey), 0 < count <= rooms.size
+  require can_circle(survey.access.plan, survey.access.viewer, survey.start, rooms)
+  claim layout.boxes.has(rooms[count - 1])
+  claim every at in 1..count { layout.can_join(rooms[at - 1], rooms[at]) }
+  decreases count
+
+  if count > 1 {
+    a_walk_can_be_drawn(survey, layout, rooms, count - 1)
+    a_door_can_be_drawn(survey, layout, rooms[count - 2], rooms[count - 1])
   }
 }
