@@ -46,7 +46,7 @@ pub type Layout {
   pub readonly boxes: Map<RoomId, RoomBox>,
   rows: List<List<RoomId>>,
 }
-  claim every _, box in @boxes { box.half_width > 0 }
+  claim every _, box in @boxes { box.half_width >= padding }
   claim are_listed(@grid, @rows, @boxes)
 
   // No room hides another. Two boxes are a whole row apart, or else side by side with space
@@ -187,7 +187,7 @@ fn upright_line(
 fn label(name: Str) -> List<Text> { lettering.wrap(name, font_size, wrap_width) }
 
 fn half_width(label: [Text]) -> Int {
-  claim result > 0
+  claim result >= padding
 
   widest =
     label.map(line => lettering.width(line, font_size)).max() else panic("a name isn't blank")

@@ -105,6 +105,17 @@ fn row_bands(grid: Grid, row_count: Size, width: Int, depth_limit: Size) -> Html
 fn graph(survey: Survey, placed: Layout) -> Html {
   proved require placed.is_for(survey)
 
+  // Each line that's drawn joins the rooms of a door that the viewer may use.
+  claim before shapes.door(line, is_dashed) {
+    any door in survey.access.plan.doors {
+      (survey.access.viewer == :staff or not door.is_staff_only)
+        and is_dashed == door.is_staff_only
+        and placed.can_join(door.one, door.other)
+        and layout.touches(line.from, placed.boxes[door.one], placed.grid.half_height)
+        and layout.touches(line.to, placed.boxes[door.other], placed.grid.half_height)
+    }
+  }
+
   var marks: Html = ""
 
   // Where two rings share a door, the one that residents can walk goes on top.
@@ -138,7 +149,25 @@ fn graph(survey: Survey, placed: Layout) -> Html {
   marks
 }
 
+spec fn has_fault(survey: Survey, room: RoomId, badge: Badge) -> Bool {
+  match badge {
+    :passage => survey.passages.any(passage => passage.room == room)
+    :behind_private => survey.behind_private.has(room)
+    :buried => survey.is_buried(room)
+    :out_of_reach => false
+  }
+}
+
 fn flags(survey: Survey, placed: Layout) -> Html {
+  // Each badge that's drawn is on the top edge of a room that has that fault.
+  claim before shapes.badge(badge, x, y) {
+    any room, box in placed.boxes {
+      has_fault(survey, room, badge)
+        and (x - box.center.x).abs() <= box.half_width
+        and (y - (box.center.y - placed.grid.half_height)).abs() <= 1
+    }
+  }
+
   var marks: Html = ""
   for passage in survey.passages {
     marks.add(shapes.halo(placed.boxes[passage.room], placed.grid.half_height))

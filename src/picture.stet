@@ -6,15 +6,16 @@ import ./lettering
 import ./panel { Panel }
 import ./plan { Plan }
 import ./shapes
-import ./survey { Survey }
+import ./survey { Survey, are_side_by_side }
 
 const style: Html = embed "style.html"
 const margin = 24
 const title_height = 88
 
-// The surveys are of the same plan, from the same start.
 pub fn svg(plan: Plan, surveys: [Survey]) -> Text {
   require not surveys.is_empty()
+  proved require are_side_by_side(plan, surveys)
+  claim before Panel.new(survey, _, _) { survey == surveys[Panel.new.calls.size] }
 
   longest_row =
     surveys.flat_map(survey => survey.rows().map(row => row.size)).max() else panic("there's a row")

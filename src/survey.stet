@@ -44,6 +44,18 @@ pub fn Survey.new(plan: Plan, viewer: Viewer, start: RoomId, depth_limit: Size) 
   Survey { access, start, depth_limit, depths, passages, behind_private, connection }
 }
 
+// Whether these are the residents' survey and then the staff's, of one plan and one request.
+pub spec fn are_side_by_side(plan: Plan, surveys: [Survey]) -> Bool {
+  surveys.size == 2
+    and surveys[0].access.viewer == :resident
+    and surveys[1].access.viewer == :staff
+    and every survey in surveys {
+      survey.access.plan == plan
+        and survey.start == surveys[0].start
+        and survey.depth_limit == surveys[0].depth_limit
+    }
+}
+
 // Whether each row has just the rooms at its depth.
 pub spec fn Survey.has_rows(self, rows: [List<RoomId>]) -> Bool {
   none_is_extra = every depth, row in rows {
@@ -83,14 +95,15 @@ pub fn Survey.doors(self) -> List<Door> {
   @access.plan.doors.filter(door => @access.viewer.may_use(door) and @depths[door.one] is not none)
 }
 
+pub spec fn Survey.is_buried(self, room: RoomId) -> Bool {
+  room < @depths.size
+    and @access.plan.rooms[room].privacy == :common
+    and @depths[room] is some(depth)
+    and depth > @depth_limit
+}
+
 pub fn Survey.buried(self) -> List<RoomId> {
-  claim every room: RoomId {
-    result.has(room)
-      == (room < @depths.size
-        and @access.plan.rooms[room].privacy == :common
-        and @depths[room] is some(depth)
-        and depth > @depth_limit)
-  }
+  claim every room: RoomId { result.has(room) == @is_buried(room) }
 
   var rooms = List<RoomId>()
   for id, room in @access.plan.rooms {
