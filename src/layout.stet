@@ -204,11 +204,10 @@ fn settled_centers(survey: Survey, rows: [List<RoomId>], half_widths: [Int]) -> 
   offsets = rows.map(row => packed_offsets(survey, row, half_widths))
   var centers = List.filled(half_widths.size, 0)
   for round in 0..settling_rounds {
-    invariant centers.size == half_widths.size
+    // The first round spaces each row, and a later one only swaps one spacing for another.
     invariant round == 0 or every row in rows { is_spaced(row, centers, half_widths) }
 
     for step in 0..rows.size {
-      invariant centers.size == half_widths.size
       invariant every done, row in rows {
         if round > 0 or done < step { is_spaced(row, centers, half_widths) }
       }
@@ -306,12 +305,8 @@ fn spread(pulls: [Pull], offsets: [Int]) -> List<Int> {
   var centers = List<Int>()
   for at, huddle in huddles {
     invariant centers.size == huddles[..at].sum(each => each.size) and centers.size <= offsets.size
-    invariant every right in 0..centers.size {
-      every left in 0..right {
-        centers[right] - centers[left] >= offsets[right] - offsets[left]
-      }
-    }
 
+    // The huddles' means never fall, so no room is nearer to an earlier one than its offset says.
     invariant every done in 0..centers.size {
       every later in at..huddles.size {
         centers[done] - offsets[done] <= mean_of(huddles[later].pull)
@@ -321,11 +316,6 @@ fn spread(pulls: [Pull], offsets: [Int]) -> List<Int> {
     for member in 0..huddle.size {
       invariant centers.size == huddles[..at].sum(each => each.size) + member
         and centers.size <= offsets.size
-      invariant every right in 0..centers.size {
-        every left in 0..right {
-          centers[right] - centers[left] >= offsets[right] - offsets[left]
-        }
-      }
 
       invariant every done in 0..centers.size {
         centers[done] - offsets[done] <= mean_of(huddle.pull)

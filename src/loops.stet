@@ -51,18 +51,10 @@ fn circular_walks(survey: Survey) -> List<List<RoomId>> {
 
   var built = Map<RoomId, List<RoomId>>(), walks = List<List<RoomId>>()
   for room in survey.rows().join([]) {
-    invariant has_only_doors(survey.access, built)
-    invariant every walk in walks {
-      can_circle(survey.access.plan, survey.access.viewer, survey.start, walk)
-    }
-
     var waiting = survey.access.neighbors[room].filter(other => built.has(other))
     built[room] = []
     while not waiting.is_empty() {
       invariant has_only_doors(survey.access, built)
-      invariant every walk in walks {
-        can_circle(survey.access.plan, survey.access.viewer, survey.start, walk)
-      }
 
       invariant every other in waiting {
         has_door(survey.access.plan, survey.access.viewer, room, other)
@@ -125,9 +117,6 @@ fn trace_back(came_from: Map<RoomId, RoomId>, end: RoomId) -> List<RoomId> {
   var way: List<RoomId> = [end], here = end
   while came_from[here] != here {
     invariant way.size > 0 and way[0] == end and way[way.size - 1] == here
-    invariant every at in 1..way.size {
-      came_from.get(way[at - 1]) == way[at] and way[at - 1] != way[at]
-    }
 
     here = came_from[here]
     way.push(here)

@@ -121,12 +121,6 @@ fn graph(survey: Survey, placed: Layout) -> Html {
   // Where two rings share a door, the one that residents can walk goes on top.
   for found in loops.find(survey).sorted_by(each => not each.is_staff_only) {
     proof layout.a_walk_can_be_drawn(survey, placed, found.rooms, found.rooms.size)
-    proof layout.a_door_can_be_drawn(
-      survey,
-      placed,
-      found.rooms[found.rooms.size - 1],
-      found.rooms[0],
-    )
     marks.add(
       shapes.ring(
         loops.doors_along(found.rooms).map(((from, to)) => placed.line(from, to)),

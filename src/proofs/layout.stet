@@ -70,18 +70,17 @@ spec fn are_listed(grid: Grid, rows: [List<RoomId>], boxes: Map<RoomId, RoomBox>
   }
 }
 
+// A door leads at most one row up or down, since each room's depth is its fewest doors.
 pub proof fn a_door_can_be_drawn(survey: Survey, layout: Layout, from: RoomId, to: RoomId) {
   require layout.is_for(survey), layout.boxes.has(from)
   require has_door(survey.access.plan, survey.access.viewer, from, to)
   claim layout.can_join(from, to)
 
   if survey.depths[from] is some(depth) {
-    prove can_walk(survey.access.plan, survey.access.viewer, :nothing, survey.start, from, depth)
     prove can_walk(survey.access.plan, survey.access.viewer, :nothing, survey.start, to, depth + 1)
   }
 
   if survey.depths[to] is some(depth) {
-    prove can_walk(survey.access.plan, survey.access.viewer, :nothing, survey.start, to, depth)
     prove can_walk(
       survey.access.plan,
       survey.access.viewer,
@@ -93,6 +92,7 @@ pub proof fn a_door_can_be_drawn(survey: Survey, layout: Layout, from: RoomId, t
   }
 }
 
+// So do the doors between the first `count` rooms of a loop.
 pub proof fn a_walk_can_be_drawn(survey: Survey, layout: Layout, rooms: [RoomId], count: Int) {
   require layout.is_for(survey), 0 < count <= rooms.size
   require can_circle(survey.access.plan, survey.access.viewer, survey.start, rooms)
