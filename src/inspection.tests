@@ -19,7 +19,7 @@ pub fn check_picture(source: Str, report: Str, plan: Plan, start: RoomId, depth_
   expect headings == ["Residents", "Staff"]
   (left, right) = (groups[0].only(".card").area(), groups[1].only(".card").area())
   expect left.right < right.left and left.top == right.top
-  expect picture.attributes["viewBox"] == "0 0 {picture.area().right} {picture.area().bottom}"
+  expect picture.attributes["viewbox"] == "0 0 {picture.area().right} {picture.area().bottom}"
   expect picture.area().holds(left) and picture.area().holds(right)
 
   key = key_of(picture)

@@ -1,7 +1,7 @@
 // Reads a finished SVG as a viewer would: where each mark lands, and how its style sheet paints it.
 // It calls none of the code that draws.
 import colors
-import xml
+import html
 
 pub data Point { x: Int, y: Int }
 pub data Area { left: Int, right: Int, top: Int, bottom: Int }
@@ -24,7 +24,8 @@ pub fn Area.holds(self, other: Area) -> Bool {
   @left <= other.left and other.right <= @right and @top <= other.top and other.bottom <= @bottom
 }
 
-// `origin` is where the element's 0, 0 is in the whole picture.
+// `origin` is where the element's 0, 0 is in the whole picture. Attributes' names are in lower
+// case.
 pub data Element {
   tag: Text,
   classes: List<Text>,
@@ -35,38 +36,46 @@ pub data Element {
   children: List<Element> = [],
 }
 
-// Panics unless the source is well-formed XML.
+// Panics unless the tags nest properly.
 pub fn read(source: Str) -> Element {
   var open = List<Element>(), rules = List<Rule>()
-  for event in xml.read_all(source, xml.Limits {}) catch _ { panic("the SVG isn't XML") } {
-    match event {
-      :open(tag) => {
-        attributes = Map.of(tag.attributes, each => (each.name, each.value))
-        classes: List<Text> = (attributes.get("class") else "").words().map(word => copy word)
-        var origin = open.last()?.origin else Point { x: 0, y: 0 }
-        if attributes.get("transform") is some(transform) {
-          [by] = points_in(transform.trim_prefix("translate(")) else panic("unknown transform")
-          origin = Point { x: origin.x + by.x, y: origin.y + by.y }
-        }
-
-        var element = Element { tag: tag.name, classes, attributes, origin }
-        for rule in rules {
-          if rule.selects(element, open) { element.style[rule.property] = rule.value }
-        }
-
-        open.push(element)
+  for token in html.tokens(source) {
+    match token {
+      :start(tag) => {
+        open.push(Element(tag, open, rules))
+        if not tag.is_self_closing { continue }
       }
-      :text(text) => open[open.size - 1].text.add(text)
-      :close => {
-        element = open.pop() else panic("an element is open")
-        if open.is_empty() { return element }
-        if element.tag == "style" { rules = rules_in(element.text) }
-        open[open.size - 1].children.push(element)
+      :end(name) => if name != open[open.size - 1].tag { panic("</{name}> is out of place") }
+      :text(text) => {
+        open[open.size - 1].text.add(text)
+        continue
       }
+      :comment(_) => continue
     }
+
+    closed = open.pop() else panic("an element is open")
+    if open.is_empty() { return closed }
+    if closed.tag == "style" { rules = rules_in(closed.text) }
+    open[open.size - 1].children.push(closed)
   }
 
-  panic("the SVG is empty")
+  panic("the SVG doesn't end")
+}
+
+fn Element.new(tag: html.Tag, ancestors: [Element], rules: [Rule]) -> Element {
+  var origin = ancestors.last()?.origin else Point { x: 0, y: 0 }
+  if tag.get("transform") is some(transform) {
+    [by] = points_in(transform.trim_prefix("translate(")) else panic("unknown transform")
+    origin = Point { x: origin.x + by.x, y: origin.y + by.y }
+  }
+
+  classes: List<Text> = (tag.get("class") else "").words().map(word => copy word)
+  var element = Element { tag: tag.name, classes, attributes: Map.of_pairs(tag.attributes), origin }
+  for rule in rules {
+    if rule.selects(element, ancestors) { element.style[rule.property] = rule.value }
+  }
+
+  element
 }
 
 // Returns the elements inside this one that a tag or a `.class` selects, in the order they're
