@@ -116,6 +116,15 @@ fn graph(survey: Survey, placed: Layout) -> Html {
     }
   }
 
+  // Each box that's drawn is a room's own, with that room's privacy and shade.
+  claim before shapes.room(drawn, half_height, privacy, shade) {
+    half_height == placed.grid.half_height and any room, box in placed.boxes {
+      drawn == box
+        and privacy == survey.access.plan.rooms[room].privacy
+        and shade == survey.connection.shade(room)
+    }
+  }
+
   var marks: Html = ""
 
   // Where two rings share a door, the one that residents can walk goes on top.

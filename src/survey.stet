@@ -35,6 +35,7 @@ pub fn Survey.new(plan: Plan, viewer: Viewer, start: RoomId, depth_limit: Size) 
   require start < plan.rooms.size
   claim result.access.plan == plan and result.access.viewer == viewer and result.start == start
   claim result.depth_limit == depth_limit
+  claim identical(result.connection, Connection(result.access, start))
 
   access = Access(plan, viewer)
   depths = access.depths(:nothing, start)
