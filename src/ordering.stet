@@ -26,8 +26,8 @@ pub fn ordered_rows(survey: Survey) -> List<List<RoomId>> {
 }
 
 // Returns each room's position in its row.
-fn places_in(rows: [List<RoomId>], room_count: Size) -> List<Int> {
-  var places = List.filled(room_count, 0)
+fn places_in(rows: [List<RoomId>], room_count: Size) -> List<Size> {
+  var places: List<Size> = List.filled(room_count, 0)
   for row in rows {
     for place, room in row { places[room] = place }
   }
@@ -205,6 +205,6 @@ fn Tangle.cost(self, rows: [List<RoomId>]) -> Int {
     + @listed_pairs.count(((first, second)) => places[first] > places[second])
 }
 
-fn rooms_between(pairs: [(RoomId, RoomId)], places: [Int]) -> Int {
+fn rooms_between(pairs: [(RoomId, RoomId)], places: [Size]) -> Int {
   pairs.sum(((one, other)) => (places[one] - places[other]).abs() - 1)
 }
