@@ -50,21 +50,38 @@ is a comment.
 Below each panel are its findings, with the rooms that can't be reached at all.
 
 ## What's proved and what's tested
-Proved, for every plan once it has been read:
-- A room's depth is the fewest doors from the start, counting no staff door for residents. It has no
-  depth only if there's no way to it.
-- The residents' list of doors to draw has no staff door.
-- A room is found to be a passage exactly when it's private, isn't the start, and removing it cuts
-  off a shared room.
-- The shared rooms behind private space, the buried common rooms and the rooms out of reach are found
-  exactly, with none missed and none extra.
+Proved, for every plan once it has been read, if the run finishes:
+- **Rows.** A room's depth is the fewest doors from the start, counting no staff door for residents.
+  Just the rooms in reach are given boxes, each as many rows above the start as it's doors deep.
+- **Flags.** A room is found to be a passage exactly when it's private, isn't the start, and removing
+  it cuts off a shared room. The shared rooms behind private space, the buried common rooms and the
+  rooms out of reach are found exactly too. A badge is only put on a room that has its fault.
+- **Panels.** The first is drawn for residents and the second for staff, from the same start. Each
+  door that's drawn joins the rooms of a real one, and for residents it's never a staff door.
+- **Loops.** Each is a walk that the panel's viewer can get to and take. It's marked as for staff
+  only exactly when residents can't.
+- **Shades.** A room with fewer doors to the others never gets a lighter shade. The worst connected
+  room gets the lightest, and the best the darkest unless all are equal.
+- **Room to see.** No two boxes overlap, and no door's line runs through a box.
+
+The proofs stop at what's handed to src/shapes.stet, which writes the SVG's elements. They show that
+the doors, boxes and badges that are drawn are right, and not that every one is drawn.
 
 Only tested:
-- Reading the plan, and turning those results into the SVG and the words. On generated plans, each
-  room's box is in its row, no box or line covers another box, and the residents' panel is the same,
-  byte for byte, when the staff doors are deleted.
-- Loops and shades, against a slow model on generated plans.
-- Size, up to 3,000 rooms. Time grows with the rooms times the doors: by hand, 200 rooms took 0.3 s,
-  and a tangle of 10,000 took 14 s.
+- **The finished SVG and `--text`.** The tests run the command on generated plans of 8 rooms, on the
+  sample and on a few odd plans. They read the SVG back, by where each mark lands and how its style
+  sheet paints it, and compare it with a slow model (src/inspection.tests). That covers the row
+  numbers, the dotted line, the colors, the findings, the key, the options, and that nothing is
+  missing. Whether a text fits is judged by the program's own estimate of its width.
+- **That there are enough loops:** every door on a circular walk is on one, and none repeats a room
+  or another loop.
+- **Reading the plan.** Generated plans read back whole, and a mistake is refused with its line.
+- **Saving.** `--out` replaces its file whole or not at all, through simulated crashes and disk
+  failures, and beside a second run.
+- **Size,** up to 3,000 rooms. Time grows with the rooms times the doors: by hand, 200 rooms took
+  0.3 s, and a tangle of 10,000 took 14 s.
+
+Checked on every run: each door joins two different rooms of the plan, and each loop has at least
+three rooms.
 
 The order within a row is the best that a short search finds, so doors may cross where they needn't.
