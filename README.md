@@ -66,6 +66,8 @@ Proved, for every plan once it has been read, if the run finishes:
 
 The proofs stop at what's handed to src/shapes.stet, which writes the SVG's elements. They show that
 the doors, boxes and badges that are drawn are right, and not that every one is drawn.
+For loops they stop a step sooner, at the list that's found, so turning each into a ring is only
+tested.
 
 Only tested:
 - **The finished SVG and `--text`.** The tests run the command on generated plans of 8 rooms, on the
