@@ -109,6 +109,40 @@ test "--out saves what would be printed, but never over the plan" with scenarios
   })
 }
 
+type Route = by_name | by_standard_input | by_a_copy
+
+test "however a plan gets to the command, --out leaves its file alone" (
+  sketch: Sketch,
+  route: Route,
+  has_other_spelling: Bool,
+  is_text: Bool,
+) with scenarios {
+  plan = model.written(sketch.plan()).join("\n")
+  out = if has_other_spelling { "./plan.txt" } else { "plan.txt" }
+  options = "-o {out}{if is_text { " --text" } else { "" }}"
+  with_tool(() => {
+    write_file("plan.txt", plan)
+    write_file("copy.txt", plan)  // This stands for a named pipe, as in <(cat plan.txt).
+    ended = match route {
+      :by_name => run_command("plan.txt {options}")
+      :by_standard_input => run_command("- {options}", input: plan)
+      :by_a_copy => run_command("copy.txt {options}")
+    }
+
+    expect read_file("plan.txt") == plan
+    expect ended
+      == CommandResult { exit_code: 2, stderr: "rooms: --out would overwrite the plan\n" }
+  })
+}
+
+test "--out replaces any other file, even one of the plan's size" with scenarios {
+  with_tool(() => {
+    write_file("elm.svg", "x".repeat(elm_house.size + each(-1, 0, 1)))
+    expect run_command("{each("elm.txt", "-")} -o elm.svg", input: elm_house) == CommandResult {}
+    expect read_file("elm.svg") == run_command("elm.txt").stdout
+  })
+}
+
 test "--out replaces its file whole or not at all, whatever fails" with scenarios {
   with_tool(() => {
     write_file("elm.svg", "the last picture")

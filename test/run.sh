@@ -8,9 +8,27 @@ printf 'public: Hall\ncommon: Lounge\ndoor: Hall - Lounge\n' > plan.txt
 grep -qF '>Lounge</text>' plan.svg
 "$PROGRAM" --help | grep -q usage
 
-# The plan survives a run that's given it on standard input, and told to save over it.
+# The plan survives a run that's told to save over it, by any route and under any name.
 cp plan.txt before.txt
-code=0
-"$PROGRAM" - -o plan.txt < plan.txt || code=$?
-cmp plan.txt before.txt
-[ "$code" = 2 ]
+ln -s plan.txt link.txt
+
+expect_refusal() {
+  code=0
+  "$PROGRAM" "$@" || code=$?
+  cmp plan.txt before.txt
+  [ "$code" = 2 ]
+}
+
+for out in plan.txt link.txt; do
+  expect_refusal plan.txt -o $out
+  expect_refusal - -o $out < plan.txt
+  cat plan.txt | expect_refusal - -o $out
+  cat plan.txt | expect_refusal /dev/stdin -o $out
+done
+
+# Looking for the plan doesn't wait on a pipe, or take anything from it.
+mkfifo pipe
+timeout 20 cat pipe > piped.svg &
+timeout 20 "$PROGRAM" - -o pipe < plan.txt
+wait
+cmp piped.svg plan.svg
