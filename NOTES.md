@@ -43,5 +43,6 @@
 - Each panel's five shades span its own worst and best rooms, so they can't be compared between
   panels. If all rooms are equally well connected, none is shaded.
 - The same plan and options always give the same picture.
-- `--out` replaces its file whole or not at all, and refuses to replace the plan that's named.
+- `--out` replaces its file whole or not at all. It refuses to replace the plan's own file or an exact
+  copy of it, even if the plan came through a pipe. It can't know a plan that was edited on the way.
 - A plan with no title is called "Residence".

@@ -34,18 +34,19 @@ fn starting_room(plan: Plan, from: Text?) -> RoomId {
     else fail Failure { exit_code: bad_request, message: "--from: no room is called '{name}'" }
 }
 
-fn read_input(options: Options) -> List<u8> {
-  if options.plan.path() is some(input)
-      and options.out is some(out)
-      and io.is_same_file(input, out.path()) {
-    fail Failure { exit_code: bad_request, message: "--out would overwrite the plan" }
-  }
+fn unwritten(error: io.Error) -> Failure {
+  Failure { exit_code: lost_output, message: "couldn't write the output: {error}" }
+}
 
-  io.reader_or_stdin(options.plan.path()).read_all()
+// A plan that came through a pipe has no path to compare, so its file is known by what it holds.
+fn is_the_plan(file: Path, plan_path: Path?, contents: [u8]) -> Bool {
+  if plan_path is some(named) and io.is_same_file(named, file) { return true }
+  found = io.stat(file) else return false
+  found.kind == :file and found.size == contents.size and io.read(file) == contents
 }
 
 fn run(options: Options) {
-  contents = read_input(options) catch io.Error(e) {
+  contents = io.reader_or_stdin(options.plan.path()).read_all() catch e {
     fail Failure { exit_code: bad_request, message: "{e}" }
   }
 
@@ -53,12 +54,17 @@ fn run(options: Options) {
     fail Failure { exit_code: bad_plan, message: mistake.message() }
   }
 
+  if options.out is some(out) {
+    is_taken = is_the_plan(out.path(), options.plan.path(), contents) catch e { fail unwritten(e) }
+    if is_taken {
+      fail Failure { exit_code: bad_request, message: "--out would overwrite the plan" }
+    }
+  }
+
   start = starting_room(plan, options.from)
   surveys = Viewer.all.map(viewer => Survey(plan, viewer, start, options.buried_after))
   output = if options.text { report.text(plan.title, surveys) } else { picture.svg(plan, surveys) }
-  io.save_or_print(options.out?.path(), add => add(output)) catch e {
-    fail Failure { exit_code: lost_output, message: "couldn't write the output: {e}" }
-  }
+  io.save_or_print(options.out?.path(), add => add(output)) catch e { fail unwritten(e) }
 }
 
 fn main() -> u8 {
