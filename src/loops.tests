@@ -60,3 +60,15 @@ test "a loop of ordinary doors is for staff only if residents can't get to it" {
   expect find(Survey(plan, :staff, 0, 4)).map(found => found.is_staff_only) == [true]
   expect find(Survey(plan, :staff, 1, 4)).map(found => found.is_staff_only) == [false]
 }
+
+test "a staff door across the residents' walk doesn't make it a walk for staff" {
+  plan = plan_file.read("""
+    public: Lobby, West corridor, East corridor
+    common: Garden
+    door: Lobby - West corridor, East corridor
+    door: Garden - West corridor, East corridor
+    staff door: West corridor - East corridor
+    """)
+  for_all = find(Survey(plan, :staff, 0, 4)).filter(found => not found.is_staff_only)
+  expect for_all.map(found => found.rooms.sorted()) == [[0, 1, 2, 3]]
+}
