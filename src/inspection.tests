@@ -214,13 +214,15 @@ fn Card.rooms_on(self, ring: Element) -> List<RoomId> {
 }
 
 // Each ring follows the lines of doors all the way around, and is green just if residents can take
-// it. Between them, the rings have every door that's on a circular walk.
+// it. Between them, the rings have every door that's on a circular walk, and the green ones have
+// every door that's on one for residents.
 fn Card.check_rings(self, residents: View) {
   lines = (@group.all(".door") + @group.all(".staff-door")).map(line => line.curves()[0])
   rings = @group.all(".loop")
   expect rings.size == @view.doors.size - @rooms.size + 1
 
   var walked = Set<(RoomId, RoomId)>(), door_sets = Set<List<(RoomId, RoomId)>>()
+  var green = Set<(RoomId, RoomId)>()
   for ring in rings {
     rooms = @rooms_on(ring)
     expect rooms.size >= 3 and Set.of(rooms).size == rooms.size and @view.can_circle(rooms)
@@ -237,11 +239,17 @@ fn Card.check_rings(self, residents: View) {
     color = if residents.can_circle(rooms) { "green" } else { "amber" }
     expect svg.color_name(ring.color("stroke")) == color
       and svg.color_name(ring.color("fill")) == color
+
+    // A later ring paints over an earlier one.
+    for ends in doors {
+      if color == "green" { _ = green.add(ends) } else { _ = green.swap_remove(ends) }
+    }
   }
 
   for door in @view.doors {
-    expect walked.has((min(door.one, door.other), max(door.one, door.other)))
-      == @view.is_on_circular_walk(door)
+    ends = (min(door.one, door.other), max(door.one, door.other))
+    expect walked.has(ends) == @view.is_on_circular_walk(door)
+    expect green.has(ends) == (residents.doors.has(door) and residents.is_on_circular_walk(door))
   }
 }
 

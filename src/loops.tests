@@ -72,3 +72,13 @@ test "a staff door across the residents' walk doesn't make it a walk for staff" 
   for_all = find(Survey(plan, :staff, 0, 4)).filter(found => not found.is_staff_only)
   expect for_all.map(found => found.rooms.sorted()) == [[0, 1, 2, 3]]
 }
+
+test "the loops that staff share with residents are just the residents' own" (
+  sketch: Sketch,
+  start: Spot,
+) {
+  for_all = find(Survey(sketch.plan(), :staff, start, 4)).filter(found => not found.is_staff_only)
+  for_residents = find(Survey(sketch.plan(), :resident, start, 4))
+  expect for_all.map(found => found.rooms.sorted()).sorted()
+    == for_residents.map(found => found.rooms.sorted()).sorted()
+}
