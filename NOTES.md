@@ -26,6 +26,7 @@
 6. No room in the picture hides another, and no door's line runs through a room that it doesn't join.
 7. A plan with a mistake is refused, with the line that has it. Nothing is guessed or left out.
 8. A ring is green only if residents can get to it from the start and walk all the way around it.
+   Each of the residents' rings is green in the staff's panel too, even if a staff door crosses it.
 
 ## Other rules
 - Names match whatever their case and spacing. One can't have a comma, a dash between spaces, or a

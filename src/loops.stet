@@ -34,7 +34,7 @@ pub fn find(survey: Survey) -> List<Loop> {
 
   residents = Access(survey.access.plan, :resident)
   is_reached = residents.reached(:nothing, survey.start)
-  circular_walks(survey).map(rooms => Loop {
+  circular_walks(survey, residents).map(rooms => Loop {
     rooms,
     is_staff_only: not is_reached[rooms[0]]
       or doors_along(rooms).any(((from, to)) => not residents.neighbors[from].has(to)),
@@ -42,17 +42,39 @@ pub fn find(survey: Survey) -> List<Loop> {
 }
 
 // A residence can have far too many circular walks to draw, so this returns a set of short ones
-// from which all the others can be put together. It rebuilds the plan a room at a time, from the
-// start upward. A room's first door attaches it, and each further door closes one new loop.
-fn circular_walks(survey: Survey) -> List<List<RoomId>> {
+// from which all the others can be put together. The residents' come first, or a staff door across
+// one would split it into two that are for staff only.
+fn circular_walks(survey: Survey, residents: Access) -> List<List<RoomId>> {
+  proved require residents.plan == survey.access.plan and residents.viewer == :resident
   claim every walk in result {
     can_circle(survey.access.plan, survey.access.viewer, survey.start, walk)
   }
 
-  var built = Map<RoomId, List<RoomId>>(), walks = List<List<RoomId>>()
-  for room in survey.rows().join([]) {
-    var waiting = survey.access.neighbors[room].filter(other => built.has(other))
-    built[room] = []
+  var built = Map<RoomId, List<RoomId>>()
+  for_all = build_doors(survey, residents, edit built)
+  for_all + build_doors(survey, survey.access, edit built)
+}
+
+// Adds the doors of `access` that `built` lacks, a room at a time from the start upward, and
+// returns the loops that they close. A room's first door attaches it, and each further door closes
+// one.
+fn build_doors(
+  survey: Survey,
+  access: Access,
+  edit built: Map<RoomId, List<RoomId>>,
+) -> List<List<RoomId>> {
+  proved require access.plan == survey.access.plan
+  proved require access.viewer == :resident or access.viewer == survey.access.viewer
+  proved require has_only_doors(survey.access, built)
+  claim has_only_doors(survey.access, built)
+  claim every walk in result {
+    can_circle(survey.access.plan, survey.access.viewer, survey.start, walk)
+  }
+
+  var walks = List<List<RoomId>>()
+  for room in nearest_first(access, survey.start) {
+    joined = Set.of(built.get_or_insert(room, []))
+    var waiting = access.neighbors[room].filter(other => built.has(other) and not joined.has(other))
     while not waiting.is_empty() {
       invariant has_only_doors(survey.access, built)
 
@@ -74,6 +96,16 @@ fn circular_walks(survey: Survey) -> List<List<RoomId>> {
   }
 
   walks
+}
+
+// Returns the rooms in reach.
+fn nearest_first(access: Access, start: RoomId) -> List<RoomId> {
+  var found = List<(Size, RoomId)>()
+  for room, depth in access.depths(:nothing, start) {
+    if depth is some(doors) { found.push((doors, room)) }
+  }
+
+  found.sorted().map(((_, room)) => room)
 }
 
 // Returns the rooms on a shortest way from the nearest of `goals` to `room`, with both ends.

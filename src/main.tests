@@ -41,7 +41,7 @@ test "ranks the rooms from the entrance, for residents and for staff" with scena
        1  Hall, Kitchen
        0  Porch
       Best connected: Hall (1.3 doors from the rest, on average)
-      Staff loop: Porch - Hall - Apt 2 - Sunroom - Kitchen - Porch
+      Staff loop: Porch - Kitchen - Sunroom - Apt 2 - Hall - Porch
 
     """
   with_tool(() => {
