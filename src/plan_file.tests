@@ -139,3 +139,9 @@ test "a damaged plan is read or refused, and never panics" (position: u8, new_by
   if new_byte is some(byte) { text[index] = byte } else { text.truncate(index) }
   _ = mistake_in(text)
 }
+
+test "a character that can't be seen doesn't make another room, or a name" {
+  expect problem_with("private: Hall\u{200b}") == :repeated_room("Hall\u{200b}")
+  expect problem_with("common: Lounge, \u{200b}") == :blank_name
+  expect read("public: Hall\ncommon: Sun\u{ad}room\ndoor: Hall - Sunroom").doors.size == 1
+}
