@@ -145,3 +145,45 @@ test "a character that can't be seen doesn't make another room, or a name" {
   expect problem_with("common: Lounge, \u{200b}") == :blank_name
   expect read("public: Hall\ncommon: Sun\u{ad}room\ndoor: Hall - Sunroom").doors.size == 1
 }
+
+const invisible: List<Char> = [
+  '\u{ad}', '\u{200b}', '\u{200c}', '\u{200d}', '\u{2060}', '\u{fe0f}', '\u{feff}',
+]
+
+fn as_seen(text: Str) -> Text {
+  kept = text.char_list().filter(char => not invisible.has(char)).map(char => "{char}").join("")
+  kept.words().list().join(" ")
+}
+
+// Returns a plan as someone would see it, or else the line that has its mistake.
+fn outcome(text: Str) -> (Plan?, Int?) {
+  var plan = read(text) catch mistake { return (none, mistake.line) }
+  plan.title = as_seen(plan.title)
+  for edit room in plan.rooms { room.name = as_seen(room.name) }
+  (plan, none)
+}
+
+test "two plans that look the same are read the same, or refused at the same line" (
+  sketch: Sketch,
+  fillers: List<(u8, Filler)>,
+  strays: List<(u16, u8)>,
+) {
+  for last_line in ["", "private: R1", "common: ", "service: A - B", "staff door: R1 - R1"] {
+    plain = "{padded(sketch.plan(), fillers).join("\n")}\n{last_line}"
+    var pasted = copy plain
+    for (back, kind) in strays.map(((at, kind)) => (Int(at) % (plain.size + 1), kind)).sorted() {
+      pasted.insert(plain.size - back, "{invisible[Int(kind) % invisible.size]}")
+    }
+
+    expect outcome(pasted) == outcome(plain)
+  }
+}
+
+test "a name keeps the invisible characters that shape its letters" {
+  name = "اتاق\u{200c}ها"
+  expect read("public: {name}").rooms[0].name == name
+}
+
+test "a mark that turns the text around is still refused, though it can't be seen" {
+  expect problem_with(each("\u{202e}# note", "\u{200f}", "common: A\u{200f}")) == :control_character
+}
