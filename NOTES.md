@@ -31,6 +31,8 @@
 ## Other rules
 - Names match whatever their case and spacing. One can't have a comma, a dash between spaces, or a
   control character. A `#` only begins a comment at the start of a line.
+- A character that can't be seen, such as a zero-width space or a soft hyphen, makes no difference to
+  how a plan is read. But a mark that changes the text's direction counts as a control character.
 - A line ends with LF or CR LF. Any other line break in the middle of one, such as a bare carriage
   return or U+2028, is a mistake, even in a comment, since editors disagree on whether it ends the line.
 - Doors open both ways, and a door from a room to itself is a mistake.

@@ -85,14 +85,15 @@ fn Draft.read_line(edit self, line: Int, bytes: [u8]) -> DoorLine? {
   // This comes first, or what an editor shows as the next line could vanish into a comment.
   if written.chars.any(char => is_line_break(char)) { fail Problem.stray_line_break }
   text = single_spaced(written)
-  if text.is_empty() or text.starts_with("#") { return none }
+  seen = visible(text)
+  if seen.is_empty() or seen.starts_with("#") { return none }
   if text.chars.any(char => char.is_unsafe_to_print()) { fail Problem.control_character }
 
   (heading, some(rest)) = text.cut(':') else fail Problem.no_heading
-  match heading.trim().lower_ascii()[..] {
+  match visible(heading).lower_ascii()[..] {
     "title" => @set_title(rest.trim())
-    "door" => return DoorLine { line, rooms: rest, is_staff_only: false }
-    "staff door" => return DoorLine { line, rooms: rest, is_staff_only: true }
+    "door" => return DoorLine { line, rooms: visible(rest), is_staff_only: false }
+    "staff door" => return DoorLine { line, rooms: visible(rest), is_staff_only: true }
     "public" => @add_rooms(rest, :public)
     "common" | "shared" => @add_rooms(rest, :common)
     "private" => @add_rooms(rest, :private)
@@ -105,13 +106,13 @@ fn Draft.read_line(edit self, line: Int, bytes: [u8]) -> DoorLine? {
 
 fn Draft.set_title(edit self, title: Str) {
   if @title is not none { fail Problem.second_title }
-  if title.is_empty() { fail Problem.blank_name }
+  if visible(title).is_empty() { fail Problem.blank_name }
   @title = title
 }
 
 fn Draft.add_rooms(edit self, list: Str, privacy: Privacy) {
   for name in names_in(list) {
-    if " {name} ".contains(separator) { fail Problem.separator_in_name(name) }
+    if " {visible(name)} ".contains(separator) { fail Problem.separator_in_name(name) }
     key = name_key(name)
     if @ids.has(key) { fail Problem.repeated_room(name) }
     @ids[key] = @rooms.size
@@ -141,12 +142,24 @@ fn Draft.id_of(self, name: Str) -> RoomId {
 
 fn names_in(list: Str) -> List<Text> {
   names: List<Text> = list.split(',').map(name => copy name.trim())
-  if names.any(name => name.is_empty()) { fail Problem.blank_name }
+  if names.any(name => visible(name).is_empty()) { fail Problem.blank_name }
   names
 }
 
-// Two names are the same room's if they differ only in case or spacing.
-fn name_key(name: Str) -> Text { unicode.name_key(single_spaced(name)) }
+// Two names are the same room's if they differ only in case, spacing or what can't be seen.
+fn name_key(name: Str) -> Text { unicode.name_key(visible(name)) }
+
+// Pasted text can carry characters that don't show, such as a zero-width space. They mean nothing
+// in a plan, but a name is drawn with them, since some shape the letters beside them. A mark that
+// turns text around is left in, to be refused.
+fn visible(text: Str) -> Text {
+  var seen = ""
+  for char in text.chars {
+    if char.is_unsafe_to_print() or not unicode.is_default_ignorable(char) { seen.push_char(char) }
+  }
+
+  single_spaced(seen)
+}
 
 // Some editors start a new line at these and others don't, so either reading would be a guess.
 fn is_line_break(char: Char) -> Bool {
