@@ -4,6 +4,7 @@ import server/scenarios {
 }
 import ./inspection
 import ./model { Sketch, Spot }
+import ./svg
 
 const maple_court: Str = embed "../examples/maple-court.txt"
 
@@ -206,4 +207,13 @@ test "so does one whose findings have a long name with no spaces" with scenarios
   name = "BUILDING_A_LEVEL_02_EAST_WING_MULTIPURPOSE_ROOM_0214"
   plan = plan_file.read("public: Hall\ncommon: {name}\nstaff door: Hall - {name}")
   with_tool(() => inspect(plan, 0, 0))
+}
+
+test "a long title in Cyrillic capitals isn't cut off" with scenarios {
+  title = "ЖИЛЫЕ ПОМЕЩЕНИЯ ЮЖНОГО ФЛИГЕЛЯ ДОМА ПОЖИЛЫХ ЛЮДЕЙ, ВТОРОЙ ЭТАЖ"
+  width_in_browser = 1101
+  with_tool(() => {
+    drawn = svg.read(run_command("-", input: "title: {title}\npublic: Hall").stdout)
+    expect drawn.only(".title").place().x + width_in_browser < drawn.area().right
+  })
 }
