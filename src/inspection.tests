@@ -2,6 +2,7 @@
 // marks are and how they look, and calls none of the code that draws them, except to estimate how
 // wide a text is.
 import ./access { Viewer }
+import ./font
 import ./lettering
 import ./model { View }
 import ./plan { Plan, Privacy, RoomId }
@@ -22,6 +23,8 @@ pub fn check_picture(source: Str, report: Str, plan: Plan, start: RoomId, depth_
   expect picture.attributes["viewbox"] == "0 0 {picture.area().right} {picture.area().bottom}"
   expect picture.area().holds(left) and picture.area().holds(right)
 
+  check_headlines(picture)
+
   key = key_of(picture)
   check_key(key, depth_limit)
 
@@ -41,6 +44,15 @@ pub fn check_picture(source: Str, report: Str, plan: Plan, start: RoomId, depth_
   }
 
   expect report == words.join("\n") + "\n"
+}
+
+// The title and the line below it end inside the picture, at their real widths.
+pub fn check_headlines(picture: Element) {
+  for line in picture.children.filter(child => child.tag == "text") {
+    size = line.style["font-size"].trim_suffix("px").to_int() else panic("a size is in pixels")
+    is_bold = line.style.get("font-weight") == "bold"
+    expect line.place().x + font.width(line.text, size, is_bold) < picture.area().right
+  }
 }
 
 // One panel, beside what it should show. `rooms` has each room's box and name.

@@ -2,6 +2,7 @@
 import server/scenarios {
   CommandResult, check_all_or_nothing, check_concurrent, read_file, run_command, write_file,
 }
+import ./font
 import ./inspection
 import ./model { Sketch, Spot }
 import ./svg
@@ -215,5 +216,14 @@ test "a long title in Cyrillic capitals isn't cut off" with scenarios {
   with_tool(() => {
     drawn = svg.read(run_command("-", input: "title: {title}\npublic: Hall").stdout)
     expect drawn.only(".title").place().x + width_in_browser < drawn.area().right
+  })
+}
+
+test "nor is one of any other character" with scenarios {
+  with_tool(() => {
+    for char in font.characters() {
+      drawn = run_command("-", input: "title: A{"{char}".repeat(300)}\npublic: Hall")
+      inspection.check_headlines(svg.read(drawn.stdout))
+    }
   })
 }
