@@ -12,13 +12,13 @@ pub fn wrap(text: Str, font_size: Int, max_width: Int) -> List<Text> {
 }
 
 fn percent_of_em(char: Char) -> Int {
-  match char {
-    ' ' | 'i' | 'j' | 'l' | 'f' | 't' | 'r' | 'I' | '.' | ',' | '\'' | '-' | '(' | ')' => 34
-    'm' | 'w' | 'M' | 'W' | '@' | '%' => 100
-    'A'..='Z' | '&' => 76
-    '!'..='~' => 58
-    else => 66 * unicode.display_width("{char}")
-  }
+  written = "{char}"
+  if " ijlftrI.,'-()".contains(written) { return 34 }
+  if "@№ЉЊЮ".contains(written) { return 108 }
+  if "mwMW%¼½¾—…™ÆæŒœŴΉΜΎΦΨωώΈЂЋЖМШЩЪЫфшщљњ".contains(written) { return 100 }
+  columns = unicode.display_width(written)
+  if unicode.is_upper(char) or "&©®ŵπψжмыю".contains(written) { return 78 * columns }
+  if char is '!'..='~' { 58 } else { 66 * columns }
 }
 
 expect width("Wii", 100) == 168 and width("食堂", 10) > 20

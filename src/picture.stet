@@ -35,7 +35,7 @@ pub fn svg(plan: Plan, surveys: [Survey]) -> Text {
   }
 
   // The title is bold, and so a little wider than its size says.
-  width = max(x, 2 * margin + max(lettering.width(plan.title, 28), lettering.width(subtitle, 12)))
+  width = max(x, 2 * margin + max(lettering.width(plan.title, 30), lettering.width(subtitle, 12)))
   var height = title_height + card_height + margin / 2
   for line in legend.lines(width - 2 * margin, surveys[0].depth_limit) {
     body.add(shapes.moved(margin, height + legend.line_height / 2, line))
