@@ -116,6 +116,11 @@ fn graph(survey: Survey, placed: Layout) -> Html {
     }
   }
 
+  // No door's line that's drawn runs through a box.
+  claim before shapes.door(line, _) {
+    every _, box in placed.boxes { layout.misses(line, box, placed.grid.half_height) }
+  }
+
   // Each box that's drawn is a room's own, with that room's privacy and shade.
   claim before shapes.room(drawn, half_height, privacy, shade) {
     half_height == placed.grid.half_height and any room, box in placed.boxes {
