@@ -11,7 +11,15 @@
   through someone's home, so the shared room itself is flagged.
 - **Is the starting apartment a passage?** Removing it cuts off everything, but nobody passes through
   the room that they start in, so it's never flagged. Any other private room can be, even one in the
-  same apartment: a plan doesn't say who lives where.
+  same apartment: a plan doesn't say who lives where. So from a bedroom or a bathroom, the apartment's
+  own living room is a passage, and every shared room is marked as behind private space. Start from
+  the room with the front door to avoid that. The alternative is to let a plan group rooms into homes.
+- **Is a walk through someone's home a "circular walk for all"?** It's drawn green, as when two
+  apartments off one corridor have a door between them. Such a walk could be left out, or get a color
+  of its own.
+- **Should other unwelcome ways be flagged?** Nothing marks a garden that residents can only reach
+  through a kitchen with ordinary doors, since a service room isn't counted as private. Nor does
+  anything mark an apartment that's the only way to another, which SPEC.md rules out as a passage.
 - **What is "well connected"?** Few doors, on average, to all the other rooms in the panel, which
   architects call integration. It isn't the number of doors that the room itself has.
 
@@ -42,7 +50,7 @@
 - Only doors keep residents out. They can walk through a service room that has ordinary doors.
 - The staff's panel has the same flags, worked out with all the doors.
 - A panel has one loop for each door beyond those needed to join its rooms. Longer walks that are made
-  of those loops aren't drawn separately, and a loop may pass through private rooms.
+  of those loops aren't drawn separately.
 - Each panel's five shades span its own worst and best rooms, so they can't be compared between
   panels. If all rooms are equally well connected, none is shaded.
 - The same plan and options always give the same picture.

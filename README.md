@@ -65,21 +65,24 @@ Proved, for every plan once it has been read, if the run finishes:
 - **Room to see.** No two boxes overlap, and no door's line runs through a box.
 
 The proofs stop at what's handed to src/shapes.stet, which writes the SVG's elements. They show that
-the doors, boxes and badges that are drawn are right, and not that every one is drawn.
-For loops they stop a step sooner, at the list that's found, so turning each into a ring is only
-tested.
+the doors, boxes and badges that are drawn are right, and not that every one is drawn or that a box
+has the right name in it. For loops they stop a step sooner, at the list that's found, so turning
+each into a ring is only tested.
 
 Only tested:
 - **The finished SVG and `--text`.** The tests run the command on generated plans of 8 rooms, on the
   sample and on a few odd plans. They read the SVG back, by where each mark lands and how its style
-  sheet paints it, and compare it with a slow model (src/inspection.tests). That covers the row
-  numbers, the dotted line, the colors, the findings, the key, the options, and that nothing is
-  missing. Whether a text fits is judged by the program's own estimate of its width.
+  sheet paints it, and compare it with a slow model (src/inspection.tests). That covers the names,
+  the row numbers, the dotted line, the colors, the findings, the key, the options, and that nothing
+  is missing.
+- **That text fits.** Its width is estimated. The estimates are checked against a real font for
+  common Latin, Greek and Cyrillic letters, and are a guess for other scripts.
 - **That there are enough loops:** every door on a circular walk is on one, and none repeats a room
-  or another loop.
+  or another loop. The staff's panel has all of the residents' loops.
 - **Reading the plan.** Generated plans read back whole, and a mistake is refused with its line.
+  Invisible characters change neither.
 - **Saving.** `--out` replaces its file whole or not at all, through simulated crashes and disk
-  failures, and beside a second run.
+  failures, and beside a second run. It won't replace the plan, even one that was piped in.
 - **Size,** up to 3,000 rooms. Time grows with the rooms times the doors: by hand, 200 rooms took
   0.3 s, and a tangle of 10,000 took 14 s.
 

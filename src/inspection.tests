@@ -1,6 +1,6 @@
 // Checks a finished picture as an architect would read it, against the model. It goes by where the
 // marks are and how they look, and calls none of the code that draws them, except to estimate how
-// wide a text is.
+// wide a text is. lettering.tests checks those estimates.
 import ./access { Viewer }
 import ./font
 import ./lettering
