@@ -227,3 +227,35 @@ test "nor is one of any other character" with scenarios {
     }
   })
 }
+
+// Expects just these loops in each panel, and all the rest to be as the model has it.
+fn expect_loops(listed: Str, residents: [Str], staff: [Str], from: Text? = none) {
+  plan = plan_file.read(listed)
+  start = starting_room(plan, from)
+  with_tool(() => {
+    told = run_command("- --text --from '{plan.rooms[start].name}'", input: listed).stdout
+    (first, some(second)) = told.cut_text("\nStaff, from ") else panic("there are two panels")
+    expect loops_in(first) == residents.join("\n") and loops_in(second) == staff.join("\n")
+    inspect(plan, start, 4)
+  })
+}
+
+fn loops_in(panel: Str) -> Text {
+  panel.lines().filter(line => line.contains(" - ")).map(line => line.trim()).join("\n")
+}
+
+test "bedrooms that share a bathroom aren't offered as a walk for all" with scenarios {
+  plan = """
+    title: Companion suites
+    public: Entrance, Corridor
+    private: Bed 1, Bed 2, Bath A, Bed 3, Bed 4, Bath B
+    door: Corridor - Entrance, Bed 1, Bed 2, Bed 3, Bed 4
+    door: Bath A - Bed 1, Bed 2
+    door: Bath B - Bed 3, Bed 4
+    """
+  both = [
+    "Private loop: Corridor - Bed 1 - Bath A - Bed 2 - Corridor",
+    "Private loop: Corridor - Bed 3 - Bath B - Bed 4 - Corridor",
+  ]
+  expect_loops(plan, both, both)
+}
