@@ -225,16 +225,22 @@ fn Card.rooms_on(self, ring: Element) -> List<RoomId> {
   ring.curves().map(curve => @room_at(curve[0]))
 }
 
-// Each ring follows the lines of doors all the way around, and is green just if residents can take
-// it. Between them, the rings have every door that's on a circular walk, and the green ones have
-// every door that's on one for residents.
+table may_cover(top: Str, below: Str) -> Bool {
+  "green" | _       => true
+  "gray"  | "gray"  => true
+  _       | "amber" => true
+  _       | _       => false
+}
+
+// Each ring follows the lines of doors all the way around, and has its kind's color. Between them,
+// the rings have every door that's on a circular walk, and no door of a residents' walk shows
+// amber.
 fn Card.check_rings(self, residents: View) {
   lines = (@group.all(".door") + @group.all(".staff-door")).map(line => line.curves()[0])
   rings = @group.all(".loop")
   expect rings.size == @view.doors.size - @rooms.size + 1
 
-  var walked = Set<(RoomId, RoomId)>(), door_sets = Set<List<(RoomId, RoomId)>>()
-  var green = Set<(RoomId, RoomId)>()
+  var shown = Map<(RoomId, RoomId), Text>(), door_sets = Set<List<(RoomId, RoomId)>>()
   for ring in rings {
     rooms = @rooms_on(ring)
     expect rooms.size >= 3 and Set.of(rooms).size == rooms.size and @view.can_circle(rooms)
@@ -245,23 +251,23 @@ fn Card.check_rings(self, residents: View) {
       doors.push((min(rooms[at], next), max(rooms[at], next)))
     }
 
-    walked.extend(doors)
     expect door_sets.add(doors.sorted())
     expect ring.attributes["d"].ends_with("Z")
-    color = if residents.can_circle(rooms) { "green" } else { "amber" }
+    color = residents.ring_color(rooms)
     expect svg.color_name(ring.color("stroke")) == color
       and svg.color_name(ring.color("fill")) == color
 
     // A later ring paints over an earlier one.
     for ends in doors {
-      if color == "green" { _ = green.add(ends) } else { _ = green.swap_remove(ends) }
+      if shown.get(ends) is some(below) { expect may_cover(color, below) }
+      shown[ends] = color
     }
   }
 
   for door in @view.doors {
     ends = (min(door.one, door.other), max(door.one, door.other))
-    expect walked.has(ends) == @view.is_on_circular_walk(door)
-    expect green.has(ends) == (residents.doors.has(door) and residents.is_on_circular_walk(door))
+    expect shown.has(ends) == @view.is_on_circular_walk(door)
+    expect (shown.get(ends) is some("green" | "gray")) == residents.is_on_circular_walk(door)
   }
 }
 
@@ -294,8 +300,15 @@ table mark_beside(label: Str) -> Str {
   "Buried"               => "violet arrow"
   "Out of reach"         => "gray cross"
   "Loop"                 => "green ring"
+  "Private loop"         => "gray ring"
   "Staff loop"           => "amber ring"
   else                   => ""
+}
+
+table loop_label(color: Str) -> Str {
+  "green" => "Loop"
+  "gray"  => "Private loop"
+  else    => "Staff loop"
 }
 
 // The words say what the model does, name each ring, and stand clear of the rooms and each other.
@@ -305,7 +318,7 @@ fn Card.check_findings(self) {
   for finding in found { expect finding.mark == mark_beside(finding.words.cut(':').0) }
 
   walks = @group.all(".loop").map(ring => {
-    label = if svg.color_name(ring.color("stroke")) == "green" { "Loop" } else { "Staff loop" }
+    label = loop_label(svg.color_name(ring.color("stroke")))
     rooms = @rooms_on(ring)
     "{label}: {@view.names(rooms + [rooms[0]], " - ")}"
   })

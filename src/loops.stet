@@ -22,6 +22,12 @@ pub spec fn can_circle(plan: Plan, viewer: Viewer, start: Int, rooms: [RoomId]) 
     and can_reach(plan, viewer, :nothing, start, rooms[0])
 }
 
+pub spec fn enters_private_room(plan: Plan, rooms: [RoomId]) -> Bool {
+  any room in rooms {
+    room < plan.rooms.size and plan.rooms[room].privacy == :private
+  }
+}
+
 // Returns the panel's loops. Each has a door that no earlier one has.
 pub fn find(survey: Survey) -> List<Loop> {
   claim every found in result {
@@ -30,6 +36,13 @@ pub fn find(survey: Survey) -> List<Loop> {
 
   claim every found in result {
     found.is_staff_only == not can_circle(survey.access.plan, :resident, survey.start, found.rooms)
+  }
+
+  // A loop is offered to all exactly when residents can take it, and it keeps out of private rooms.
+  claim every found in result {
+    (not found.is_staff_only)
+      == (can_circle(survey.access.plan, :resident, survey.start, found.rooms)
+        and not enters_private_room(survey.access.plan, found.rooms))
   }
 
   residents = Access(survey.access.plan, :resident)

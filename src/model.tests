@@ -135,9 +135,15 @@ pub fn View.can_circle(self, rooms: [Size]) -> Bool {
   true
 }
 
+// The color that a loop should have in either panel, going by the residents' view.
+pub fn View.ring_color(self, rooms: [Size]) -> Str {
+  if not @can_circle(rooms) { return "amber" }
+  if rooms.any(room => @plan.rooms[room].privacy == :private) { "gray" } else { "green" }
+}
+
 pub fn View.is_on_circular_walk(self, door: Door) -> Bool {
   others = @doors.filter(other => other != door)
-  fewest_doors(others, door.one, @plan.rooms.size)[door.other] is not none
+  @doors.has(door) and fewest_doors(others, door.one, @plan.rooms.size)[door.other] is not none
 }
 
 pub fn View.names(self, rooms: [Size], separator: Str = ", ") -> Text {
