@@ -14,9 +14,6 @@
   same apartment: a plan doesn't say who lives where. So from a bedroom or a bathroom, the apartment's
   own living room is a passage, and every shared room is marked as behind private space. Start from
   the room with the front door to avoid that. The alternative is to let a plan group rooms into homes.
-- **Is a walk through someone's home a "circular walk for all"?** It's drawn green, as when two
-  apartments off one corridor have a door between them. Such a walk could be left out, or get a color
-  of its own.
 - **Should other unwelcome ways be flagged?** Nothing marks a garden that residents can only reach
   through a kitchen with ordinary doors, since a service room isn't counted as private. Nor does
   anything mark an apartment that's the only way to another, which SPEC.md rules out as a passage.
@@ -33,8 +30,9 @@
 5. Every loop is a walk that one can really take, and every door on a circular walk is on a loop.
 6. No room in the picture hides another, and no door's line runs through a room that it doesn't join.
 7. A plan with a mistake is refused, with the line that has it. Nothing is guessed or left out.
-8. A ring is green only if residents can get to it from the start and walk all the way around it.
-   Each of the residents' rings is green in the staff's panel too, even if a staff door crosses it.
+8. A ring is green exactly when residents can get to it from the start, can walk around it, and enter
+   no private room on the way around.
+9. Both panels have the same green and gray loops, even if a staff door crosses one.
 
 ## Other rules
 - Names match whatever their case and spacing. One can't have a comma, a dash between spaces, or a

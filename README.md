@@ -40,8 +40,11 @@ is a comment.
 ## The picture
 - **Rows** count the fewest doors from the start. Staff doors are dashed, and only staff use them.
 - **Shade** is darker where a room is fewer doors, on average, from the others in its panel.
-- **Rings** are circular walks: green if residents can take them, and amber if only staff can,
-  because the walk has a staff door or residents can't get to it from the start.
+- **Rings** are circular walks. Where they share a door, green shows over gray, and gray over amber.
+  - Green, a `Loop`: residents can get to it and walk around it, and none of its rooms is private.
+    It may have service rooms, and may lie behind private space, which has its own flag.
+  - Gray, a `Private loop`: residents can take it, but it has a private room, even if that's the start.
+  - Amber, a `Staff loop`: it has a staff door, or residents can't get to it from the start.
 - **A red !** is a passage: a private room that's the only way to a public or common room.
 - **An orange bar** is a public or common room that can only be reached through private space.
 - **A violet arrow** is a common room above the dotted line, which is 4 doors deep unless
@@ -59,7 +62,7 @@ Proved, for every plan once it has been read, if the run finishes:
 - **Panels.** The first is drawn for residents and the second for staff, from the same start. Each
   door that's drawn joins the rooms of a real one, and for residents it's never a staff door.
 - **Loops.** Each is a walk that the panel's viewer can get to and take. It's marked as for staff
-  only exactly when residents can't.
+  only exactly when residents can't, and as for all exactly when they can and it has no private room.
 - **Shades.** A room with fewer doors to the others never gets a lighter shade. The worst connected
   room gets the lightest, and the best the darkest unless all are equal.
 - **Room to see.** No two boxes overlap, and no door's line runs through a box.

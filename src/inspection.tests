@@ -371,6 +371,7 @@ fn check_key(key: Map<Text, Element>, depth_limit: Size) {
   too_deep =
     "common room more than {depth_limit} door{if depth_limit == 1 { "" } else { "s" }} deep"
   expect look_of(key["circular walk for all"].children[0]) == "green ring"
+  expect look_of(key["one through a private room"].children[0]) == "gray ring"
   expect look_of(key["one for staff only"].children[0]) == "amber ring"
   expect look_of(key["private room that's the only way to a shared one"].children[0]) == "red !"
   expect look_of(key["shared room reached only through private space"].children[0]) == "orange bar"

@@ -64,8 +64,9 @@ fn room_entries() -> List<Entry> {
 
 fn flag_entries(depth_limit: Size) -> List<Entry> {
   [
-    flag_entry(shapes.small_ring(false, 9, 0), "circular walk for all"),
-    flag_entry(shapes.small_ring(true, 9, 0), "one for staff only"),
+    flag_entry(shapes.small_ring(:for_all, 9, 0), "circular walk for all"),
+    flag_entry(shapes.small_ring(:through_private, 9, 0), "one through a private room"),
+    flag_entry(shapes.small_ring(:for_staff, 9, 0), "one for staff only"),
     flag_entry(shapes.badge(:passage, 9, 0), "private room that's the only way to a shared one"),
     flag_entry(
       shapes.badge(:behind_private, 9, 0),

@@ -5,9 +5,14 @@ import ./survey { Survey }
 
 part proofs/loops
 
-// The rooms of a circular walk, in order. A door leads from the last back to the first. A loop is
-// for staff only if it has a staff door, or if residents can't get to it from the start.
-pub data Loop { rooms: List<RoomId>, is_staff_only: Bool } where rooms.size >= 3
+// The kinds of loop, in the order that they're listed.
+pub type Kind =
+  | for_all          // Residents can take it, and it has no private room.
+  | through_private  // Residents can take it, but it has a private room.
+  | for_staff        // It has a staff door, or residents can't get to it from the start.
+
+// The rooms of a circular walk, in order. A door leads from the last back to the first.
+pub data Loop { rooms: List<RoomId>, kind: Kind } where rooms.size >= 3
 
 // Whether the viewer has a door from each room to the next.
 pub spec fn is_walk(plan: Plan, viewer: Viewer, rooms: [RoomId]) -> Bool {
@@ -35,23 +40,29 @@ pub fn find(survey: Survey) -> List<Loop> {
   }
 
   claim every found in result {
-    found.is_staff_only == not can_circle(survey.access.plan, :resident, survey.start, found.rooms)
+    (found.kind == :for_staff)
+      == not can_circle(survey.access.plan, :resident, survey.start, found.rooms)
   }
 
   // A loop is offered to all exactly when residents can take it, and it keeps out of private rooms.
   claim every found in result {
-    (not found.is_staff_only)
+    (found.kind == :for_all)
       == (can_circle(survey.access.plan, :resident, survey.start, found.rooms)
         and not enters_private_room(survey.access.plan, found.rooms))
   }
 
   residents = Access(survey.access.plan, :resident)
   is_reached = residents.reached(:nothing, survey.start)
-  circular_walks(survey, residents).map(rooms => Loop {
-    rooms,
-    is_staff_only: not is_reached[rooms[0]]
-      or doors_along(rooms).any(((from, to)) => not residents.neighbors[from].has(to)),
-  })
+  circular_walks(survey, residents)
+    .map(rooms => Loop { rooms, kind: kind_of(rooms, residents, is_reached) })
+}
+
+// `is_reached` says which rooms residents can get to from the start.
+fn kind_of(rooms: [RoomId], residents: Access, is_reached: [Bool]) -> Kind {
+  has_staff_door = doors_along(rooms).any(((from, to)) => not residents.neighbors[from].has(to))
+  if has_staff_door or not is_reached[rooms[0]] { return :for_staff }
+  if rooms.any(room => residents.plan.rooms[room].privacy == :private) { return :through_private }
+  :for_all
 }
 
 // A residence can have far too many circular walks to draw, so this returns a set of short ones

@@ -17,11 +17,14 @@ test "every loop can be walked, and every door on a circular walk is on one" (
 
   for_residents = model.fewest_doors(model.permitted_doors(plan, :resident), start)
   var walked = List<Door>()
-  for Loop { rooms, is_staff_only } in found {
+  for Loop { rooms, kind } in found {
     expect Set.of(rooms).size == rooms.size
     has_staff_door = doors_along(rooms)
       .any(((from, to)) => doors.any(door => door.is_staff_only and model.joins(door, from, to)))
-    expect is_staff_only == (has_staff_door or rooms.any(room => for_residents[room] is none))
+    is_staff_only = has_staff_door or rooms.any(room => for_residents[room] is none)
+    is_private = rooms.any(room => plan.rooms[room].privacy == :private)
+    expect (kind == :for_staff) == is_staff_only
+    expect (kind == :for_all) == (not is_staff_only and not is_private)
     walked_before = walked.size
     var previous = rooms[rooms.size - 1]
     for room in rooms {
@@ -57,8 +60,8 @@ test "a loop of ordinary doors is for staff only if residents can't get to it" {
     door: Kitchen - Pantry, Store
     door: Pantry - Store
     """)
-  expect find(Survey(plan, :staff, 0, 4)).map(found => found.is_staff_only) == [true]
-  expect find(Survey(plan, :staff, 1, 4)).map(found => found.is_staff_only) == [false]
+  expect find(Survey(plan, :staff, 0, 4)).map(found => found.kind) == [:for_staff]
+  expect find(Survey(plan, :staff, 1, 4)).map(found => found.kind) == [:for_all]
 }
 
 test "a staff door across the residents' walk doesn't make it a walk for staff" {
@@ -69,7 +72,7 @@ test "a staff door across the residents' walk doesn't make it a walk for staff" 
     door: Garden - West corridor, East corridor
     staff door: West corridor - East corridor
     """)
-  for_all = find(Survey(plan, :staff, 0, 4)).filter(found => not found.is_staff_only)
+  for_all = find(Survey(plan, :staff, 0, 4)).filter(found => found.kind == :for_all)
   expect for_all.map(found => found.rooms.sorted()) == [[0, 1, 2, 3]]
 }
 
@@ -77,8 +80,8 @@ test "the loops that staff share with residents are just the residents' own" (
   sketch: Sketch,
   start: Spot,
 ) {
-  for_all = find(Survey(sketch.plan(), :staff, start, 4)).filter(found => not found.is_staff_only)
+  in_both = find(Survey(sketch.plan(), :staff, start, 4)).filter(found => found.kind != :for_staff)
   for_residents = find(Survey(sketch.plan(), :resident, start, 4))
-  expect for_all.map(found => found.rooms.sorted()).sorted()
-    == for_residents.map(found => found.rooms.sorted()).sorted()
+  expect in_both.map(found => (Int(found.kind), found.rooms.sorted())).sorted()
+    == for_residents.map(found => (Int(found.kind), found.rooms.sorted())).sorted()
 }

@@ -56,8 +56,9 @@ fn Panel.add_findings(edit self, findings: [Finding]) {
       :passage => @contents.add(shapes.badge(:passage, x, y))
       :behind_private => @contents.add(shapes.badge(:behind_private, x, y))
       :buried => @contents.add(shapes.badge(:buried, x, y))
-      :circular_walk => @contents.add(shapes.small_ring(false, x, y))
-      :staff_walk => @contents.add(shapes.small_ring(true, x, y))
+      :circular_walk => @contents.add(shapes.small_ring(:for_all, x, y))
+      :private_walk => @contents.add(shapes.small_ring(:through_private, x, y))
+      :staff_walk => @contents.add(shapes.small_ring(:for_staff, x, y))
       :out_of_reach => @contents.add(shapes.badge(:out_of_reach, x, y))
       :closed_service | :best_connected => {}
     }
@@ -132,13 +133,13 @@ fn graph(survey: Survey, placed: Layout) -> Html {
 
   var marks: Html = ""
 
-  // Where two rings share a door, the one that residents can walk goes on top.
-  for found in loops.find(survey).sorted_by(each => not each.is_staff_only) {
+  // Where two rings share a door, the kind that's listed first goes on top.
+  for found in loops.find(survey).sorted_by(each => -Int(each.kind)) {
     proof layout.a_walk_can_be_drawn(survey, placed, found.rooms, found.rooms.size)
     marks.add(
       shapes.ring(
         loops.doors_along(found.rooms).map(((from, to)) => placed.line(from, to)),
-        found.is_staff_only,
+        found.kind,
       )
     )
   }

@@ -11,6 +11,7 @@ pub table Topic  | label: Str {
   closed_service | "No way in (service)"
   best_connected | "Best connected"
   circular_walk  | "Loop"
+  private_walk   | "Private loop"
   staff_walk     | "Staff loop"
 }
 
@@ -55,15 +56,20 @@ pub fn findings(survey: Survey) -> List<Finding> {
     })
   }
 
-  for loops.Loop { rooms, is_staff_only } in loops.find(survey)
-      .sorted_by(each => each.is_staff_only) {
+  for loops.Loop { rooms, kind } in loops.find(survey).sorted_by(each => Int(each.kind)) {
     found.push(Finding {
-      topic: if is_staff_only { :staff_walk } else { :circular_walk },
+      topic: loop_topic(kind),
       text: (rooms + [rooms[0]]).map(room => survey.name(room)).join(" - "),
     })
   }
 
   found
+}
+
+table loop_topic(kind: loops.Kind) -> Topic {
+  :for_all         => :circular_walk
+  :through_private => :private_walk
+  :for_staff       => :staff_walk
 }
 
 // Lists each panel's rows, with the start at the bottom, and then its findings.

@@ -2,6 +2,7 @@
 import markup
 import ./connection { Shade }
 import ./layout { Line, RoomBox }
+import ./loops
 import ./plan { Privacy }
 
 // `symbol` is a path, drawn around 0, 0.
@@ -37,14 +38,14 @@ pub fn door(line: Line, is_staff_only: Bool) -> Html {
 }
 
 // Draws a ring through the lines, each of which ends at the room where the next begins.
-pub fn ring(lines: [Line], is_staff_only: Bool) -> Html {
+pub fn ring(lines: [Line], kind: loops.Kind) -> Html {
   outline = lines.map(line => "{line.from.x} {line.from.y}{curve(line)}").join("L")
-  "<path class='loop {loop_class(is_staff_only)}' d='M{outline}Z'/>\n"
+  "<path class='loop {loop_class(kind)}' d='M{outline}Z'/>\n"
 }
 
 // Stands for a loop, beside words about it.
-pub fn small_ring(is_staff_only: Bool, x: Int, y: Int) -> Html {
-  "<circle class='small-loop {loop_class(is_staff_only)}' cx='{x}' cy='{y}' r='6.5'/>\n"
+pub fn small_ring(kind: loops.Kind, x: Int, y: Int) -> Html {
+  "<circle class='small-loop {loop_class(kind)}' cx='{x}' cy='{y}' r='6.5'/>\n"
 }
 
 pub fn badge(kind: Badge, x: Int, y: Int) -> Html {
@@ -64,8 +65,10 @@ pub fn moved(x: Int, y: Int, contents: Html) -> Html {
   "<g transform='translate({x} {y})'>\n{contents}</g>\n"
 }
 
-fn loop_class(is_staff_only: Bool) -> Str {
-  if is_staff_only { "for-staff" } else { "for-all" }
+table loop_class(kind: loops.Kind) -> Str {
+  :for_all         => "for-all"
+  :through_private => "through-private"
+  :for_staff       => "for-staff"
 }
 
 fn curve(line: Line) -> Text {
