@@ -85,3 +85,26 @@ test "the loops that staff share with residents are just the residents' own" (
   expect in_both.map(found => (Int(found.kind), found.rooms.sorted())).sorted()
     == for_residents.map(found => (Int(found.kind), found.rooms.sorted())).sorted()
 }
+
+test "the garden walk is found, though patio apartments have a door onto each side of it" {
+  patios = each(1, 12)
+  apartments = List.filled_by(patios, number => "Apt {number + 1}").join(", ")
+  plan = plan_file.read("""
+    public: Lobby, Corridor, Side hall, Garden path, Terrace
+    common: Lounge, Garden
+    private: {apartments}
+    door: Lobby - Corridor, Lounge
+    door: Terrace - Lounge, Garden
+    door: Garden - Garden path
+    door: Side hall - Corridor, Garden path
+    door: Corridor - {apartments}
+    door: Terrace - {apartments}
+    """)
+  found = find(Survey(plan, each(Viewer.all), 0, 4))
+  for_all = found.filter(walk => walk.kind == :for_all)
+  expect for_all.map(walk => walk.rooms.sorted()) == [[0, 1, 2, 3, 4, 5, 6]]
+
+  // The rest are short: one past the lobby, and the others between two apartments.
+  expect found.filter(walk => walk.kind == :through_private).map(walk => walk.rooms.size).sorted()
+    == List.filled(patios - 1, 4) + [5]
+}
