@@ -232,13 +232,17 @@ table may_cover(top: Str, below: Str) -> Bool {
   _       | _       => false
 }
 
-// Each ring follows the lines of doors all the way around, and has its kind's color. Between them,
-// the rings have every door that's on a circular walk, and no door of a residents' walk shows
-// amber.
+// Each ring follows the lines of doors all the way around, and has its kind's color. As many as
+// possible are green, and then gray. Each door shows the color of the best walk that it's on.
 fn Card.check_rings(self, residents: View) {
   lines = (@group.all(".door") + @group.all(".staff-door")).map(line => line.curves()[0])
   rings = @group.all(".loop")
   expect rings.size == @view.doors.size - @rooms.size + 1
+
+  outside = residents.outside_private_rooms()
+  colors = rings.map(ring => svg.color_name(ring.color("stroke")))
+  expect colors.count(color => color == "green") == outside.spare_doors()
+  expect colors.count(color => color != "amber") == residents.spare_doors()
 
   var shown = Map<(RoomId, RoomId), Text>(), door_sets = Set<List<(RoomId, RoomId)>>()
   for ring in rings {
@@ -268,6 +272,7 @@ fn Card.check_rings(self, residents: View) {
     ends = (min(door.one, door.other), max(door.one, door.other))
     expect shown.has(ends) == @view.is_on_circular_walk(door)
     expect (shown.get(ends) is some("green" | "gray")) == residents.is_on_circular_walk(door)
+    expect (shown.get(ends) is some("green")) == outside.is_on_circular_walk(door)
   }
 }
 

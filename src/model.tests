@@ -141,6 +141,24 @@ pub fn View.ring_color(self, rooms: [Size]) -> Str {
   if rooms.any(room => @plan.rooms[room].privacy == :private) { "gray" } else { "green" }
 }
 
+// The same view, with the private rooms' doors walled up.
+pub fn View.outside_private_rooms(self) -> View {
+  private = @rooms_where((_, privacy) => privacy == :private)
+  doors = @doors.filter(door => not private.has(door.one) and not private.has(door.other))
+  View { ..self, doors }
+}
+
+// Counts the doors beyond those needed to join the rooms, which is the most loops that there can be
+// if none is made of the others.
+pub fn View.spare_doors(self) -> Int {
+  var spare = 0
+  for at, door in @doors {
+    if fewest_doors(@doors[..at], door.one, @plan.rooms.size)[door.other] is not none { spare += 1 }
+  }
+
+  spare
+}
+
 pub fn View.is_on_circular_walk(self, door: Door) -> Bool {
   others = @doors.filter(other => other != door)
   @doors.has(door) and fewest_doors(others, door.one, @plan.rooms.size)[door.other] is not none
