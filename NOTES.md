@@ -32,7 +32,9 @@
 7. A plan with a mistake is refused, with the line that has it. Nothing is guessed or left out.
 8. A ring is green exactly when residents can get to it from the start, can walk around it, and enter
    no private room on the way around.
-9. Both panels have the same green and gray loops, even if a staff door crosses one.
+9. If residents can get to a circular walk with no staff door and no private room, each of its doors
+   shows green in both panels.
+10. Both panels have the same green and gray loops, even if a staff door crosses one.
 
 ## Other rules
 - Names match whatever their case and spacing. One can't have a comma, a dash between spaces, or a
@@ -48,7 +50,8 @@
 - Only doors keep residents out. They can walk through a service room that has ordinary doors.
 - The staff's panel has the same flags, worked out with all the doors.
 - A panel has one loop for each door beyond those needed to join its rooms. Longer walks that are made
-  of those loops aren't drawn separately.
+  of those loops aren't drawn separately. As many as possible are green, and then as many as possible
+  of the rest are gray. Beyond that, short loops are preferred, though they may not be the shortest.
 - Each panel's five shades span its own worst and best rooms, so they can't be compared between
   panels. If all rooms are equally well connected, none is shaded.
 - The same plan and options always give the same picture.

@@ -1,5 +1,5 @@
 // Finds circular walks.
-import ./access { Access, Viewer, can_reach, can_walk, has_door }
+import ./access { Access, Avoid, Viewer, can_reach, can_walk, has_door }
 import ./plan { Plan, RoomId }
 import ./survey { Survey }
 
@@ -33,7 +33,7 @@ pub spec fn enters_private_room(plan: Plan, rooms: [RoomId]) -> Bool {
   }
 }
 
-// Returns the panel's loops. Each has a door that no earlier one has.
+// Returns the panel's loops. None can be put together from the others.
 pub fn find(survey: Survey) -> List<Loop> {
   claim every found in result {
     can_circle(survey.access.plan, survey.access.viewer, survey.start, found.rooms)
@@ -61,13 +61,14 @@ pub fn find(survey: Survey) -> List<Loop> {
 fn kind_of(rooms: [RoomId], residents: Access, is_reached: [Bool]) -> Kind {
   has_staff_door = doors_along(rooms).any(((from, to)) => not residents.neighbors[from].has(to))
   if has_staff_door or not is_reached[rooms[0]] { return :for_staff }
-  if rooms.any(room => residents.plan.rooms[room].privacy == :private) { return :through_private }
-  :for_all
+  if rooms.any(room => is_private(residents.plan, room)) { :through_private } else { :for_all }
 }
 
+fn is_private(plan: Plan, room: RoomId) -> Bool { plan.rooms[room].privacy == :private }
+
 // A residence can have far too many circular walks to draw, so this returns a set of short ones
-// from which all the others can be put together. The residents' come first, or a staff door across
-// one would split it into two that are for staff only.
+// from which all the others can be put together. Each kind only adds what the kinds before it
+// lack, or an apartment or a staff door across a walk would split it into two of a worse kind.
 fn circular_walks(survey: Survey, residents: Access) -> List<List<RoomId>> {
   proved require residents.plan == survey.access.plan and residents.viewer == :resident
   claim every walk in result {
@@ -75,16 +76,75 @@ fn circular_walks(survey: Survey, residents: Access) -> List<List<RoomId>> {
   }
 
   var built = Map<RoomId, List<RoomId>>()
-  for_all = build_doors(survey, residents, edit built)
-  for_all + build_doors(survey, survey.access, edit built)
+  for_residents = build_doors(survey, residents, :nothing, survey.start, edit built)
+  for_staff = build_doors(survey, survey.access, :nothing, survey.start, edit built)
+  walks_for_all(survey, residents) + private_walks(residents.plan, for_residents) + for_staff
 }
 
-// Adds the doors of `access` that `built` lacks, a room at a time from the start upward, and
-// returns the loops that they close. A room's first door attaches it, and each further door closes
-// one.
+// Private rooms may divide the others into several areas, and each is built by itself.
+fn walks_for_all(survey: Survey, residents: Access) -> List<List<RoomId>> {
+  proved require residents.plan == survey.access.plan and residents.viewer == :resident
+  claim every walk in result {
+    can_circle(survey.access.plan, survey.access.viewer, survey.start, walk)
+  }
+
+  var built = Map<RoomId, List<RoomId>>(), walks = List<List<RoomId>>()
+  for room in nearest_first(residents, :nothing, survey.start) {
+    if is_private(residents.plan, room) or built.has(room) { continue }
+    walks += build_doors(survey, residents, :private_rooms, room, edit built)
+  }
+
+  walks
+}
+
+// Goes through the residents' walks from the shortest, and keeps each that can't be put together
+// from those already kept and the walks for all. The walks for all can make up any difference
+// outside private rooms, so only the private rooms' doors are compared.
+fn private_walks(plan: Plan, walks: [List<RoomId>]) -> List<List<RoomId>> {
+  claim every walk in result { walks.has(walk) }
+
+  // Doors are numbered as they were built, so that few walks have the same highest one.
+  numbered = Set.of(walks.flat_map(walk => private_doors(plan, walk)))
+  var kept = List<List<RoomId>>(), by_highest = Map<Int, Set<Int>>()
+  for walk in walks.sorted_by(each => each.size) {
+    numbers =
+      private_doors(plan, walk).map(door => numbered.position(door) else panic("it's numbered"))
+    if add_if_new(edit by_highest, Set.of(numbers)) { kept.push(walk) }
+  }
+
+  kept
+}
+
+fn private_doors(plan: Plan, rooms: [RoomId]) -> List<(RoomId, RoomId)> {
+  doors_along(rooms)
+    .filter(((from, to)) => is_private(plan, from) or is_private(plan, to))
+    .map(((from, to)) => (min(from, to), max(from, to)))
+}
+
+// Returns false if `doors` can be put together from the sets so far, where a door that's in two of
+// them drops out. This is Gaussian elimination, and each set is kept under its highest door.
+fn add_if_new(edit by_highest: Map<Int, Set<Int>>, take doors: Set<Int>) -> Bool {
+  while doors.keys().max() is some(highest) {
+    if not by_highest.has(highest) {
+      by_highest[highest] = doors
+      return true
+    }
+
+    for door in by_highest[highest] {
+      if not doors.swap_remove(door) { doors.add(door) }
+    }
+  }
+
+  false
+}
+
+// Adds the doors of `access` that `built` lacks, a room at a time outward from `first`, and returns
+// the loops that they close. A room's first door attaches it, and each further door closes one.
 fn build_doors(
   survey: Survey,
   access: Access,
+  avoid: Avoid,
+  first: RoomId,
   edit built: Map<RoomId, List<RoomId>>,
 ) -> List<List<RoomId>> {
   proved require access.plan == survey.access.plan
@@ -96,7 +156,7 @@ fn build_doors(
   }
 
   var walks = List<List<RoomId>>()
-  for room in nearest_first(access, survey.start) {
+  for room in nearest_first(access, avoid, first) {
     joined = Set.of(built.get_or_insert(room, []))
     var waiting = access.neighbors[room].filter(other => built.has(other) and not joined.has(other))
     while not waiting.is_empty() {
@@ -123,9 +183,9 @@ fn build_doors(
 }
 
 // Returns the rooms in reach.
-fn nearest_first(access: Access, start: RoomId) -> List<RoomId> {
+fn nearest_first(access: Access, avoid: Avoid, start: RoomId) -> List<RoomId> {
   var found = List<(Size, RoomId)>()
-  for room, depth in access.depths(:nothing, start) {
+  for room, depth in access.depths(avoid, start) {
     if depth is some(doors) { found.push((doors, room)) }
   }
 

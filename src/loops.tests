@@ -16,7 +16,7 @@ test "every loop can be walked, and every door on a circular walk is on one" (
   expect found.size == doors.size - depths.count(depth => depth is not none) + 1
 
   for_residents = model.fewest_doors(model.permitted_doors(plan, :resident), start)
-  var walked = List<Door>()
+  var walked = List<Door>(), door_sets = List<u32>()
   for Loop { rooms, kind } in found {
     expect Set.of(rooms).size == rooms.size
     has_staff_door = doors_along(rooms)
@@ -25,17 +25,19 @@ test "every loop can be walked, and every door on a circular walk is on one" (
     is_private = rooms.any(room => plan.rooms[room].privacy == :private)
     expect (kind == :for_staff) == is_staff_only
     expect (kind == :for_all) == (not is_staff_only and not is_private)
-    walked_before = walked.size
-    var previous = rooms[rooms.size - 1]
+    var previous = rooms[rooms.size - 1], door_set: u32 = 0
     for room in rooms {
-      walked.push_unique(
-        doors.first_where(door => model.joins(door, previous, room))
-          else panic("the loop has no door here")
-      )
+      at = doors.find_where(door => model.joins(door, previous, room))
+        else panic("the loop has no door here")
+      walked.push_unique(doors[at])
+      door_set |= u32(1) << at
       previous = room
     }
 
-    expect walked.size > walked_before  // So no loop repeats earlier ones.
+    // No loop can be put together from earlier ones. A set has a bit for each of its doors.
+    for earlier in door_sets { door_set = min(door_set, door_set ^ earlier) }
+    expect door_set != 0
+    door_sets.push(door_set)
   }
 
   for door in doors {
@@ -107,4 +109,34 @@ test "the garden walk is found, though patio apartments have a door onto each si
   // The rest are short: one past the lobby, and the others between two apartments.
   expect found.filter(walk => walk.kind == :through_private).map(walk => walk.rooms.size).sorted()
     == List.filled(patios - 1, 4) + [5]
+}
+
+test "a walk for all is found on each side of a private room" {
+  plan = plan_file.read("""
+    public: Hall, Lounge, Den, Sunroom, Garden, Shed
+    private: Suite
+    door: Hall - Lounge, Den
+    door: Suite - Lounge, Den, Sunroom, Garden
+    door: Shed - Sunroom, Garden
+    door: Lounge - Den
+    door: Sunroom - Garden
+    """)
+  found = find(Survey(plan, each(Viewer.all), each(0..7), 4))
+  expect found.map(walk => (Int(walk.kind), walk.rooms.sorted())).sorted()
+    == [(0, [0, 1, 2]), (0, [3, 4, 5]), (1, [1, 2, 6]), (1, [3, 4, 6])]
+}
+
+test "apartments across a U-shaped corridor make short loops, and none goes the long way around" {
+  plan = plan_file.read("""
+    public: West 1, West 2, West 3, Bend, East 3, East 2, East 1
+    private: Apt 1, Apt 2, Apt 3
+    door: West 2 - West 1, West 3
+    door: Bend - West 3, East 3
+    door: East 2 - East 1, East 3
+    door: Apt 1 - West 1, East 1
+    door: Apt 2 - West 2, East 2
+    door: Apt 3 - West 3, East 3
+    """)
+  expect find(Survey(plan, :resident, each(0..10), 4)).map(walk => walk.rooms.size).sorted()
+    == [4, 6, 6]
 }

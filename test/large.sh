@@ -21,6 +21,14 @@ expect_count grid.svg "class='loop " 4802
 "$PROGRAM" grid.txt --text > grid.out
 expect_count grid.out '  98  R2499' 2
 
+# The same, with one room in 25 made private. The four loops around each become one green ring and
+# three gray ones.
+awk -F '[R]' '/^public/ && $2 % 5 == 2 && int($2 / 50) % 5 == 2 { sub("public", "private") } 1' \
+  grid.txt > homes.txt
+"$PROGRAM" homes.txt -o homes.svg
+expect_count homes.svg "class='loop for-all'" 4202
+expect_count homes.svg "class='loop through-private'" 600
+
 # 3,000 private rooms in a line, which are all passages to the lounge at its end.
 awk 'BEGIN {
   print "public: R0\ncommon: Lounge\ndoor: R3000 - Lounge"
