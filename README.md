@@ -52,6 +52,11 @@ is a comment.
 
 Below each panel are its findings, with the rooms that can't be reached at all.
 
+Loops are written one way, so that two versions of a plan are easy to compare. Each begins at its room
+that's fewest doors from the start in that panel, or on a tie the one that the plan lists first. It goes
+on toward whichever of that room's two neighbors the plan lists first. The kinds are listed in the order
+above, and each kind is sorted by its loops' rooms, first room first, in the plan's order.
+
 ## What's proved and what's tested
 Proved, for every plan once it has been read, if the run finishes:
 - **Rows.** A room's depth is the fewest doors from the start, counting no staff door for residents.

@@ -310,25 +310,22 @@ table mark_beside(label: Str) -> Str {
   else                   => ""
 }
 
-table loop_label(color: Str) -> Str {
-  "green" => "Loop"
-  "gray"  => "Private loop"
-  else    => "Staff loop"
-}
-
-// The words say what the model does, name each ring, and stand clear of the rooms and each other.
+// The words say what the model does, name the rings in order, and stand clear of the rooms and each
+// other.
 fn Card.check_findings(self) {
   (found, expected) = (@findings(), @view.findings())
   expect found.first_items(expected.size).map(finding => finding.words) == expected
   for finding in found { expect finding.mark == mark_beside(finding.words.cut(':').0) }
 
-  walks = @group.all(".loop").map(ring => {
-    label = loop_label(svg.color_name(ring.color("stroke")))
-    rooms = @rooms_on(ring)
-    "{label}: {@view.names(rooms + [rooms[0]], " - ")}"
-  })
+  var walks = List<Text>()
+  for (color, label) in [("green", "Loop"), ("gray", "Private loop"), ("amber", "Staff loop")] {
+    rings = @group.all(".loop").filter(ring => svg.color_name(ring.color("stroke")) == color)
+    for rooms in rings.map(ring => @view.written_loop(@rooms_on(ring))).sorted() {
+      walks.push("{label}: {@view.names(rooms, " - ")}")
+    }
+  }
 
-  expect found[expected.size..].map(finding => finding.words).sorted() == walks.sorted()
+  expect found[expected.size..].map(finding => finding.words) == walks
 
   var above = @box(@view.start).bottom
   for line in @group.all(".finding") {

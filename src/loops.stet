@@ -33,7 +33,8 @@ pub spec fn enters_private_room(plan: Plan, rooms: [RoomId]) -> Bool {
   }
 }
 
-// Returns the panel's loops. None can be put together from the others.
+// Returns the panel's loops, by kind and then by their rooms. None can be put together from the
+// others.
 pub fn find(survey: Survey) -> List<Loop> {
   claim every found in result {
     can_circle(survey.access.plan, survey.access.viewer, survey.start, found.rooms)
@@ -53,8 +54,16 @@ pub fn find(survey: Survey) -> List<Loop> {
 
   residents = Access(survey.access.plan, :resident)
   is_reached = residents.reached(:nothing, survey.start)
-  circular_walks(survey, residents)
+  unsorted = circular_walks(survey, residents)
     .map(rooms => Loop { rooms, kind: kind_of(rooms, residents, is_reached) })
+
+  // The proof is much quicker if this is shown before the sort.
+  prove every found in unsorted {
+    (found.kind == :for_staff)
+      == not can_circle(survey.access.plan, :resident, survey.start, found.rooms)
+  }
+
+  unsorted.sorted_by(found => (Int(found.kind), found.rooms[..]))
 }
 
 // `is_reached` says which rooms residents can get to from the start.
@@ -170,7 +179,7 @@ fn build_doors(
       if not built[room].is_empty() {
         way = shortest_way(built, room, Set.of(waiting))
         other = way[0]
-        walks.push(from_lowest_room(survey, way))
+        walks.push(as_written(survey, way))
       }
 
       waiting.retain(each => each != other)
@@ -246,13 +255,14 @@ pub fn doors_along(rooms: [RoomId]) -> List<(RoomId, RoomId)> {
   List.filled_by(rooms.size, at => (rooms[at], rooms[(at + 1) % rooms.size]))
 }
 
-// Begins a loop where someone who comes from the start would join it.
-fn from_lowest_room(survey: Survey, rooms: [RoomId]) -> List<RoomId> {
+// Begins a loop where someone who comes from the start would join it, and goes on toward the
+// neighbor that the plan lists first. So a loop is written the same way however it was found.
+fn as_written(survey: Survey, rooms: [RoomId]) -> List<RoomId> {
   proved require rooms.size > 0, is_walk(survey.access.plan, survey.access.viewer, rooms)
   proved require has_door(survey.access.plan, survey.access.viewer, rooms[rooms.size - 1], rooms[0])
   claim can_circle(survey.access.plan, survey.access.viewer, survey.start, result)
 
-  lowest = rooms.find_min_by(room => survey.depth(room)) else panic("a loop has rooms")
+  lowest = rooms.find_min_by(room => (survey.depth(room), room)) else panic("a loop has rooms")
   prove can_walk(
     survey.access.plan,
     survey.access.viewer,
@@ -261,5 +271,7 @@ fn from_lowest_room(survey: Survey, rooms: [RoomId]) -> List<RoomId> {
     rooms[lowest],
     survey.depth(rooms[lowest]),
   )
-  rooms[lowest..] + rooms[..lowest]
+  var written = rooms[lowest..] + rooms[..lowest]
+  if written[1] > written[written.size - 1] { written[1..].reverse() }
+  written
 }

@@ -43,7 +43,7 @@ test "ranks the rooms from the entrance, for residents and for staff" with scena
        1  Hall, Kitchen
        0  Porch
       Best connected: Hall (1.3 doors from the rest, on average)
-      Staff loop: Porch - Kitchen - Sunroom - Apt 2 - Hall - Porch
+      Staff loop: Porch - Hall - Apt 2 - Sunroom - Kitchen - Porch
 
     """
   with_tool(() => {
@@ -258,4 +258,108 @@ test "bedrooms that share a bathroom aren't offered as a walk for all" with scen
     "Private loop: Corridor - Bed 3 - Bath B - Bed 4 - Corridor",
   ]
   expect_loops(plan, both, both)
+}
+
+test "the garden walk is listed before the loop through an apartment, even the start"
+    with scenarios {
+  plan = """
+    title: Garden walk
+    public: Lobby, Corridor, Side hall, Garden path, Terrace
+    common: Lounge, Garden
+    private: Apt 1
+    door: Lobby - Corridor, Lounge
+    door: Terrace - Lounge, Garden
+    door: Garden - Garden path
+    door: Side hall - Corridor, Garden path
+    door: Apt 1 - Corridor, Terrace
+    """
+  from_lobby = [
+    "Loop: Lobby - Corridor - Side hall - Garden path - Garden - Terrace - Lounge - Lobby",
+    "Private loop: Lobby - Corridor - Apt 1 - Terrace - Lounge - Lobby",
+  ]
+  expect_loops(plan, from_lobby, from_lobby)
+
+  from_apartment = [
+    "Loop: Corridor - Lobby - Lounge - Terrace - Garden - Garden path - Side hall - Corridor",
+    "Private loop: Apt 1 - Corridor - Lobby - Lounge - Terrace - Apt 1",
+  ]
+  expect_loops(plan, from_apartment, from_apartment, from: "Apt 1")
+}
+
+test "loops are listed by kind, and a staff loop may have a private room" with scenarios {
+  plan = """
+    title: All three kinds
+    public: Lobby, Corridor
+    private: Bed 1, Bed 2, Bed 3
+    common: Dining room, Lounge
+    service: Linen store
+    door: Lobby - Corridor
+    door: Corridor - Bed 1, Bed 2, Bed 3, Dining room, Lounge
+    door: Bed 1 - Bed 2
+    door: Dining room - Lounge
+    staff door: Linen store - Bed 3, Lobby
+    """
+  residents = [
+    "Loop: Corridor - Dining room - Lounge - Corridor",
+    "Private loop: Corridor - Bed 1 - Bed 2 - Corridor",
+  ]
+  staff = [
+    "Loop: Corridor - Dining room - Lounge - Corridor",
+    "Private loop: Corridor - Bed 1 - Bed 2 - Corridor",
+    "Staff loop: Lobby - Corridor - Bed 3 - Linen store - Lobby",
+  ]
+  expect_loops(plan, residents, staff)
+}
+
+test "a walk for all may have a service room, and lie behind private space" with scenarios {
+  plan = """
+    title: Behind the guest suite
+    public: Porch, Hall
+    private: Guest suite
+    common: Sunroom, Garden
+    service: Potting shed
+    door: Porch - Hall
+    door: Guest suite - Hall, Sunroom
+    door: Sunroom - Garden, Potting shed
+    door: Garden - Potting shed
+    """
+  both = ["Loop: Sunroom - Garden - Potting shed - Sunroom"]
+  expect_loops(plan, both, both)
+}
+
+test "bedrooms in a locked wing make a staff loop" with scenarios {
+  plan = """
+    title: Locked wing
+    public: Porch, Lobby, Wing
+    private: Bed 1, Bed 2, Bath
+    door: Porch - Lobby
+    staff door: Lobby - Wing
+    door: Wing - Bed 1, Bed 2
+    door: Bath - Bed 1, Bed 2
+    """
+  expect_loops(plan, [], ["Staff loop: Wing - Bed 1 - Bath - Bed 2 - Wing"])
+}
+
+test "each panel begins a loop at its own lowest room, and sorts the loops as written"
+    with scenarios {
+  plan = """
+    title: Two walks
+    public: Porch, Gallery, Hall
+    common: Library, Garden, Lounge, Dining room, Sunroom
+    door: Hall - Porch, Dining room, Lounge, Gallery
+    door: Lounge - Dining room
+    door: Gallery - Sunroom, Library
+    door: Garden - Sunroom, Library
+    staff door: Porch - Sunroom
+    """
+  residents = [
+    "Loop: Gallery - Library - Garden - Sunroom - Gallery",
+    "Loop: Hall - Lounge - Dining room - Hall",
+  ]
+  staff = [
+    "Loop: Hall - Lounge - Dining room - Hall",
+    "Loop: Sunroom - Gallery - Library - Garden - Sunroom",
+    "Staff loop: Porch - Hall - Gallery - Sunroom - Porch",
+  ]
+  expect_loops(plan, residents, staff)
 }

@@ -141,6 +141,17 @@ pub fn View.ring_color(self, rooms: [Size]) -> Str {
   if rooms.any(room => @plan.rooms[room].privacy == :private) { "gray" } else { "green" }
 }
 
+// Tries every way to write a loop, and takes the first of those that begin nearest the start.
+pub fn View.written_loop(self, rooms: [Size]) -> List<Size> {
+  var ways = List<List<Size>>()
+  for at in 0..rooms.size {
+    way = rooms[at..] + rooms[..at + 1]
+    ways += [way, way.reversed()]
+  }
+
+  ways.sorted().sorted_by(way => @depths[way[0]] else panic("a loop is in reach"))[0]
+}
+
 // The same view, with the private rooms' doors walled up.
 pub fn View.outside_private_rooms(self) -> View {
   private = @rooms_where((_, privacy) => privacy == :private)

@@ -134,7 +134,7 @@ fn graph(survey: Survey, placed: Layout) -> Html {
   var marks: Html = ""
 
   // Where two rings share a door, the kind that's listed first goes on top.
-  for found in loops.find(survey).sorted_by(each => -Int(each.kind)) {
+  for found in reverse loops.find(survey) {
     proof layout.a_walk_can_be_drawn(survey, placed, found.rooms, found.rooms.size)
     marks.add(
       shapes.ring(

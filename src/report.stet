@@ -56,7 +56,7 @@ pub fn findings(survey: Survey) -> List<Finding> {
     })
   }
 
-  for loops.Loop { rooms, kind } in loops.find(survey).sorted_by(each => Int(each.kind)) {
+  for loops.Loop { rooms, kind } in loops.find(survey) {
     found.push(Finding {
       topic: loop_topic(kind),
       text: (rooms + [rooms[0]]).map(room => survey.name(room)).join(" - "),
