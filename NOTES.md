@@ -1,24 +1,7 @@
 # Notes
 
 ## Open questions
-- **What is a "shared" room, and what is a "common" one?** SPEC.md uses both words and names no
-  privacy levels. There are four here: public, common, private and service. Public and common rooms
-  are both shared, so cutting off either makes a passage. Only a common room can be buried, since a
-  corridor at the far end of a wing is no fault.
-- **How deep is "too deep"?** More than 4 doors from the start, unless the user gives another limit.
-- **What if every way to a shared room is private, but there are two such ways?** Removing either
-  private room cuts nothing off, so by SPEC.md neither is a passage. People still have to walk
-  through someone's home, so the shared room itself is flagged.
-- **Is the starting apartment a passage?** Removing it cuts off everything, but nobody passes through
-  the room that they start in, so it's never flagged. Any other private room can be, even one in the
-  same apartment: a plan doesn't say who lives where. So from a bedroom or a bathroom, the apartment's
-  own living room is a passage, and every shared room is marked as behind private space. Start from
-  the room with the front door to avoid that. The alternative is to let a plan group rooms into homes.
-- **Should other unwelcome ways be flagged?** Nothing marks a garden that residents can only reach
-  through a kitchen with ordinary doors, since a service room isn't counted as private. Nor does
-  anything mark an apartment that's the only way to another, which SPEC.md rules out as a passage.
-- **What is "well connected"?** Few doors, on average, to all the other rooms in the panel, which
-  architects call integration. It isn't the number of doors that the room itself has.
+None.
 
 ## Rules that must always hold
 1. A room's row is the fewest permitted doors from the start. A room with no way to it has no row,
@@ -37,6 +20,13 @@
 10. Both panels have the same green and gray loops, even if a staff door crosses one.
 
 ## Other rules
+- Public and common rooms are shared, so cutting off either makes a passage. Only a common room can be
+  buried. Too deep is more than 4 doors from the start, unless the user gives another limit.
+- With two private ways to a shared room, neither is a passage, and the shared room is flagged.
+- The start is never a passage. A plan doesn't say who lives where, so any other private room can be,
+  even one in the same apartment. One that only leads to private rooms isn't.
+- Well connected means few doors, on average, to the panel's other rooms. It isn't the number of doors
+  that the room itself has.
 - Names match whatever their case and spacing. One can't have a comma, a dash between spaces, or a
   control character. A `#` only begins a comment at the start of a line.
 - A character that can't be seen, such as a zero-width space or a soft hyphen, makes no difference to
@@ -47,7 +37,8 @@
 - Two doors between the same two rooms count as one, and don't make a loop. If one is a staff door
   and the other isn't, the plan is refused, since the second line may have been meant to close the
   first to residents. If there really are two, list the one that residents use.
-- Only doors keep residents out. They can walk through a service room that has ordinary doors.
+- Only doors keep residents out of a service room. They can walk through one that has ordinary doors,
+  and that isn't flagged.
 - The staff's panel has the same flags, worked out with all the doors.
 - A panel has one loop for each door beyond those needed to join its rooms. Longer walks that are made
   of those loops aren't drawn separately. As many as possible are green, and then as many as possible

@@ -37,6 +37,9 @@ A plan is a text file. Each line is a heading, a colon and names:
 The first room listed is the entrance. Headings can repeat, in any order. A line that begins with `#`
 is a comment.
 
+Only doors keep residents out of a service room. If residents mustn't cross a kitchen, give it staff
+doors, or it will count toward their rows and may be on a green ring.
+
 ## The picture
 - **Rows** count the fewest doors from the start. Staff doors are dashed, and only staff use them.
 - **Shade** is darker where a room is fewer doors, on average, from the others in its panel.
@@ -85,8 +88,10 @@ Only tested:
   is missing.
 - **That text fits.** Its width is estimated. The estimates are checked against a real font for
   common Latin, Greek and Cyrillic letters, and are a guess for other scripts.
-- **That there are enough loops:** every door on a circular walk is on one, and none repeats a room
-  or another loop. The staff's panel has all of the residents' loops.
+- **Which loops are found.** Every door on a circular walk is on one, and none repeats a room or is
+  made of other loops. As many as possible are green, and then gray, and both panels have the same
+  ones. Each door of a walk for all shows green. That loops are short is tested on a few plans.
+- **How loops are written:** where each begins, which way it goes, and their order.
 - **Reading the plan.** Generated plans read back whole, and a mistake is refused with its line.
   Invisible characters change neither.
 - **Saving.** `--out` replaces its file whole or not at all, through simulated crashes and disk
