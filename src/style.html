@@ -25,7 +25,7 @@ text { fill: #22303a; font-size: 12px; }
 .loop { fill-opacity: 0.12; stroke-width: 8; stroke-linejoin: round; }
 .small-loop { fill-opacity: 0.16; stroke-width: 3.5; }
 .for-all { fill: #3fae6a; stroke: #93d6aa; }
-.through-private { fill: #858585; stroke: #c6c6c6; }
+.through-private { fill: #b4b4b4; stroke: #c6c6c6; }
 .for-staff { fill: #f0b323; stroke: #f7d98b; }
 .halo { fill: none; stroke: #d1342b; stroke-width: 3; }
 .badge circle { stroke: #ffffff; stroke-width: 1.5; }
