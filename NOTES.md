@@ -9,8 +9,9 @@ None.
 2. The residents' panel never uses a staff door, for a row, a line, a loop, a shade or a flag.
 3. A private room is flagged as a passage only when removing it cuts off a shared room.
 4. No shared room that can only be reached through private space goes unflagged, and nor does a
-   common room that's too deep.
-5. Every loop is a walk that one can really take, and every door on a circular walk is on a loop.
+   common room that's too deep. The start and the start's home don't count as private space.
+5. Every loop is a walk that one can really take, and every door that's drawn and is on a circular
+   walk is on a loop.
 6. No room in the picture hides another, and no door's line runs through a room that it doesn't join.
 7. A plan with a mistake is refused, with the line that has it. Nothing is guessed or left out.
 8. A ring is green exactly when residents can get to it from the start, can walk around it, and enter
@@ -18,13 +19,33 @@ None.
 9. If residents can get to a circular walk with no staff door and no private room, each of its doors
    shows green in both panels.
 10. Both panels have the same green and gray loops, even if a staff door crosses one.
+11. A home that can only be reached through someone else's private room is always flagged, and no
+    room of the start's home ever is.
+12. Folding hides nothing. Every room in reach is counted in exactly one box, which has the row, shade
+    and flags that the room has without `--fold`.
+13. A plan with no homes gets the same picture and words with `--fold` as without, and they make no
+    mention of homes.
 
 ## Other rules
 - Public and common rooms are shared, so cutting off either makes a passage. Only a common room can be
   buried. Too deep is more than 4 doors from the start, unless the user gives another limit.
 - With two private ways to a shared room, neither is a passage, and the shared room is flagged.
-- The start is never a passage. A plan doesn't say who lives where, so any other private room can be,
-  even one in the same apartment. One that only leads to private rooms isn't.
+- The start is never a passage, and nor is a room of its home. Any other private room can be. One that
+  only leads to private rooms isn't, even if it puts a home behind private space.
+- Residents must be able to walk between all of a home's rooms without leaving it, so a staff door
+  doesn't join them. Otherwise the mistake is on the home's line. Mistakes in doors are told first.
+- A home in reach is behind private space if every way to any of its rooms enters a private room
+  outside it, other than the start and the start's home. One finding names them all, in the plan's
+  order, just before any `Buried`.
+- Two homes are alike if neither has the start, each has exactly one door to a room outside it, that's
+  the same room for both, and their rooms, paired in the order listed, have the same doors of the same
+  kinds. Staff doors count, so both panels fold the same homes.
+- `--fold` shows each set of alike homes as the one that's listed first, and leaves out the others'
+  rooms, doors and loops. All else is worked out from the whole plan. Counts are only in the boxes and
+  the rows, and findings name every room that they would without it.
+- After its loops, a panel has an `Alike` finding for each set in its reach. The homes are in the plan's
+  order, and the sets in the order of their first homes.
+- The key explains the count, and the bar on a home, only if one of the panels has them.
 - Well connected means few doors, on average, to the panel's other rooms. It isn't the number of doors
   that the room itself has.
 - Names match whatever their case and spacing. One can't have a comma, a dash between spaces, or a
