@@ -30,12 +30,17 @@ A plan is a text file. Each line is a heading, a colon and names:
 | `public` | shared rooms that people pass through: entrances, corridors, stairs |
 | `common` or `shared` | shared rooms where residents spend time: lounges, dining rooms, gardens |
 | `private` | apartments, bedrooms and their bathrooms |
+| `home` | the private rooms of one home, in place of `private` |
 | `service` | kitchens, stores and offices |
 | `door` | a door from the room before the dash to each room after it |
 | `staff door` | the same, for doors that residents may not use |
 
 The first room listed is the entrance. Headings can repeat, in any order. A line that begins with `#`
 is a comment.
+
+Each `home` line is another home, which is called by its first room, as in `home: Apt 1, Bed 1, Bath 1`.
+Residents must be able to walk between all of its rooms without leaving it. A room is listed only once,
+so a bathroom that two homes share goes under `private`.
 
 Only doors keep residents out of a service room. If residents mustn't cross a kitchen, give it staff
 doors, or it will count toward their rows and may be on a green ring.

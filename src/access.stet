@@ -11,13 +11,14 @@ pub table Viewer | title: Str {
 pub fn Viewer.may_use(self, door: Door) -> Bool { self == :staff or not door.is_staff_only }
 
 // The rooms that a walk may not enter. It may still begin in one.
-pub type Avoid = nothing | room(RoomId) | private_rooms
+pub type Avoid = nothing | room(RoomId) | private_rooms | outside(home: RoomId)
 
 pub spec fn is_avoided(plan: Plan, avoid: Avoid, room: Int) -> Bool {
   match avoid {
     :nothing => false
     :room(removed) => room == removed
     :private_rooms => 0 <= room < plan.rooms.size and plan.rooms[room].privacy == :private
+    :outside(home) => 0 <= room < plan.rooms.size and plan.rooms[room].home != home
   }
 }
 
@@ -182,5 +183,6 @@ fn Access.may_enter(self, avoid: Avoid, room: RoomId) -> Bool {
     :nothing => true
     :room(removed) => room != removed
     :private_rooms => @plan.rooms[room].privacy != :private
+    :outside(home) => @plan.rooms[room].home == home
   }
 }

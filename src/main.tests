@@ -363,3 +363,19 @@ test "each panel begins a loop at its own lowest room, and sorts the loops as wr
   ]
   expect_loops(plan, residents, staff)
 }
+
+test "a home whose rooms only meet in the hall is a mistake" with scenarios {
+  plan = """
+    public: Hall
+    home: Apt 1, Bath 1
+    home: Apt 2, Apt 3
+    door: Hall - Apt 1, Apt 2, Apt 3
+    door: Apt 1 - Bath 1
+    """
+  with_tool(() => {
+    expect run_command("- --text", input: plan) == CommandResult {
+      exit_code: 1,
+      stderr: "rooms: line 3: residents can't walk from 'Apt 2' to 'Apt 3' without leaving their home\n",
+    }
+  })
+}

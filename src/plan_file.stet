@@ -1,5 +1,6 @@
 // Reads the text in which an architect lists a residence. README.md describes the format.
 import unicode
+import ./access { Access, can_reach }
 import ./plan { Door, Plan, Privacy, Room, RoomId }
 
 // `line` counts from 1, and is none if the mistake is in the file as a whole.
@@ -19,6 +20,7 @@ pub type Problem =
   | unknown_room(Text)
   | door_to_itself(Text)
   | conflicting_doors(Text, Text)
+  | split_home(Text, Text)
   | no_rooms
 
 const separator = " - "
@@ -30,7 +32,7 @@ pub fn Mistake.message(self) -> Text {
     :control_character => "the text has a control character"
     :no_heading => "expected a heading and a colon, as in 'common: Lounge'"
     :unknown_heading(heading) =>
-      "'{heading}' isn't one of title, public, common, private, service, door or staff door"
+      "'{heading}' isn't one of title, public, common, private, home, service, door or staff door"
     :second_title => "the plan already has a title"
     :blank_name => "a name is missing"
     :separator_in_name(name) => "a room's name can't have a dash by itself, as '{name}' does"
@@ -40,6 +42,8 @@ pub fn Mistake.message(self) -> Text {
     :door_to_itself(name) => "a door can't lead from '{name}' to itself"
     :conflicting_doors(one, other) =>
       "'{one} - {other}' is listed both as a door and as a staff door. Keep one of them"
+    :split_home(first, other) =>
+      "residents can't walk from '{first}' to '{other}' without leaving their home"
     :no_rooms => "the plan lists no rooms"
   }
 
@@ -47,6 +51,13 @@ pub fn Mistake.message(self) -> Text {
 }
 
 pub fn read(contents: [u8]) -> Plan {
+  // Residents can walk from a home's first room to each of its others, without leaving it.
+  claim if succeeds {
+    every id, room in result.rooms {
+      if room.home is some(home) { can_reach(result, :resident, :outside(home), home, id) }
+    }
+  }
+
   var draft = Draft {}, door_lines = List<DoorLine>()
   for index, bytes in (contents.strip_prefix("\u{feff}") else contents).split('\n').list() {
     line = index + 1
@@ -60,7 +71,26 @@ pub fn read(contents: [u8]) -> Plan {
   }
 
   if draft.rooms.is_empty() { fail Mistake { line: none, problem: :no_rooms } }
-  Plan { title: draft.title else "Residence", rooms: draft.rooms, doors: draft.doors.values() }
+  plan = Plan {
+    title: draft.title else "Residence",
+    rooms: draft.rooms,
+    doors: draft.doors.values(),
+  }
+
+  check_homes(plan, draft.home_lines)
+  plan
+}
+
+fn check_homes(plan: Plan, lines: Map<RoomId, Int>) {
+  residents = Access(plan, :resident)
+  for home in plan.homes() {
+    for id, is_reached in residents.reached(:outside(home), home) {
+      if plan.rooms[id].home == home and not is_reached {
+        problem = Problem.split_home(plan.rooms[home].name, plan.rooms[id].name)
+        fail Mistake { line: lines[home], problem }
+      }
+    }
+  }
 }
 
 // Finds a room by its name, which is matched as it is in a plan's doors.
@@ -76,6 +106,7 @@ type Draft {
   rooms: List<Room> = [],
   ids: Map<Text, RoomId> = Map(),
   doors: Map<(RoomId, RoomId), Door> = Map(),
+  home_lines: Map<RoomId, Int> = Map(),
 }
 
 // Adds a line's title or rooms to the draft. A line of doors is returned, to be added later.
@@ -97,6 +128,7 @@ fn Draft.read_line(edit self, line: Int, bytes: [u8]) -> DoorLine? {
     "public" => @add_rooms(rest, :public)
     "common" | "shared" => @add_rooms(rest, :common)
     "private" => @add_rooms(rest, :private)
+    "home" => @add_home(line, rest)
     "service" => @add_rooms(rest, :service)
     else => fail Problem.unknown_heading(heading.trim())
   }
@@ -110,13 +142,19 @@ fn Draft.set_title(edit self, title: Str) {
   @title = title
 }
 
-fn Draft.add_rooms(edit self, list: Str, privacy: Privacy) {
+fn Draft.add_home(edit self, line: Int, list: Str) {
+  home = @rooms.size
+  @add_rooms(list, :private, home)
+  @home_lines[home] = line
+}
+
+fn Draft.add_rooms(edit self, list: Str, privacy: Privacy, home: RoomId? = none) {
   for name in names_in(list) {
     if " {visible(name)} ".contains(separator) { fail Problem.separator_in_name(name) }
     key = name_key(name)
     if @ids.has(key) { fail Problem.repeated_room(name) }
     @ids[key] = @rooms.size
-    @rooms.push(Room { name, privacy })
+    @rooms.push(Room { name, privacy, home })
   }
 }
 

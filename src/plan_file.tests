@@ -1,4 +1,4 @@
-import ./model { Sketch }
+import ./model { Estate, Sketch }
 
 fn mistake_in(contents: [u8]) -> Mistake? {
   _ = read(contents) catch mistake { return mistake }
@@ -186,4 +186,55 @@ test "a name keeps the invisible characters that shape its letters" {
 
 test "a mark that turns the text around is still refused, though it can't be seen" {
   expect problem_with(each("\u{202e}# note", "\u{200f}", "common: A\u{200f}")) == :control_character
+}
+
+test "each home line is another home, of private rooms" {
+  expect read("home: Apt 1, Bath 1\nHome: Studio\nprivate: Foyer\ndoor: Bath 1 - Apt 1").rooms == [
+    Room { name: "Apt 1", privacy: :private, home: 0 },
+    Room { name: "Bath 1", privacy: :private, home: 0 },
+    Room { name: "Studio", privacy: :private, home: 2 },
+    Room { name: "Foyer", privacy: :private },
+  ]
+}
+
+test "a home has a room, and can't list one that's listed elsewhere" {
+  expect problem_with("home:") == :blank_name
+  expect problem_with("home: Apt, hall") == :repeated_room("hall")
+  expect mistake_in("home: Apt 1, Bath\nhome: Apt 2, Bath")
+    == Mistake { line: 2, problem: :repeated_room("Bath") }
+}
+
+test "a home's rooms aren't joined by a staff door, or by a room outside it" {
+  rest = each(
+    "",
+    "staff door: Apt - Bath",
+    "door: Hall - Apt, Bath",
+    "private: Foyer\ndoor: Foyer - Apt, Bath",
+    "home: Studio\ndoor: Studio - Apt, Bath",
+  )
+  expect problem_with("home: Apt, Bath\n{rest}") == :split_home("Apt", "Bath")
+}
+
+test "a plan with homes reads back whole" (estate: Estate, has_doors_first: Bool) {
+  var lines = model.written(estate.plan())
+  if has_doors_first { lines.sort_by(line => not line.contains("door:")) }
+  expect read(lines.join("\n")) == estate.plan()
+}
+
+test "without one of its doors, it's refused just if that splits a home" (estate: Estate) {
+  whole = estate.plan()
+  for lost in whole.doors {
+    plan = Plan { ..whole, doors: whole.doors.filter(door => door != lost) }
+    home = plan.rooms[lost.one].home else continue
+    inside = model.permitted_doors(plan, :resident)
+      .filter(door => plan.rooms[door.one].home == home and plan.rooms[door.other].home == home)
+    depths = model.fewest_doors(inside, home, plan.rooms.size)
+    is_split =
+      depths.count(depth => depth is not none) < plan.rooms.count(room => room.home == home)
+
+    lines = model.written(plan)
+    line = lines.find_where(text => text.starts_with("home: {plan.rooms[home].name}"))
+    expect mistake_in(lines.join("\n"))?.line
+      == if is_split { line.map(at => at + 1) } else { none }
+  }
 }
