@@ -58,6 +58,9 @@ doors, or it will count toward their rows and may be on a green ring.
 - **A violet arrow** is a common room above the dotted line, which is 4 doors deep unless
   `--buried-after` moves it.
 
+The start and the start's home are one's own, so they're never passages, and put nothing behind
+private space. A loop through them is still gray.
+
 Below each panel are its findings, with the rooms that can't be reached at all.
 
 Loops are written one way, so that two versions of a plan are easy to compare. Each begins at its room

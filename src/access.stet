@@ -11,13 +11,26 @@ pub table Viewer | title: Str {
 pub fn Viewer.may_use(self, door: Door) -> Bool { self == :staff or not door.is_staff_only }
 
 // The rooms that a walk may not enter. It may still begin in one.
-pub type Avoid = nothing | room(RoomId) | private_rooms | outside(home: RoomId)
+pub type Avoid =
+  | nothing
+  | room(RoomId)
+  | private_rooms(except: List<RoomId>)  // apart from the homes that these rooms are in
+  | outside(home: RoomId)
+
+pub spec fn are_in_one_home(plan: Plan, room: Int, other: Int) -> Bool {
+  0 <= room < plan.rooms.size
+    and 0 <= other < plan.rooms.size
+    and plan.rooms[room].home is not none
+    and plan.rooms[room].home == plan.rooms[other].home
+}
 
 pub spec fn is_avoided(plan: Plan, avoid: Avoid, room: Int) -> Bool {
   match avoid {
     :nothing => false
     :room(removed) => room == removed
-    :private_rooms => 0 <= room < plan.rooms.size and plan.rooms[room].privacy == :private
+    :private_rooms(except) => 0 <= room < plan.rooms.size
+      and plan.rooms[room].privacy == :private
+      and every own in except { not are_in_one_home(plan, room, own) }
     :outside(home) => 0 <= room < plan.rooms.size and plan.rooms[room].home != home
   }
 }
@@ -182,7 +195,8 @@ fn Access.may_enter(self, avoid: Avoid, room: RoomId) -> Bool {
   match avoid {
     :nothing => true
     :room(removed) => room != removed
-    :private_rooms => @plan.rooms[room].privacy != :private
+    :private_rooms(except) =>
+      @plan.rooms[room].privacy != :private or except.any(own => @plan.share_a_home(room, own))
     :outside(home) => @plan.rooms[room].home == home
   }
 }

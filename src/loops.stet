@@ -100,7 +100,7 @@ fn walks_for_all(survey: Survey, residents: Access) -> List<List<RoomId>> {
   var built = Map<RoomId, List<RoomId>>(), walks = List<List<RoomId>>()
   for room in nearest_first(residents, :nothing, survey.start) {
     if is_private(residents.plan, room) or built.has(room) { continue }
-    walks += build_doors(survey, residents, :private_rooms, room, edit built)
+    walks += build_doors(survey, residents, :private_rooms([]), room, edit built)
   }
 
   walks

@@ -379,3 +379,67 @@ test "a home whose rooms only meet in the hall is a mistake" with scenarios {
     }
   })
 }
+
+// Expects just these words. Each panel is given from its start's name on, and the staff's may be
+// left out if it's the same.
+fn expect_words(listed: Str, options: Str, residents: Str, staff: Str? = none) {
+  title = listed.lines()[0].trim_prefix("title: ")
+  stdout = "{title}\n\nResidents, from {residents}\n\nStaff, from {staff else residents}\n"
+  with_tool(() => {
+    expect run_command("- --text {options}", input: listed) == CommandResult { stdout }
+  })
+}
+
+const two_apartments = """
+  title: Two apartments
+  public: Porch, Hall
+  common: Lounge, Sunroom
+  home: Apt 1, Bed 1, Bath 1
+  home: Apt 2, Bath 2
+  door: Hall - Porch, Lounge, Apt 1, Apt 2
+  door: Bed 1 - Apt 1, Bath 1
+  door: Apt 2 - Bath 2, Sunroom
+  """
+
+test "from a bathroom, only the neighbor's apartment is a passage" with scenarios {
+  expect_words(
+    two_apartments,
+    "--from 'Bath 1'",
+    """
+      Bath 1
+         5  Sunroom, Bath 2
+         4  Porch, Lounge, Apt 2
+         3  Hall
+         2  Apt 1
+         1  Bed 1
+         0  Bath 1
+        Passage: Apt 2 is the only way to Sunroom
+        Behind private space: Sunroom
+        Buried: Sunroom is 5 doors deep
+        Best connected: Hall (1.6 doors from the rest, on average)
+      """,
+  )
+}
+
+test "a sunroom behind one's own apartment isn't behind private space" with scenarios {
+  expect_words(
+    two_apartments,
+    "--from 'Bath 2'",
+    """
+      Bath 2
+         5  Bath 1
+         4  Bed 1
+         3  Porch, Lounge, Apt 1
+         2  Hall, Sunroom
+         1  Apt 2
+         0  Bath 2
+        Best connected: Hall (1.6 doors from the rest, on average)
+      """,
+  )
+}
+
+test "a loop through one's own home is still a private loop" with scenarios {
+  plan = "home: Apt\npublic: Hall\ncommon: Garden\ndoor: Apt - Hall, Garden\ndoor: Hall - Garden"
+  both = ["Private loop: Apt - Hall - Garden - Apt"]
+  expect_loops(plan, both, both)
+}

@@ -179,8 +179,16 @@ pub fn View.lost_without(self, removed: [Size]) -> List<Size> {
   )
 }
 
+// Each home's rooms, as its line lists them.
+pub fn View.homes(self) -> List<List<Size>> {
+  @rooms_where((room, _) => @plan.rooms[room].home is not none)
+    .group_by(room => @plan.rooms[room].home)
+    .values()
+}
+
 fn View.other_private_rooms(self) -> List<Size> {
-  @rooms_where((room, privacy) => privacy == :private and room != @start)
+  own = @homes().filter(home => home.has(@start)).join([]) + [@start]
+  @rooms_where((room, privacy) => privacy == :private and not own.has(room))
 }
 
 pub fn View.passages(self) -> List<Size> {

@@ -31,6 +31,10 @@ fn fits_its_home(rooms: [Room], id: RoomId) -> Bool {
     and (id == first or rooms[id - 1].home == first)
 }
 
+pub fn Plan.share_a_home(self, room: RoomId, other: RoomId) -> Bool {
+  @rooms[room].home is some(home) and @rooms[other].home == home
+}
+
 // Returns each home's first room, in the plan's order.
 pub fn Plan.homes(self) -> List<RoomId> {
   claim every room: RoomId {

@@ -1,5 +1,5 @@
 // Finds where people have to walk through private space to get to a shared room.
-import ./access { Access, Avoid, Viewer, can_reach }
+import ./access { Access, Avoid, Viewer, are_in_one_home, can_reach }
 import ./plan { Plan, RoomId }
 
 // A private room, and the shared rooms that there's no way to without it.
@@ -35,11 +35,13 @@ fn cut_off(access: Access, avoid: Avoid, start: RoomId, is_reached: [Bool]) -> L
 }
 
 pub spec fn are_the_passages(plan: Plan, viewer: Viewer, start: Int, flagged: [Passage]) -> Bool {
-  // A room is flagged only if it's private, and removing it cuts off a shared room.
+  // A room is flagged only if it's private and someone else's, and removing it cuts off a shared
+  // room.
   none_is_extra = every passage in flagged {
     passage.room < plan.rooms.size
       and plan.rooms[passage.room].privacy == :private
       and passage.room != start
+      and not are_in_one_home(plan, passage.room, start)
       and passage.cuts_off.size > 0
       and every room: RoomId {
         passage.cuts_off.has(room) == is_cut_off(plan, viewer, :room(passage.room), start, room)
@@ -50,6 +52,7 @@ pub spec fn are_the_passages(plan: Plan, viewer: Viewer, start: Int, flagged: [P
     every lost: RoomId {
       if room.privacy == :private
           and id != start
+          and not are_in_one_home(plan, id, start)
           and is_cut_off(plan, viewer, :room(id), start, lost) {
         flagged.any(passage => passage.room == id)
       }
@@ -66,7 +69,7 @@ pub fn passages(access: Access, start: RoomId) -> List<Passage> {
   is_reached = access.reached(:nothing, start)
   var found = List<Passage>()
   for id, room in access.plan.rooms {
-    if room.privacy != :private or id == start { continue }
+    if room.privacy != :private or id == start or access.plan.share_a_home(id, start) { continue }
     cuts_off = cut_off(access, :room(id), start, is_reached)
     if not cuts_off.is_empty() { found.push(Passage { room: id, cuts_off }) }
   }
@@ -74,13 +77,13 @@ pub fn passages(access: Access, start: RoomId) -> List<Passage> {
   found
 }
 
-// Returns the shared rooms that every way to leads through a private room. With two such ways,
-// neither private room is a passage, so `passages` alone would leave the fault out.
+// Returns the shared rooms that every way to leads through someone else's private room. With two
+// such ways, neither private room is a passage, so `passages` alone would leave the fault out.
 pub fn behind_private_rooms(access: Access, start: RoomId) -> List<RoomId> {
   require start < access.plan.rooms.size
   claim every room: RoomId {
-    result.has(room) == is_cut_off(access.plan, access.viewer, :private_rooms, start, room)
+    result.has(room) == is_cut_off(access.plan, access.viewer, :private_rooms([start]), start, room)
   }
 
-  cut_off(access, :private_rooms, start, access.reached(:nothing, start))
+  cut_off(access, :private_rooms([start]), start, access.reached(:nothing, start))
 }

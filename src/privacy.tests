@@ -1,11 +1,20 @@
-import ./model { Sketch, Spot, View }
+import ./model { Estate, Sketch, Spot, View }
 import ./plan_file
 
 fn for_residents(text: Str) -> Access { Access(plan_file.read(text), :resident) }
 
 test "flags match a model that removes rooms" (sketch: Sketch, viewer: Viewer, start: Spot) {
-  access = Access(sketch.plan(), viewer)
-  view = View(sketch.plan(), viewer, start, 4)
+  check_flags(sketch.plan(), viewer, start)
+}
+
+test "so do those of a plan with homes, from each room" (estate: Estate, viewer: Viewer) {
+  plan = estate.plan()
+  for start in 0..plan.rooms.size { check_flags(plan, viewer, start) }
+}
+
+fn check_flags(plan: Plan, viewer: Viewer, start: RoomId) {
+  access = Access(plan, viewer)
+  view = View(plan, viewer, start, 4)
   expect passages(access, start)
     == view.passages().map(room => Passage { room, cuts_off: view.lost_without([room]) })
   expect behind_private_rooms(access, start) == view.behind_private()
@@ -34,4 +43,14 @@ test "with two private ways to a garden, neither is a passage, and the garden is
   access = for_residents("{rooms}door: Garden - Apt, Next apt\ndoor: Hall - Next apt")
   expect passages(access, 0).is_empty()
   expect behind_private_rooms(access, 0) == [3]
+}
+
+test "one's own home is no passage, but a private room that's listed apart from it is" {
+  doors = "public: Hall\ndoor: Apt - Bath, Hall"
+  at_home = for_residents("home: Bath, Apt\n{doors}")
+  expect passages(at_home, 0).is_empty() and behind_private_rooms(at_home, 0).is_empty()
+
+  apart = for_residents("{each("home", "private")}: Bath\n{each("home", "private")}: Apt\n{doors}")
+  expect passages(apart, 0) == [Passage { room: 1, cuts_off: [2] }]
+  expect behind_private_rooms(apart, 0) == [2]
 }

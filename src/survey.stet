@@ -28,7 +28,7 @@ pub type Survey {
   claim are_the_passages(@access.plan, @access.viewer, @start, @passages)
   claim every room: RoomId {
     @behind_private.has(room)
-      == is_cut_off(@access.plan, @access.viewer, :private_rooms, @start, room)
+      == is_cut_off(@access.plan, @access.viewer, :private_rooms([@start]), @start, room)
   }
 
 pub fn Survey.new(plan: Plan, viewer: Viewer, start: RoomId, depth_limit: Size) -> Survey {
