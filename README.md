@@ -54,7 +54,8 @@ doors, or it will count toward their rows and may be on a green ring.
   - Gray, a `Private loop`: residents can take it, but it has a private room, even if that's the start.
   - Amber, a `Staff loop`: it has a staff door, or residents can't get to it from the start.
 - **A red !** is a passage: a private room that's the only way to a public or common room.
-- **An orange bar** is a public or common room that can only be reached through private space.
+- **An orange bar** is a public or common room that can only be reached through private space. On a
+  home's first room, it's a home that can only be reached through someone else's private room.
 - **A violet arrow** is a common room above the dotted line, which is 4 doors deep unless
   `--buried-after` moves it.
 

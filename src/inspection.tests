@@ -26,18 +26,20 @@ pub fn check_picture(source: Str, report: Str, plan: Plan, start: RoomId, depth_
   check_headlines(picture)
 
   key = key_of(picture)
+  views = [Viewer.resident, :staff].map(viewer => View(plan, viewer, start, depth_limit))
   check_key(key, depth_limit)
+  check_homes_in_key(key, views)
 
   var words: List<Text> = [plan.title]
-  for at, viewer in [Viewer.resident, :staff] {
-    card = Card(groups[at], View(plan, viewer, start, depth_limit))
+  for at, view in views {
+    card = Card(groups[at], view)
     card.check_rows()
     card.check_boxes(key)
     card.check_doors()
     card.check_flags()
     card.check_dotted_line()
     card.check_shades()
-    card.check_rings(View(plan, :resident, start, depth_limit))
+    card.check_rings(views[0])
     card.check_findings()
     words += ["", "{headings[at]}, from {plan.rooms[start].name}"]
     words += card.view.rows_in_words() + card.findings().map(finding => "  {finding.words}")
@@ -167,6 +169,7 @@ fn Card.check_flags(self) {
   var expected = List<(RoomId, Text)>()
   for room in @view.passages() { expected.push((room, "red !")) }
   for room in @view.behind_private() { expected.push((room, "orange bar")) }
+  for room in @view.homes_behind_private() { expected.push((room, "orange bar")) }
   for room in @view.buried() { expected.push((room, "violet arrow")) }
   expect drawn.sorted() == expected.sorted() and covered.size == expected.size
 
@@ -300,14 +303,15 @@ fn Card.findings(self) -> List<Finding> {
 }
 
 table mark_beside(label: Str) -> Str {
-  "Passage"              => "red !"
-  "Behind private space" => "orange bar"
-  "Buried"               => "violet arrow"
-  "Out of reach"         => "gray cross"
-  "Loop"                 => "green ring"
-  "Private loop"         => "gray ring"
-  "Staff loop"           => "amber ring"
-  else                   => ""
+  "Passage"                   => "red !"
+  "Behind private space"      => "orange bar"
+  "Home behind private space" => "orange bar"
+  "Buried"                    => "violet arrow"
+  "Out of reach"              => "gray cross"
+  "Loop"                      => "green ring"
+  "Private loop"              => "gray ring"
+  "Staff loop"                => "amber ring"
+  else                        => ""
 }
 
 // The words say what the model does, name the rings in order, and stand clear of the rooms and each
@@ -332,6 +336,11 @@ fn Card.check_findings(self) {
     expect above + 12 <= line.place().y < @group.only(".card").area().bottom
     expect line.place().x + lettering.width(line.text, 12) < @group.only(".card").area().right
     above = line.place().y
+  }
+
+  for label in @group.all(".label") {
+    right = label.place().x + font.width(label.text, 12, is_bold: true)
+    expect @group.all(".finding").all(line => right + 6 < line.place().x)
   }
 }
 
@@ -378,4 +387,11 @@ fn check_key(key: Map<Text, Element>, depth_limit: Size) {
   expect look_of(key["private room that's the only way to a shared one"].children[0]) == "red !"
   expect look_of(key["shared room reached only through private space"].children[0]) == "orange bar"
   expect look_of(key[too_deep].children[0]) == "violet arrow"
+}
+
+// It explains the bar on a home just when a panel has one.
+fn check_homes_in_key(key: Map<Text, Element>, views: [View]) {
+  bar = key.get("home reached only through someone else's private space")
+  expect (bar is not none) == views.any(view => not view.homes_behind_private().is_empty())
+  if bar is some(sample) { expect look_of(sample.children[0]) == "orange bar" }
 }

@@ -12,10 +12,13 @@ const space_between = 26
 // `sample` is centered on y = 0, and runs right from x = 0.
 data Entry { sample: Html, sample_width: Int, caption: Text }
 
+// The marks that the key only explains if the picture has them.
+pub data Extras { has_bar_on_home: Bool = false }
+
 // Returns the key's lines, each of which fits in `width`.
-pub fn lines(width: Int, depth_limit: Size) -> List<Html> {
+pub fn lines(width: Int, depth_limit: Size, extras: Extras = Extras {}) -> List<Html> {
   var found = List<Html>()
-  for group in [room_entries(), flag_entries(depth_limit)] {
+  for group in [room_entries(), flag_entries(depth_limit) + extra_entries(extras)] {
     var line: Html = "", x = 0
     for entry in group {
       entry_width = entry.sample_width + 8 + lettering.width(entry.caption, layout.font_size)
@@ -77,6 +80,16 @@ fn flag_entries(depth_limit: Size) -> List<Entry> {
       "common room more than {depth_limit.with_noun("door", "doors")} deep",
     ),
   ]
+}
+
+fn extra_entries(extras: Extras) -> List<Entry> {
+  var entries = List<Entry>()
+  if extras.has_bar_on_home {
+    bar = shapes.badge(:behind_private, 9, 0)
+    entries.push(flag_entry(bar, "home reached only through someone else's private space"))
+  }
+
+  entries
 }
 
 fn flag_entry(sample: Html, caption: Str) -> Entry { Entry { sample, sample_width: 18, caption } }

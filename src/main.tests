@@ -4,7 +4,7 @@ import server/scenarios {
 }
 import ./font
 import ./inspection
-import ./model { Sketch, Spot }
+import ./model { Estate, Sketch, Spot }
 import ./svg
 
 const maple_court: Str = embed "../examples/maple-court.txt"
@@ -186,6 +186,12 @@ test "the picture of a generated plan shows what the model does" (
   var plan = sketch.plan()
   for room, count in words { plan.rooms[room].name += " wing".repeat(count) }
   with_tool(() => inspect(plan, start, depth_limit))
+}
+
+test "so does that of a plan with homes" (estate: Estate, start: u8, depth_limit: Spot)
+    with scenarios {
+  plan = estate.plan()
+  with_tool(() => inspect(plan, Int(start) % plan.rooms.size, depth_limit))
 }
 
 test "so does the sample's, from its entrance and from an apartment" with scenarios {
@@ -380,13 +386,15 @@ test "a home whose rooms only meet in the hall is a mistake" with scenarios {
   })
 }
 
-// Expects just these words. Each panel is given from its start's name on, and the staff's may be
-// left out if it's the same.
+// Expects just these words, and a picture as the model has it. Each panel is given from its start's
+// name on, and the staff's may be left out if it's the same.
 fn expect_words(listed: Str, options: Str, residents: Str, staff: Str? = none) {
   title = listed.lines()[0].trim_prefix("title: ")
   stdout = "{title}\n\nResidents, from {residents}\n\nStaff, from {staff else residents}\n"
   with_tool(() => {
     expect run_command("- --text {options}", input: listed) == CommandResult { stdout }
+    plan = plan_file.read(listed)
+    inspect(plan, starting_room(plan, residents.lines()[0]), 4)
   })
 }
 
@@ -442,4 +450,37 @@ test "a loop through one's own home is still a private loop" with scenarios {
   plan = "home: Apt\npublic: Hall\ncommon: Garden\ndoor: Apt - Hall, Garden\ndoor: Hall - Garden"
   both = ["Private loop: Apt - Hall - Garden - Apt"]
   expect_loops(plan, both, both)
+}
+
+test "each panel judges by its own doors whether a home is behind private space" with scenarios {
+  plan = """
+    title: The back room
+    public: Porch, Hall
+    home: Apt 1, Bath 1
+    home: Apt 2, Bath 2
+    door: Hall - Porch, Apt 1
+    door: Apt 1 - Bath 1, Apt 2
+    door: Apt 2 - Bath 2
+    staff door: Hall - Apt 2
+    """
+  residents = """
+    Porch
+       4  Bath 2
+       3  Bath 1, Apt 2
+       2  Apt 1
+       1  Hall
+       0  Porch
+      Home behind private space: Apt 2
+      Best connected: Apt 1 (1.4 doors from the rest, on average)
+    """
+  staff = """
+    Porch
+       3  Bath 1, Bath 2
+       2  Apt 1, Apt 2
+       1  Hall
+       0  Porch
+      Best connected: Hall, Apt 1, Apt 2 (1.4 doors from the rest, on average)
+      Staff loop: Hall - Apt 1 - Apt 2 - Hall
+    """
+  expect_words(plan, "", residents, staff)
 }

@@ -168,10 +168,14 @@ pub fn View.rooms_where(self, is_wanted: fn(Size, Privacy) -> Bool) -> List<Size
     .filter(room => is_wanted(room, @plan.rooms[room].privacy))
 }
 
+fn View.depths_without(self, removed: [Size]) -> List<Size?> {
+  doors = @doors.filter(door => not removed.has(door.one) and not removed.has(door.other))
+  fewest_doors(doors, @start, @plan.rooms.size)
+}
+
 // The shared rooms that are out of reach once the removed rooms' doors are walled up.
 pub fn View.lost_without(self, removed: [Size]) -> List<Size> {
-  doors = @doors.filter(door => not removed.has(door.one) and not removed.has(door.other))
-  after = fewest_doors(doors, @start, @plan.rooms.size)
+  after = @depths_without(removed)
   @rooms_where(
     (room, privacy) => privacy is :public | :common
       and @depths[room] is not none
@@ -196,6 +200,19 @@ pub fn View.passages(self) -> List<Size> {
 }
 
 pub fn View.behind_private(self) -> List<Size> { @lost_without(@other_private_rooms()) }
+
+// The first rooms of the homes that are out of reach once everyone else's rooms are walled up.
+pub fn View.homes_behind_private(self) -> List<Size> {
+  var flagged = List<Size>()
+  for home in @homes() {
+    after = @depths_without(@other_private_rooms().filter(room => not home.has(room)))
+    if home.any(room => @depths[room] is not none) and home.all(room => after[room] is none) {
+      flagged.push(home[0])
+    }
+  }
+
+  flagged
+}
 
 pub fn View.buried(self) -> List<Size> {
   @rooms_where(
@@ -285,6 +302,7 @@ pub fn View.findings(self) -> List<Text> {
   }
 
   found += @listing("Behind private space", @behind_private())
+  found += @listing("Home behind private space", @homes_behind_private())
   for room in @buried() {
     depth = @depths[room] else panic("a buried room is in reach")
     found.push("Buried: {@names([room])} is {depth} door{if depth == 1 { "" } else { "s" }} deep")

@@ -12,7 +12,6 @@ const least_width = 460
 const margin = 24
 const gutter = 64  // holds the rows' numbers
 const heading_height = 56
-const findings_indent = 188
 
 // `contents` has its top left corner at 0, 0.
 pub data Panel { width: Int, height: Int, contents: Html }
@@ -21,8 +20,8 @@ pub data Panel { width: Int, height: Int, contents: Html }
 pub fn Panel.new(survey: Survey, grid: Grid, row_count: Size) -> Panel {
   placed = Layout(survey, grid)
   findings = report.findings(survey)
-  width =
-    max(least_width, max(gutter + placed.width, findings_indent + widest_word(findings)) + margin)
+  words_width = indent_of(findings) + widest_word(findings)
+  width = max(least_width, max(gutter + placed.width, words_width) + margin)
   bottom = heading_height + row_count * grid.row_pitch()
   start_y = bottom - grid.row_pitch() / 2
 
@@ -34,6 +33,11 @@ pub fn Panel.new(survey: Survey, grid: Grid, row_count: Size) -> Panel {
   var panel = Panel { width, height: bottom + margin, contents }
   panel.add_findings(findings)
   panel
+}
+
+// Returns where the findings' words begin, which is clear of their longest label.
+fn indent_of(findings: [Finding]) -> Int {
+  if findings.any(finding => finding.topic == :home_behind) { 226 } else { 188 }
 }
 
 // A word isn't broken, so the panel has to be wide enough for each.
@@ -50,11 +54,12 @@ fn widest_word(findings: [Finding]) -> Int {
 
 // Lists the findings at the foot of the panel, each beside the mark that it has in the drawing.
 fn Panel.add_findings(edit self, findings: [Finding]) {
+  indent = indent_of(findings)
   for finding in findings {
     (x, y) = (margin + 9, @height + 4)
     match finding.topic {
       :passage => @contents.add(shapes.badge(:passage, x, y))
-      :behind_private => @contents.add(shapes.badge(:behind_private, x, y))
+      :behind_private | :home_behind => @contents.add(shapes.badge(:behind_private, x, y))
       :buried => @contents.add(shapes.badge(:buried, x, y))
       :circular_walk => @contents.add(shapes.small_ring(:for_all, x, y))
       :private_walk => @contents.add(shapes.small_ring(:through_private, x, y))
@@ -64,8 +69,8 @@ fn Panel.add_findings(edit self, findings: [Finding]) {
     }
 
     @contents.add(shapes.text("label", x + 18, y + 4, finding.topic.label))
-    for line in lettering.wrap(finding.text, layout.font_size, @width - findings_indent - margin) {
-      @contents.add(shapes.text("finding", findings_indent, @height + 8, line))
+    for line in lettering.wrap(finding.text, layout.font_size, @width - indent - margin) {
+      @contents.add(shapes.text("finding", indent, @height + 8, line))
       @height += 16
     }
 
@@ -161,7 +166,7 @@ fn graph(survey: Survey, placed: Layout) -> Html {
 spec fn has_fault(survey: Survey, room: RoomId, badge: Badge) -> Bool {
   match badge {
     :passage => survey.passages.any(passage => passage.room == room)
-    :behind_private => survey.behind_private.has(room)
+    :behind_private => survey.behind_private.has(room) or survey.homes_behind_private.has(room)
     :buried => survey.is_buried(room)
     :out_of_reach => false
   }
@@ -183,7 +188,10 @@ fn flags(survey: Survey, placed: Layout) -> Html {
     marks.add(corner_badge(placed, passage.room, :passage))
   }
 
-  for room in survey.behind_private { marks.add(corner_badge(placed, room, :behind_private)) }
+  for room in survey.behind_private + survey.homes_behind_private {
+    marks.add(corner_badge(placed, room, :behind_private))
+  }
+
   for room in survey.buried() { marks.add(corner_badge(placed, room, :buried)) }
   marks
 }

@@ -37,7 +37,11 @@ pub fn svg(plan: Plan, surveys: [Survey]) -> Text {
   // The title is bold, and so a little wider than its size says.
   width = max(x, 2 * margin + max(lettering.width(plan.title, 30), lettering.width(subtitle, 12)))
   var height = title_height + card_height + margin / 2
-  for line in legend.lines(width - 2 * margin, surveys[0].depth_limit) {
+  extras = legend.Extras {
+    has_bar_on_home: surveys.any(survey => not survey.homes_behind_private.is_empty()),
+  }
+
+  for line in legend.lines(width - 2 * margin, surveys[0].depth_limit, extras) {
     body.add(shapes.moved(margin, height + legend.line_height / 2, line))
     height += legend.line_height
   }

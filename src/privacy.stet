@@ -87,3 +87,36 @@ pub fn behind_private_rooms(access: Access, start: RoomId) -> List<RoomId> {
 
   cut_off(access, :private_rooms([start]), start, access.reached(:nothing, start))
 }
+
+// Whether `home` is the first room of a home in reach, and every way to any of its rooms enters a
+// private room outside it, other than the start and the start's home.
+pub spec fn is_home_cut_off(plan: Plan, viewer: Viewer, start: RoomId, home: RoomId) -> Bool {
+  home < plan.rooms.size
+    and plan.rooms[home].home == home
+    and can_reach(plan, viewer, :nothing, start, home)
+    and every id, room in plan.rooms {
+      if room.home == home {
+        not can_reach(plan, viewer, :private_rooms([start, home]), start, id)
+      }
+    }
+}
+
+// Returns the first rooms of the homes that are behind someone else's private space.
+pub fn homes_behind_private_rooms(access: Access, start: RoomId) -> List<RoomId> {
+  require start < access.plan.rooms.size
+  claim every home: RoomId {
+    result.has(home) == is_home_cut_off(access.plan, access.viewer, start, home)
+  }
+
+  is_reached = access.reached(:nothing, start)
+  access.plan.homes().filter(home => is_reached[home] and not has_own_way(access, start, home))
+}
+
+// Whether there's a way into a home that keeps out of everyone else's private rooms.
+fn has_own_way(access: Access, start: RoomId, home: RoomId) -> Bool {
+  for room, is_reached in access.reached(:private_rooms([start, home]), start) {
+    if is_reached and access.plan.rooms[room].home == home { return true }
+  }
+
+  false
+}

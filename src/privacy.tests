@@ -18,6 +18,7 @@ fn check_flags(plan: Plan, viewer: Viewer, start: RoomId) {
   expect passages(access, start)
     == view.passages().map(room => Passage { room, cuts_off: view.lost_without([room]) })
   expect behind_private_rooms(access, start) == view.behind_private()
+  expect homes_behind_private_rooms(access, start) == view.homes_behind_private()
 }
 
 const rooms =
@@ -53,4 +54,23 @@ test "one's own home is no passage, but a private room that's listed apart from 
   apart = for_residents("{each("home", "private")}: Bath\n{each("home", "private")}: Apt\n{doors}")
   expect passages(apart, 0) == [Passage { room: 1, cuts_off: [2] }]
   expect behind_private_rooms(apart, 0) == [2]
+}
+
+test "a home with two private ways in is flagged, unless one starts in either" {
+  access = for_residents("""
+    public: Hall
+    private: Foyer
+    home: Apt 1, Bath 1
+    home: Apt 2
+    door: Hall - Foyer, Apt 1
+    door: Apt 2 - Foyer, Apt 1
+    door: Apt 1 - Bath 1
+    """)
+  expect homes_behind_private_rooms(access, 0) == [4] and passages(access, 0).is_empty()
+  expect homes_behind_private_rooms(access, each(1..5)).is_empty()
+}
+
+test "a home may be entered by any of its rooms" {
+  access = for_residents("public: Hall\nhome: Bed, Entry\ndoor: Entry - Hall, Bed")
+  expect homes_behind_private_rooms(access, 0).is_empty()
 }

@@ -6,6 +6,7 @@ import ./survey { Survey }
 pub table Topic  | label: Str {
   passage        | "Passage"
   behind_private | "Behind private space"
+  home_behind    | "Home behind private space"
   buried         | "Buried"
   out_of_reach   | "Out of reach"
   closed_service | "No way in (service)"
@@ -28,6 +29,7 @@ pub fn findings(survey: Survey) -> List<Finding> {
   }
 
   found += listing(survey, :behind_private, survey.behind_private)
+  found += listing(survey, :home_behind, survey.homes_behind_private)
   for room in survey.buried() {
     found.push(Finding {
       topic: :buried,

@@ -2,7 +2,7 @@
 import ./access { Access, Viewer, can_walk }
 import ./connection { Connection }
 import ./plan { Door, Plan, RoomId }
-import ./privacy { Passage, are_the_passages, is_cut_off }
+import ./privacy { Passage, are_the_passages, is_cut_off, is_home_cut_off }
 
 // Only this module can make or change a survey, so its claims hold wherever one is drawn.
 pub type Survey {
@@ -12,6 +12,7 @@ pub type Survey {
   pub readonly depths: List<Size?>,
   pub readonly passages: List<Passage>,
   pub readonly behind_private: List<RoomId>,
+  pub readonly homes_behind_private: List<RoomId>,
   pub readonly connection: Connection,
 }
   claim @start < @access.plan.rooms.size and @depths.size == @access.plan.rooms.size
@@ -30,6 +31,9 @@ pub type Survey {
     @behind_private.has(room)
       == is_cut_off(@access.plan, @access.viewer, :private_rooms([@start]), @start, room)
   }
+  claim every home: RoomId {
+    @homes_behind_private.has(home) == is_home_cut_off(@access.plan, @access.viewer, @start, home)
+  }
 
 pub fn Survey.new(plan: Plan, viewer: Viewer, start: RoomId, depth_limit: Size) -> Survey {
   require start < plan.rooms.size
@@ -41,8 +45,18 @@ pub fn Survey.new(plan: Plan, viewer: Viewer, start: RoomId, depth_limit: Size) 
   depths = access.depths(:nothing, start)
   passages = privacy.passages(access, start)
   behind_private = privacy.behind_private_rooms(access, start)
+  homes_behind_private = privacy.homes_behind_private_rooms(access, start)
   connection = Connection(access, start)
-  Survey { access, start, depth_limit, depths, passages, behind_private, connection }
+  Survey {
+    access,
+    start,
+    depth_limit,
+    depths,
+    passages,
+    behind_private,
+    homes_behind_private,
+    connection,
+  }
 }
 
 // Whether these are the residents' survey and then the staff's, of one plan and one request.
