@@ -153,13 +153,28 @@ pub fn fewest_doors(doors: [Door], start: Int, rooms: Size = room_count) -> List
 }
 
 // What one viewer's panel should show. `doors` are those in reach that the viewer may use.
-pub data View { plan: Plan, start: Size, depth_limit: Size, depths: List<Size?>, doors: List<Door> }
+// `alike` has the sets of homes that are folded, with each home's rooms.
+pub data View {
+  plan: Plan,
+  start: Size,
+  depth_limit: Size,
+  depths: List<Size?>,
+  doors: List<Door>,
+  alike: List<List<List<Size>>> = [],
+}
 
-pub fn View.new(plan: Plan, viewer: Viewer, start: Size, depth_limit: Size) -> View {
+pub fn View.new(
+  plan: Plan,
+  viewer: Viewer,
+  start: Size,
+  depth_limit: Size,
+  is_folded: Bool = false,
+) -> View {
   permitted = permitted_doors(plan, viewer)
   depths = fewest_doors(permitted, start, plan.rooms.size)
   doors = permitted.filter(door => depths[door.other] is not none)
-  View { plan, start, depth_limit, depths, doors }
+  view = View { plan, start, depth_limit, depths, doors }
+  if is_folded { View { ..view, alike: view.sets_of_alike_homes() } } else { view }
 }
 
 pub fn View.rooms_where(self, is_wanted: fn(Size, Privacy) -> Bool) -> List<Size> {
@@ -188,6 +203,50 @@ pub fn View.homes(self) -> List<List<Size>> {
   @rooms_where((room, _) => @plan.rooms[room].home is not none)
     .group_by(room => @plan.rooms[room].home)
     .values()
+}
+
+// Returns whether the door between two rooms is for staff only, if there is one.
+fn View.door_kind(self, one: Int, other: Int) -> Bool? {
+  @plan.doors.first_where(door => joins(door, one, other))?.is_staff_only
+}
+
+// Returns the room outside a home that each of its doors leads to, counting staff doors.
+fn View.exits(self, home: [Size]) -> List<Size> {
+  @plan.doors
+    .filter(door => home.has(door.one) != home.has(door.other))
+    .map(door => if home.has(door.one) { door.other } else { door.one })
+}
+
+fn View.are_alike(self, one: [Size], other: [Size]) -> Bool {
+  if one.has(@start) or other.has(@start) or one.size != other.size { return false }
+  [outside] = @exits(one) else return false
+  if @exits(other) != [outside] { return false }
+
+  (these, those) = (one + [outside], other + [outside])
+  for from in 0..these.size {
+    for to in 0..these.size {
+      if @door_kind(these[from], these[to]) != @door_kind(those[from], those[to]) { return false }
+    }
+  }
+
+  true
+}
+
+fn View.sets_of_alike_homes(self) -> List<List<List<Size>>> {
+  var sets = List<List<List<Size>>>()
+  for home in @homes() {
+    set = @homes().filter(other => @are_alike(home, other))
+    if set.size >= 2 { sets.push_unique(set) }
+  }
+
+  sets
+}
+
+// The rooms that a room's box stands for. There are none if it's left out.
+pub fn View.counted_in(self, room: Size) -> List<Size> {
+  set = @alike.first_where(homes => homes.any(home => home.has(room))) else return [room]
+  place = set[0].find(room) else return []
+  set.map(home => home[place])
 }
 
 fn View.other_private_rooms(self) -> List<Size> {

@@ -1,0 +1,68 @@
+// Finds the homes that are alike, so that each set of them can be shown once.
+import ./plan { Plan, RoomId }
+
+// Each room is counted in the box of its stand-in. That's the room itself, unless it's left out.
+pub type Folding { pub readonly stand_ins: List<RoomId>, pub readonly counts: List<Size> }
+  claim @counts.size == @stand_ins.size
+  claim every stand_in in @stand_ins {
+    stand_in < @stand_ins.size and @stand_ins[stand_in] == stand_in
+  }
+  claim every room, count in @counts { count == @stand_ins.count(stand_in => stand_in == room) }
+
+// Leaves nothing out unless `is_wanted`.
+pub fn Folding.new(plan: Plan, start: RoomId, is_wanted: Bool) -> Folding {
+  require start < plan.rooms.size
+  claim result.stand_ins.size == plan.rooms.size
+
+  shown_as = if is_wanted { first_alike(plan, start) } else { Map() }
+  stand_ins: List<RoomId> = List.filled_by(plan.rooms.size, room => {
+    home = plan.rooms[room].home else return room
+    (shown_as.get(home) else home) + room - home
+  })
+
+  var counts: List<Size> = List.filled(stand_ins.size, 0)
+  for stand_in in stand_ins { counts[stand_in] += 1 }
+  Folding { stand_ins, counts }
+}
+
+// Returns, for each home that could be alike to another, the first that's listed with its shape.
+fn first_alike(plan: Plan, start: RoomId) -> Map<RoomId, RoomId> {
+  var firsts = Map<Shape, RoomId>(), found = Map<RoomId, RoomId>()
+  for home in plan.homes() {
+    shape = Shape(plan, home)
+    if plan.rooms[start].home == home or shape.ways_out() != 1 { continue }
+    found[home] = firsts.get_or_insert(shape, home)
+  }
+
+  found
+}
+
+// One side of a home's door. A room inside is numbered from the home's first, and one outside from
+// the plan's.
+type Side { is_inside: Bool, room: Size }
+
+Side is Ordered
+
+// All that alike homes have in common. Each door is here both ways round, and they're sorted, so
+// that it doesn't matter how the plan lists them.
+type Shape { room_count: Size, doors: List<(Side, Side, Bool)> }
+
+fn Shape.new(plan: Plan, home: RoomId) -> Shape {
+  var doors = List<(Side, Side, Bool)>()
+  for door in plan.doors {
+    (one, other) = (side(plan, home, door.one), side(plan, home, door.other))
+    if one.is_inside or other.is_inside {
+      doors.push((one, other, door.is_staff_only))
+      doors.push((other, one, door.is_staff_only))
+    }
+  }
+
+  Shape { room_count: plan.rooms.count(room => room.home == home), doors: doors.sorted() }
+}
+
+fn side(plan: Plan, home: RoomId, room: RoomId) -> Side {
+  is_inside = plan.rooms[room].home == home
+  Side { is_inside, room: if is_inside { room - home } else { room } }
+}
+
+fn Shape.ways_out(self) -> Int { @doors.count(((_, to, _)) => not to.is_inside) }

@@ -1,0 +1,58 @@
+import ./model { Estate, View }
+import ./plan_file
+
+test "each room's stand-in and count are the model's, from each start" (estate: Estate) {
+  plan = estate.plan()
+  for start in 0..plan.rooms.size {
+    view = View(plan, :staff, start, 4, is_folded: true)
+    folding = Folding(plan, start, true)
+    for room in 0..plan.rooms.size {
+      counted = view.rooms_where((other, _) => folding.stand_ins[other] == room)
+      expect counted == view.counted_in(room) and folding.counts[room] == counted.size
+    }
+
+    expect Folding(plan, start, false).counts.all(count => count == 1)
+  }
+}
+
+// Returns whether two homes of three rooms are folded, where `doors` are the second one's.
+fn is_folded_with(doors: Str, start: RoomId = 0) -> Bool {
+  plan = plan_file.read("""
+    public: Hall, Garden
+    home: Apt 1, Bed 1, Bath 1
+    home: Apt 2, Bed 2, Bath 2
+    door: Hall - Garden, Apt 1
+    door: Apt 1 - Bed 1, Bath 1
+    staff door: Bed 1 - Bath 1
+    {doors}
+    """)
+  Folding(plan, start, true).counts[2] == 2
+}
+
+const same_doors = "staff door: Bath 2 - Bed 2\ndoor: Apt 2 - Bath 2, Bed 2, Hall"
+
+test "homes are alike however their doors are listed, unless one has the start" {
+  expect is_folded_with(same_doors)
+  expect not is_folded_with(same_doors, start: each(2..8))
+}
+
+test "any difference in their doors keeps two homes apart" {
+  inside = "door: Apt 2 - Bed 2, Bath 2\nstaff door: Bed 2 - Bath 2"
+  doors = each(
+    inside,
+    "{inside}\ndoor: Garden - Apt 2",
+    "{inside}\ndoor: Hall - Bed 2",
+    "{inside}\nstaff door: Hall - Apt 2",
+    "{same_doors}\nstaff door: Garden - Bath 2",
+    "door: Apt 2 - Hall, Bed 2, Bath 2",
+    "door: Apt 2 - Hall, Bed 2, Bath 2\ndoor: Bed 2 - Bath 2",
+    "door: Bed 2 - Apt 2, Bath 2\ndoor: Hall - Apt 2\nstaff door: Apt 2 - Bath 2",
+  )
+  expect not is_folded_with(doors)
+}
+
+test "homes with no way out, or with two, are alike to none" {
+  doors = each("", "door: Hall - A, B\ndoor: Garden - A, B", "door: A - B")
+  plan = plan_file.read("public: Hall, Garden\nhome: A\nhome: B\n{doors}")
+  expect Folding(plan, 0, true).counts == [1, 1, 1, 1]
+}
