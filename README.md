@@ -9,9 +9,9 @@ passages and the common rooms that are buried too deep.
     tmp/main examples/maple-court.txt --from "Apt 4" --buried-after 3 > from-apt-4.svg
     tmp/main examples/maple-court.txt --text
 
-`--from` chooses the room at the bottom, and `--text` gives the rows and findings in words. The exit
-code is 1 for a mistake in the plan, 2 for a bad option or a plan that can't be opened, and 3 if the
-output can't be written. Findings don't change it.
+`--from` chooses the room at the bottom, and `--text` gives the rows and findings in words. `--fold`
+shows alike homes once. The exit code is 1 for a mistake in the plan, 2 for a bad option or a plan that
+can't be opened, and 3 if the output can't be written. Findings don't change it.
 
 ## The plan
 A plan is a text file. Each line is a heading, a colon and names:
@@ -68,6 +68,19 @@ Loops are written one way, so that two versions of a plan are easy to compare. E
 that's fewest doors from the start in that panel, or on a tie the one that the plan lists first. It goes
 on toward whichever of that room's two neighbors the plan lists first. The kinds are listed in the order
 above, and each kind is sorted by its loops' rooms, first room first, in the plan's order.
+
+## Folding alike homes
+With `--fold`, each set of alike homes is shown once, as the one that the plan lists first. Each of its
+rooms has the set's count after its name, as in `Bath 1 ×12`, and an `Alike` finding names the homes.
+The others' rooms, doors and loops are left out, but rows, shades, averages and the other findings are
+still those of the whole plan.
+
+Two homes are alike if:
+- Each has exactly one door to a room outside it, counting staff doors, and it's the same room for
+  both. So a home with a second door, onto a garden say, is alike to none.
+- They have as many rooms, with the same doors of the same kinds, the one to the outside included.
+  Rooms are paired in the order listed, so **list each home's rooms in the same order**.
+- Neither has the start.
 
 ## What's proved and what's tested
 Proved, for every plan once it has been read, if the run finishes:

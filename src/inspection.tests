@@ -9,7 +9,14 @@ import ./plan { Plan, Privacy, RoomId }
 import ./svg { Element, Point }
 
 // `report` is what the same request prints with --text, which has to say the same.
-pub fn check_picture(source: Str, report: Str, plan: Plan, start: RoomId, depth_limit: Size) {
+pub fn check_picture(
+  source: Str,
+  report: Str,
+  plan: Plan,
+  start: RoomId,
+  depth_limit: Size,
+  is_folded: Bool,
+) {
   picture = svg.read(source)
   expect picture.only(".title").text == plan.title
   expect picture.all("text")
@@ -26,7 +33,7 @@ pub fn check_picture(source: Str, report: Str, plan: Plan, start: RoomId, depth_
   check_headlines(picture)
 
   key = key_of(picture)
-  views = [Viewer.resident, :staff].map(viewer => View(plan, viewer, start, depth_limit))
+  views = [Viewer.resident, :staff].map(viewer => View(plan, viewer, start, depth_limit, is_folded))
   check_key(key, depth_limit)
   check_homes_in_key(key, views)
 
@@ -39,7 +46,7 @@ pub fn check_picture(source: Str, report: Str, plan: Plan, start: RoomId, depth_
     card.check_flags()
     card.check_dotted_line()
     card.check_shades()
-    card.check_rings(views[0])
+    card.check_rings(views[0].as_drawn())
     card.check_findings()
     words += ["", "{headings[at]}, from {plan.rooms[start].name}"]
     words += card.view.rows_in_words() + card.findings().map(finding => "  {finding.words}")
@@ -61,10 +68,11 @@ pub fn check_headlines(picture: Element) {
 data Card { group: Element, view: View, rooms: Map<RoomId, Element> }
 
 fn Card.new(group: Element, view: View) -> Card {
+  names = List.filled_by(view.plan.rooms.size, room => view.counted_name(room))
   var rooms = Map<RoomId, Element>()
   for room in group.all(".room") {
     name = room.all("text").map(line => line.text).join(" ")
-    id = view.plan.rooms.find_where(listed => listed.name == name) else panic("no room is {name}")
+    id = names.find(name) else panic("no room is {name}")
     expect not rooms.has(id)
     rooms[id] = room
   }
@@ -73,6 +81,13 @@ fn Card.new(group: Element, view: View) -> Card {
 }
 
 fn Card.box(self, room: RoomId) -> svg.Area { @rooms[room].only("rect").area() }
+
+// Returns the room whose box a room is counted in, which has to be just one.
+fn Card.stand_in(self, room: RoomId) -> RoomId {
+  [found] =
+    @rooms.keys().filter(each => @view.counted_in(each).has(room)) else panic("not counted once")
+  found
+}
 
 // Returns the room whose box a point is in or on.
 fn Card.room_at(self, point: Point) -> RoomId {
@@ -89,9 +104,9 @@ fn Card.check_rows(self) {
   numbers = @row_numbers().sorted_by(number => -number.place().y)
   for row, number in numbers { expect number.text == "{row}" }
   for room, depth in @view.depths {
-    expect @rooms.has(room) == (depth is not none)
+    expect @rooms.has(room) == @view.has_box(room)
     doors = depth else continue
-    box = @box(room)
+    box = @box(@stand_in(room))
     beside = numbers.filter(number => box.top < number.place().y < box.bottom)
     expect beside.map(number => number.text) == ["{doors}"]
     expect beside[0].place().x < box.left
@@ -125,7 +140,7 @@ fn Card.check_doors(self) {
   }
 
   expect drawn.sorted()
-    == @view.doors
+    == @view.as_drawn().doors
       .map(door => (min(door.one, door.other), max(door.one, door.other), door.is_staff_only))
       .sorted()
 }
@@ -171,7 +186,9 @@ fn Card.check_flags(self) {
   for room in @view.behind_private() { expected.push((room, "orange bar")) }
   for room in @view.homes_behind_private() { expected.push((room, "orange bar")) }
   for room in @view.buried() { expected.push((room, "violet arrow")) }
-  expect drawn.sorted() == expected.sorted() and covered.size == expected.size
+  counted = drawn.flat_map(((room, look)) => @view.counted_in(room).map(each => (each, look)))
+  expect counted.sorted() == expected.sorted() and covered.size == drawn.size
+  expect covered.size == expected.count(((room, _)) => @rooms.has(room))
 
   halos = @group.all(".halo")
   expect halos.map(halo => halo.area()) == @view.passages().map(room => @box(room))
@@ -196,7 +213,7 @@ fn Card.check_dotted_line(self) {
 }
 
 fn Card.lightness(self, room: RoomId) -> F64 {
-  svg.lightness(@rooms[room].only("rect").color("fill"))
+  svg.lightness(@rooms[@stand_in(room)].only("rect").color("fill"))
 }
 
 // The span from the worst connected room to the best is cut into fifths, each darker than the last.
@@ -217,7 +234,7 @@ fn Card.check_shades(self) {
       expect (@lightness(room) < @lightness(other)) == (fifth > other_fifth)
     }
 
-    for line in @rooms[room].all("text") {
+    for line in @rooms[@stand_in(room)].all("text") {
       expect (svg.lightness(line.color("fill")) - @lightness(room)).abs() > 0.4
     }
   }
@@ -240,7 +257,8 @@ table may_cover(top: Str, below: Str) -> Bool {
 fn Card.check_rings(self, residents: View) {
   lines = (@group.all(".door") + @group.all(".staff-door")).map(line => line.curves()[0])
   rings = @group.all(".loop")
-  expect rings.size == @view.doors.size - @rooms.size + 1
+  doors_drawn = @view.as_drawn().doors
+  expect rings.size == doors_drawn.size - @rooms.size + 1
 
   outside = residents.outside_private_rooms()
   colors = rings.map(ring => svg.color_name(ring.color("stroke")))
@@ -271,7 +289,7 @@ fn Card.check_rings(self, residents: View) {
     }
   }
 
-  for door in @view.doors {
+  for door in doors_drawn {
     ends = (min(door.one, door.other), max(door.one, door.other))
     expect shown.has(ends) == @view.is_on_circular_walk(door)
     expect (shown.get(ends) is some("green" | "gray")) == residents.is_on_circular_walk(door)
@@ -329,7 +347,8 @@ fn Card.check_findings(self) {
     }
   }
 
-  expect found[expected.size..].map(finding => finding.words) == walks
+  expect found[expected.size..].map(finding => finding.words)
+    == walks + @view.findings_after_loops()
 
   var above = @box(@view.start).bottom
   for line in @group.all(".finding") {
@@ -389,9 +408,13 @@ fn check_key(key: Map<Text, Element>, depth_limit: Size) {
   expect look_of(key[too_deep].children[0]) == "violet arrow"
 }
 
-// It explains the bar on a home just when a panel has one.
+// It explains the bar on a home, and the count, just when a panel has one.
 fn check_homes_in_key(key: Map<Text, Element>, views: [View]) {
   bar = key.get("home reached only through someone else's private space")
   expect (bar is not none) == views.any(view => not view.homes_behind_private().is_empty())
   if bar is some(sample) { expect look_of(sample.children[0]) == "orange bar" }
+
+  count = key.get("N alike homes, drawn once")
+  expect (count is not none) == views.any(view => not view.findings_after_loops().is_empty())
+  if count is some(sample) { expect sample.only("text").text == "×N" }
 }

@@ -4,7 +4,7 @@ import ./access { can_walk, has_door }
 import ./lettering
 import ./loops { can_circle }
 import ./ordering
-import ./plan { Plan, RoomId }
+import ./plan { RoomId }
 import ./survey { Survey }
 
 part proofs/layout
@@ -30,8 +30,9 @@ pub data Grid { half_height: Int, space_between_rows: Int }
 
 // `longest_row` counts rooms. Long rows get more space between them, or their doors would fan out
 // too flat to tell apart.
-pub fn Grid.new(plan: Plan, longest_row: Size) -> Grid {
-  lines = plan.rooms.map(room => label(room.name).size).max() else panic("a plan has rooms")
+pub fn Grid.new(survey: Survey, longest_row: Size) -> Grid {
+  lines = survey.folding.stand_ins.map(room => label(survey, room).size).max()
+    else panic("a plan has rooms")
   Grid {
     half_height: lines * line_height / 2 + 7,
     space_between_rows: (4 * longest_row).clamp(least_space_between_rows, 240),
@@ -67,15 +68,16 @@ pub spec fn are_apart(grid: Grid, a: RoomBox, b: RoomBox) -> Bool {
 pub spec fn are_in_their_rows(survey: Survey, grid: Grid, boxes: Map<RoomId, RoomBox>) -> Bool {
   every room, box in boxes {
     room < survey.depths.size
+      and survey.is_shown(room)
       and survey.depths[room] is some(depth)
       and box.center.y == -depth * grid.row_pitch()
   }
 }
 
-// Whether just the rooms in reach have boxes, each in its row.
+// Whether just the rooms in reach that are shown have boxes, each in its row.
 pub spec fn Layout.is_for(self, survey: Survey) -> Bool {
   are_in_their_rows(survey, @grid, @boxes) and every room, depth in survey.depths {
-    if depth is not none { @boxes.has(room) }
+    if depth is not none and survey.is_shown(room) { @boxes.has(room) }
   }
 }
 
@@ -85,7 +87,7 @@ pub fn Layout.new(survey: Survey, grid: Grid) -> Layout {
   claim result.is_for(survey)
 
   rows = ordering.ordered_rows(survey)
-  labels = survey.access.plan.rooms.map(room => label(room.name))
+  labels = List.filled_by(survey.depths.size, room => label(survey, room))
   half_widths = labels.map(lines => half_width(lines))
   centers = settled_centers(survey, rows, half_widths)
 
@@ -184,7 +186,9 @@ fn upright_line(
   }
 }
 
-fn label(name: Str) -> List<Text> { lettering.wrap(name, font_size, wrap_width) }
+fn label(survey: Survey, room: RoomId) -> List<Text> {
+  lettering.wrap(survey.counted_name(room), font_size, wrap_width)
+}
 
 fn half_width(label: [Text]) -> Int {
   claim result >= padding
@@ -263,7 +267,9 @@ fn Pull.mean(self) -> Int {
 }
 
 fn pull_on(survey: Survey, room: RoomId, centers: [Int]) -> Pull {
-  joined = survey.access.neighbors[room].filter(other => survey.depth(other) != survey.depth(room))
+  joined = survey.access.neighbors[room].filter(
+    other => survey.is_shown(other) and survey.depth(other) != survey.depth(room)
+  )
   if joined.is_empty() { return Pull { total: centers[room], count: 1 } }
   Pull { total: joined.sum(other => centers[other]), count: joined.size }
 }

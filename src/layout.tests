@@ -41,7 +41,7 @@ test "each room is in its row, and clear of other rooms and of doors" (
   var plan = sketch.plan()
   for room, count in words { plan.rooms[room].name += " wing".repeat(count) }
   survey = Survey(plan, viewer, start, 4)
-  layout = Layout(survey, Grid(plan, longest_row))
+  layout = Layout(survey, Grid(survey, longest_row))
   for room, depth in model.fewest_doors(model.permitted_doors(plan, viewer), start) {
     expect layout.boxes.get(room)?.center.y == depth.map(doors => -doors * layout.grid.row_pitch())
   }
@@ -61,6 +61,7 @@ test "each room is in its row, and clear of other rooms and of doors" (
 
 test "a hall is centered below the rooms that open off it" {
   plan = plan_file.read("public: Hall\nprivate: 1, 2, 3\ndoor: Hall - 1, 2, 3")
-  layout = Layout(Survey(plan, :resident, 0, 4), Grid(plan, 1))
+  survey = Survey(plan, :resident, 0, 4)
+  layout = Layout(survey, Grid(survey, 1))
   expect layout.boxes[0].center.x == layout.width / 2
 }

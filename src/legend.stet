@@ -13,7 +13,7 @@ const space_between = 26
 data Entry { sample: Html, sample_width: Int, caption: Text }
 
 // The marks that the key only explains if the picture has them.
-pub data Extras { has_bar_on_home: Bool = false }
+pub data Extras { has_bar_on_home: Bool = false, has_count: Bool = false }
 
 // Returns the key's lines, each of which fits in `width`.
 pub fn lines(width: Int, depth_limit: Size, extras: Extras = Extras {}) -> List<Html> {
@@ -87,6 +87,11 @@ fn extra_entries(extras: Extras) -> List<Entry> {
   if extras.has_bar_on_home {
     bar = shapes.badge(:behind_private, 9, 0)
     entries.push(flag_entry(bar, "home reached only through someone else's private space"))
+  }
+
+  if extras.has_count {
+    count = shapes.text("centered", 9, 4, "×N")
+    entries.push(flag_entry(count, "N alike homes, drawn once"))
   }
 
   entries

@@ -34,8 +34,12 @@ pub spec fn enters_private_room(plan: Plan, rooms: [RoomId]) -> Bool {
 }
 
 // Returns the panel's loops, by kind and then by their rooms. None can be put together from the
-// others.
+// others. They're found in the whole plan, so folding leaves some out but changes none.
 pub fn find(survey: Survey) -> List<Loop> {
+  claim every found in result {
+    every room in found.rooms { survey.is_shown(room) }
+  }
+
   claim every found in result {
     can_circle(survey.access.plan, survey.access.viewer, survey.start, found.rooms)
   }
@@ -55,6 +59,7 @@ pub fn find(survey: Survey) -> List<Loop> {
   residents = Access(survey.access.plan, :resident)
   is_reached = residents.reached(:nothing, survey.start)
   unsorted = circular_walks(survey, residents)
+    .filter(rooms => rooms.all(room => survey.is_shown(room)))
     .map(rooms => Loop { rooms, kind: kind_of(rooms, residents, is_reached) })
 
   // The proof is much quicker if this is shown before the sort.

@@ -14,6 +14,7 @@ data Options {
   plan: cli.FileOrDash,    // the list of rooms and doors, or - for standard input
   from: Text?,             // the room to put at the bottom, if not the first in the plan
   buried_after: Size = 4,  // flag common rooms that are more than N doors deep
+  fold: Bool,              // show each set of alike homes once, with a count
   text: Bool,              // list the rows and findings in words, in place of the SVG
   out: cli.File?,          // save to this file, in place of printing
 }
@@ -62,7 +63,8 @@ fn run(options: Options) {
   }
 
   start = starting_room(plan, options.from)
-  surveys = Viewer.all.map(viewer => Survey(plan, viewer, start, options.buried_after))
+  surveys =
+    Viewer.all.map(viewer => Survey(plan, viewer, start, options.buried_after, options.fold))
   output = if options.text { report.text(plan.title, surveys) } else { picture.svg(plan, surveys) }
   io.save_or_print(options.out?.path(), add => add(output)) catch e { fail unwritten(e) }
 }

@@ -167,12 +167,13 @@ test "a bad plan exits with 1, and a bad request with 2" with scenarios {
 }
 
 // Runs the command on a plan, and checks all that it draws and says against the model.
-fn inspect(plan: Plan, start: RoomId, depth_limit: Size) {
+fn inspect(plan: Plan, start: RoomId, depth_limit: Size, is_folded: Bool = false) {
   input = model.written(plan).join("\n")
-  request = "- --from '{plan.rooms[start].name}' --buried-after {depth_limit}"
+  fold = if is_folded { " --fold" } else { "" }
+  request = "- --from '{plan.rooms[start].name}' --buried-after {depth_limit}{fold}"
   (drawn, told) = (run_command(request, input), run_command("{request} --text", input))
   expect drawn.exit_code == 0 and told.exit_code == 0
-  inspection.check_picture(drawn.stdout, told.stdout, plan, start, depth_limit)
+  inspection.check_picture(drawn.stdout, told.stdout, plan, start, depth_limit, is_folded)
 }
 
 type Words = Int where 0 <= it <= 3
@@ -192,6 +193,12 @@ test "so does that of a plan with homes" (estate: Estate, start: u8, depth_limit
     with scenarios {
   plan = estate.plan()
   with_tool(() => inspect(plan, Int(start) % plan.rooms.size, depth_limit))
+}
+
+test "so does the same plan's, folded" (estate: Estate, start: u8, depth_limit: Spot)
+    with scenarios {
+  plan = estate.plan()
+  with_tool(() => inspect(plan, Int(start) % plan.rooms.size, depth_limit, is_folded: true))
 }
 
 test "so does the sample's, from its entrance and from an apartment" with scenarios {
@@ -394,7 +401,7 @@ fn expect_words(listed: Str, options: Str, residents: Str, staff: Str? = none) {
   with_tool(() => {
     expect run_command("- --text {options}", input: listed) == CommandResult { stdout }
     plan = plan_file.read(listed)
-    inspect(plan, starting_room(plan, residents.lines()[0]), 4)
+    inspect(plan, starting_room(plan, residents.lines()[0]), 4, options.contains("--fold"))
   })
 }
 
@@ -483,4 +490,123 @@ test "each panel judges by its own doors whether a home is behind private space"
       Staff loop: Hall - Apt 1 - Apt 2 - Hall
     """
   expect_words(plan, "", residents, staff)
+}
+
+const two_wings = """
+  title: Two wings
+  public: Lobby, East, West
+  common: Lounge, Garden
+  home: Apt 1, Bath 1
+  home: Apt 2, Bath 2
+  home: Apt 3, Bath 3
+  home: Apt 4, Bath 4
+  home: Apt 5, Bath 5
+  home: Apt 6, Bed 6, Bath 6
+  door: Lobby - East, West, Lounge
+  door: Lounge - Garden
+  door: East - Apt 1, Apt 3, Apt 5
+  door: West - Apt 2, Apt 4, Apt 6
+  door: Apt 1 - Bath 1
+  door: Apt 2 - Bath 2
+  door: Apt 3 - Bath 3
+  door: Bath 4 - Apt 4
+  door: Apt 5 - Bath 5
+  door: Apt 6 - Bed 6, Bath 6
+  """
+
+test "--fold shows each set of alike homes once" with scenarios {
+  both = """
+    Lobby
+       3  Bath 1 ×3, Bath 2 ×2, Bed 6, Bath 6
+       2  Garden, Apt 1 ×3, Apt 2 ×2, Apt 6
+       1  East, West, Lounge
+       0  Lobby
+      Best connected: Lobby (2.2 doors from the rest, on average)
+      Alike: Apt 1, Apt 3, Apt 5
+      Alike: Apt 2, Apt 4
+    """
+  expect_words(two_wings, "--fold", both)
+}
+
+test "the start's home isn't folded, and the next one stands for the rest" with scenarios {
+  both = """
+    Bath 1
+       6  Bath 2 ×2, Bed 6, Bath 6
+       5  Garden, Apt 2 ×2, Apt 6
+       4  West, Lounge, Bath 3 ×2
+       3  Lobby, Apt 3 ×2
+       2  East
+       1  Apt 1
+       0  Bath 1
+      Buried: Garden is 5 doors deep
+      Best connected: Lobby (2.2 doors from the rest, on average)
+      Alike: Apt 2, Apt 4
+      Alike: Apt 3, Apt 5
+    """
+  expect_words(two_wings, "--from 'Bath 1' --fold", both)
+}
+
+test "a folded home's loop is listed once, and a home with a second door stays" with scenarios {
+  plan = """
+    title: Bathrooms with two doors
+    public: Porch, Hall
+    common: Garden
+    home: Apt 1, Bed 1, Bath 1
+    home: Apt 2, Bed 2, Bath 2
+    home: Studio 3
+    home: Studio 4
+    door: Hall - Porch, Garden, Apt 1, Apt 2, Studio 3, Studio 4
+    door: Apt 1 - Bed 1, Bath 1
+    door: Bed 1 - Bath 1
+    door: Apt 2 - Bed 2, Bath 2
+    door: Bed 2 - Bath 2
+    door: Garden - Studio 3, Studio 4
+    """
+  both = """
+    Porch
+       3  Bed 1 ×2, Bath 1 ×2
+       2  Garden, Apt 1 ×2, Studio 3, Studio 4
+       1  Hall
+       0  Porch
+      Best connected: Hall (1.4 doors from the rest, on average)
+      Private loop: Hall - Garden - Studio 3 - Hall
+      Private loop: Hall - Garden - Studio 4 - Hall
+      Private loop: Apt 1 - Bed 1 - Bath 1 - Apt 1
+      Alike: Apt 1, Apt 2
+    """
+  expect_words(plan, "--fold", both)
+}
+
+test "findings name every home that's folded, and a set is only listed where it's in reach"
+    with scenarios {
+  plan = """
+    title: Locked wing
+    public: Porch, Lobby, Wing
+    private: Foyer
+    home: Bed 1
+    home: Bed 2
+    home: Bed 3
+    door: Porch - Lobby
+    staff door: Lobby - Wing
+    door: Wing - Foyer, Bed 3
+    door: Foyer - Bed 1, Bed 2
+    """
+  residents = """
+    Porch
+       1  Lobby
+       0  Porch
+      Out of reach: Wing, Foyer, Bed 1, Bed 2, Bed 3
+    """
+  staff = """
+    Porch
+       4  Bed 1 ×2
+       3  Foyer, Bed 3
+       2  Wing
+       1  Lobby
+       0  Porch
+      Home behind private space: Bed 1, Bed 2
+      Best connected: Wing (1.5 doors from the rest, on average)
+      Alike: Bed 1, Bed 2
+    """
+  expect_words(plan, "--fold", residents, staff)
 }

@@ -249,6 +249,20 @@ pub fn View.counted_in(self, room: Size) -> List<Size> {
   set.map(home => home[place])
 }
 
+pub fn View.has_box(self, room: Size) -> Bool {
+  @depths[room] is not none and not @counted_in(room).is_empty()
+}
+
+pub fn View.counted_name(self, room: Size) -> Text {
+  count = @counted_in(room).size
+  @names([room]) + if count > 1 { " ×{count}" } else { "" }
+}
+
+// The same view, with just the doors that are drawn.
+pub fn View.as_drawn(self) -> View {
+  View { ..self, doors: @doors.filter(door => @has_box(door.one) and @has_box(door.other)) }
+}
+
 fn View.other_private_rooms(self) -> List<Size> {
   own = @homes().filter(home => home.has(@start)).join([]) + [@start]
   @rooms_where((room, privacy) => privacy == :private and not own.has(room))
@@ -346,14 +360,15 @@ pub fn View.names(self, rooms: [Size], separator: Str = ", ") -> Text {
 pub fn View.rows_in_words(self) -> List<Text> {
   var rows = List<Text>()
   for depth in reverse 0..@plan.rooms.size {
-    row = @rooms_where((room, _) => @depths[room] == depth)
-    if not row.is_empty() { rows.push("{"{depth}".pad_start(4)}  {@names(row)}") }
+    row = @rooms_where((room, _) => @depths[room] == depth and @has_box(room))
+    names = row.map(room => @counted_name(room)).join(", ")
+    if not row.is_empty() { rows.push("{"{depth}".pad_start(4)}  {names}") }
   }
 
   rows
 }
 
-// The findings in words, apart from the loops, which can be chosen in more than one way.
+// The findings in words that come before the loops, which can be chosen in more than one way.
 pub fn View.findings(self) -> List<Text> {
   var found = List<Text>()
   for room in @passages() {
@@ -380,6 +395,11 @@ pub fn View.findings(self) -> List<Text> {
   }
 
   found
+}
+
+pub fn View.findings_after_loops(self) -> List<Text> {
+  in_reach = @alike.filter(set => @has_box(set[0][0]))
+  in_reach.map(set => "Alike: {@names(set.map(home => home[0]))}")
 }
 
 fn View.listing(self, label: Str, rooms: [Size]) -> List<Text> {

@@ -65,7 +65,7 @@ fn Panel.add_findings(edit self, findings: [Finding]) {
       :private_walk => @contents.add(shapes.small_ring(:through_private, x, y))
       :staff_walk => @contents.add(shapes.small_ring(:for_staff, x, y))
       :out_of_reach => @contents.add(shapes.badge(:out_of_reach, x, y))
-      :closed_service | :best_connected => {}
+      :closed_service | :best_connected | :alike => {}
     }
 
     @contents.add(shapes.text("label", x + 18, y + 4, finding.topic.label))
@@ -189,7 +189,7 @@ fn flags(survey: Survey, placed: Layout) -> Html {
   }
 
   for room in survey.behind_private + survey.homes_behind_private {
-    marks.add(corner_badge(placed, room, :behind_private))
+    if survey.is_shown(room) { marks.add(corner_badge(placed, room, :behind_private)) }
   }
 
   for room in survey.buried() { marks.add(corner_badge(placed, room, :buried)) }

@@ -4,7 +4,8 @@ import ./plan { Plan }
 import ./plan_file
 
 fn drawn(plan: Plan, viewer: Viewer, start: Size) -> Text {
-  Panel(Survey(plan, viewer, start, 2), Grid(plan, 1), model.room_count).contents.xml()
+  survey = Survey(plan, viewer, start, 2)
+  Panel(survey, Grid(survey, 1), model.room_count).contents.xml()
 }
 
 test "the residents' panel is the same without the staff doors" (sketch: Sketch, start: Spot) {
@@ -26,7 +27,7 @@ test "each room and door in reach is drawn once" (sketch: Sketch, viewer: Viewer
 
 test "each loop and flag is drawn once" (sketch: Sketch, viewer: Viewer, start: Spot) {
   survey = Survey(sketch.plan(), viewer, start, 2)
-  svg = graph(survey, Layout(survey, Grid(sketch.plan(), 1))).xml()
+  svg = graph(survey, Layout(survey, Grid(survey, 1))).xml()
   expect svg.count("class='loop ") == loops.find(survey).size
   expect svg.count("badge passage") == survey.passages.size
   expect svg.count("badge behind_private") == survey.behind_private.size
@@ -36,7 +37,7 @@ test "each loop and flag is drawn once" (sketch: Sketch, viewer: Viewer, start: 
 test "flags go on the rooms that they're about" {
   plan = plan_file.read("public: Hall\nprivate: Apt\ncommon: Garden\ndoor: Apt - Hall, Garden")
   survey = Survey(plan, :resident, 0, 1)
-  placed = Layout(survey, Grid(plan, 1))
+  placed = Layout(survey, Grid(survey, 1))
   expected = [
     shapes.halo(placed.boxes[1], placed.grid.half_height),
     corner_badge(placed, 1, :passage),

@@ -19,7 +19,7 @@ pub fn svg(plan: Plan, surveys: [Survey]) -> Text {
 
   longest_row =
     surveys.flat_map(survey => survey.rows().map(row => row.size)).max() else panic("there's a row")
-  grid = Grid(plan, longest_row)
+  grid = Grid(surveys[0], longest_row)
   row_count = surveys.map(survey => survey.rows().size).max() else panic("there's a survey")
   panels = surveys.map(survey => Panel(survey, grid, row_count))
   card_height = panels.map(each => each.height).max() else panic("there's a panel")
@@ -39,6 +39,7 @@ pub fn svg(plan: Plan, surveys: [Survey]) -> Text {
   var height = title_height + card_height + margin / 2
   extras = legend.Extras {
     has_bar_on_home: surveys.any(survey => not survey.homes_behind_private.is_empty()),
+    has_count: surveys.any(survey => not survey.alike_homes().is_empty()),
   }
 
   for line in legend.lines(width - 2 * margin, surveys[0].depth_limit, extras) {

@@ -14,6 +14,7 @@ pub table Topic  | label: Str {
   circular_walk  | "Loop"
   private_walk   | "Private loop"
   staff_walk     | "Staff loop"
+  alike          | "Alike"
 }
 
 pub data Finding { topic: Topic, text: Text }
@@ -65,6 +66,8 @@ pub fn findings(survey: Survey) -> List<Finding> {
     })
   }
 
+  for homes in survey.alike_homes() { found += listing(survey, :alike, homes) }
+
   found
 }
 
@@ -80,7 +83,8 @@ pub fn text(title: Str, surveys: [Survey]) -> Text {
   for survey in surveys {
     report.add("\n{survey.access.viewer.title}, from {survey.name(survey.start)}\n")
     for depth, row in reverse survey.rows() {
-      report.add("{"{depth}".pad_start(4)}  {names(survey, row)}\n")
+      counted = row.map(room => survey.counted_name(room)).join(", ")
+      report.add("{"{depth}".pad_start(4)}  {counted}\n")
     }
 
     for finding in findings(survey) { report.add("  {finding.topic.label}: {finding.text}\n") }

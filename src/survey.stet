@@ -1,10 +1,12 @@
 // All that one panel says about a residence.
 import ./access { Access, Viewer, can_walk }
 import ./connection { Connection }
+import ./folding { Folding }
 import ./plan { Door, Plan, RoomId }
 import ./privacy { Passage, are_the_passages, is_cut_off, is_home_cut_off }
 
-// Only this module can make or change a survey, so its claims hold wherever one is drawn.
+// Only this module can make or change a survey, so its claims hold wherever one is drawn. It's
+// worked out from the whole plan, and `folding` only says which rooms are shown.
 pub type Survey {
   pub readonly access: Access,
   pub readonly start: RoomId,
@@ -14,8 +16,10 @@ pub type Survey {
   pub readonly behind_private: List<RoomId>,
   pub readonly homes_behind_private: List<RoomId>,
   pub readonly connection: Connection,
+  pub readonly folding: Folding,
 }
   claim @start < @access.plan.rooms.size and @depths.size == @access.plan.rooms.size
+  claim @folding.stand_ins.size == @depths.size
 
   // A room's depth is the fewest permitted doors from the start, and it has none if there's no way.
   claim every room, depth in @depths {
@@ -35,11 +39,18 @@ pub type Survey {
     @homes_behind_private.has(home) == is_home_cut_off(@access.plan, @access.viewer, @start, home)
   }
 
-pub fn Survey.new(plan: Plan, viewer: Viewer, start: RoomId, depth_limit: Size) -> Survey {
+pub fn Survey.new(
+  plan: Plan,
+  viewer: Viewer,
+  start: RoomId,
+  depth_limit: Size,
+  is_folded: Bool = false,
+) -> Survey {
   require start < plan.rooms.size
   claim result.access.plan == plan and result.access.viewer == viewer and result.start == start
   claim result.depth_limit == depth_limit
   claim identical(result.connection, Connection(result.access, start))
+  claim result.folding == Folding(plan, start, is_folded)
 
   access = Access(plan, viewer)
   depths = access.depths(:nothing, start)
@@ -47,6 +58,7 @@ pub fn Survey.new(plan: Plan, viewer: Viewer, start: RoomId, depth_limit: Size) 
   behind_private = privacy.behind_private_rooms(access, start)
   homes_behind_private = privacy.homes_behind_private_rooms(access, start)
   connection = Connection(access, start)
+  folding = Folding(plan, start, is_folded)
   Survey {
     access,
     start,
@@ -56,6 +68,7 @@ pub fn Survey.new(plan: Plan, viewer: Viewer, start: RoomId, depth_limit: Size) 
     behind_private,
     homes_behind_private,
     connection,
+    folding,
   }
 }
 
@@ -68,29 +81,36 @@ pub spec fn are_side_by_side(plan: Plan, surveys: [Survey]) -> Bool {
       survey.access.plan == plan
         and survey.start == surveys[0].start
         and survey.depth_limit == surveys[0].depth_limit
+        and survey.folding == surveys[0].folding
     }
 }
 
-// Whether each row has just the rooms at its depth.
+// Whether a room has a box of its own, if it's in reach.
+pub fn Survey.is_shown(self, room: RoomId) -> Bool { @folding.stand_ins.get(room) == room }
+
+// Whether each row has just the rooms at its depth that are shown.
 pub spec fn Survey.has_rows(self, rows: [List<RoomId>]) -> Bool {
   none_is_extra = every depth, row in rows {
-    every room in row { room < @depths.size and @depths[room] == depth }
+    every room in row {
+      room < @depths.size and @depths[room] == depth and @is_shown(room)
+    }
   }
 
   none_is_missed = every room, found in @depths {
-    if found is some(depth) { depth < rows.size and rows[depth].has(room) }
+    if found is some(depth) and @is_shown(room) { depth < rows.size and rows[depth].has(room) }
   }
 
   none_is_extra and none_is_missed
 }
 
-// Returns the rooms at each depth, beginning with the start.
+// Returns the rooms that are shown at each depth, beginning with the start.
 pub fn Survey.rows(self) -> List<List<RoomId>> {
   claim @has_rows(result)
 
   var rows = List<List<RoomId>>()
   for room, found in @depths {
     depth = found else continue
+    if not @is_shown(room) { continue }
     while rows.size <= depth { rows.push([]) }
     rows[depth].push(room)
   }
@@ -98,16 +118,21 @@ pub fn Survey.rows(self) -> List<List<RoomId>> {
   rows
 }
 
-// Returns the doors that the panel draws: those in reach that the viewer may use.
+// Returns the doors that the panel draws: those in reach that the viewer may use, between rooms
+// that are shown.
 pub fn Survey.doors(self) -> List<Door> {
   claim every door: Door {
     result.has(door)
       == (@access.plan.doors.has(door)
         and (@access.viewer == :staff or not door.is_staff_only)
-        and @depths.get(door.one) is some(some(_)))
+        and @depths.get(door.one) is some(some(_))
+        and @is_shown(door.one)
+        and @is_shown(door.other))
   }
 
-  @access.plan.doors.filter(door => @access.viewer.may_use(door) and @depths[door.one] is not none)
+  @access.plan.doors
+    .filter(door => @access.viewer.may_use(door) and @depths[door.one] is not none)
+    .filter(door => @is_shown(door.one) and @is_shown(door.other))
 }
 
 pub spec fn Survey.is_buried(self, room: RoomId) -> Bool {
@@ -143,6 +168,18 @@ pub fn Survey.out_of_reach(self) -> List<RoomId> {
   rooms
 }
 
+// Returns each set of alike homes that's in reach, by their first rooms.
+pub fn Survey.alike_homes(self) -> List<List<RoomId>> {
+  in_reach = @access.plan.homes().filter(home => @depths[home] is not none)
+  in_reach.group_by(home => @folding.stand_ins[home]).values().filter(set => set.size > 1)
+}
+
 pub fn Survey.depth(self, room: RoomId) -> Size { @depths[room] else panic("the room is in reach") }
 
 pub fn Survey.name(self, room: RoomId) -> Str { @access.plan.rooms[room].name }
+
+// Returns a room's name as its box and its row have it, with the count if it stands for several.
+pub fn Survey.counted_name(self, room: RoomId) -> Text {
+  count = @folding.counts[room]
+  if count > 1 { "{@name(room)} ×{count}" } else { @name(room) }
+}

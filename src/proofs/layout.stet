@@ -72,7 +72,7 @@ spec fn are_listed(grid: Grid, rows: [List<RoomId>], boxes: Map<RoomId, RoomBox>
 
 // A door leads at most one row up or down, since each room's depth is its fewest doors.
 pub proof fn a_door_can_be_drawn(survey: Survey, layout: Layout, from: RoomId, to: RoomId) {
-  require layout.is_for(survey), layout.boxes.has(from)
+  require layout.is_for(survey), layout.boxes.has(from), survey.is_shown(to)
   require has_door(survey.access.plan, survey.access.viewer, from, to)
   claim layout.can_join(from, to)
 
@@ -96,6 +96,7 @@ pub proof fn a_door_can_be_drawn(survey: Survey, layout: Layout, from: RoomId, t
 pub proof fn a_walk_can_be_drawn(survey: Survey, layout: Layout, rooms: [RoomId], count: Int) {
   require layout.is_for(survey), 0 < count <= rooms.size
   require can_circle(survey.access.plan, survey.access.viewer, survey.start, rooms)
+  require every room in rooms { survey.is_shown(room) }
   claim layout.boxes.has(rooms[count - 1])
   claim every at in 1..count { layout.can_join(rooms[at - 1], rooms[at]) }
   decreases count
