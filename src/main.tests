@@ -610,3 +610,56 @@ test "findings name every home that's folded, and a set is only listed where it'
     """
   expect_words(plan, "--fold", residents, staff)
 }
+
+test "--fold changes nothing in a plan with no homes" (sketch: Sketch, start: Spot) with scenarios {
+  input = model.written(sketch.plan()).join("\n")
+  with_tool(() => {
+    for request in ["- --from R{start}", "- --from R{start} --text"] {
+      plain = run_command(request, input)
+      expect run_command("{request} --fold", input) == plain
+      expect plain.exit_code == 0 and not plain.stdout.lower_ascii().contains("home")
+    }
+  })
+}
+
+// The lines of --text that aren't rows or blank.
+fn findings_in(report: Str) -> List<Text> {
+  report.lines().filter(line => line.has(':')).map(line => copy line.trim())
+}
+
+test "--fold leaves out the other homes' loops, and changes no other finding" (
+  estate: Estate,
+  start: u8,
+) with scenarios {
+  plan = estate.plan()
+  view = model.View(plan, :staff, Int(start) % plan.rooms.size, 4, is_folded: true)
+  left_out = view.rooms_where((room, _) => view.counted_in(room).is_empty())
+  (request, input) = ("- --text --from {view.names([view.start])}", model.written(plan).join("\n"))
+  with_tool(() => {
+    whole = findings_in(run_command(request, input).stdout)
+    folded = findings_in(run_command("{request} --fold", input).stdout)
+    expect folded.filter(line => not line.starts_with("Alike:"))
+      == whole.filter(line => not left_out.any(room => line.contains(" {view.names([room])} - ")))
+  })
+}
+
+// Returns the width of a folded picture of alike homes, and where its panels' boxes are.
+fn folded_outline(count: Int, later_name: Str) -> (Int, List<svg.Area>) {
+  var plan = "public: Hall\nhome: Apt, Bath\ndoor: Apt - Hall, Bath"
+  for number in 2..=count {
+    (apartment, bath) = ("{later_name} {number}", "Bath {number}")
+    plan.add("\nhome: {apartment}, {bath}\ndoor: {apartment} - Hall, {bath}")
+  }
+
+  picture = svg.read(run_command("- --fold", input: plan).stdout)
+  panels = picture.children.filter(child => not child.all(".card").is_empty())
+  rooms = panels.flat_map(panel => panel.all(".room"))
+  (picture.area().right, rooms.map(room => room.only("rect").area()))
+}
+
+test "the homes that are left out take up no space, however many or long their names"
+    with scenarios {
+  with_tool(() => {
+    expect folded_outline(11, "Apt") == folded_outline(48, "The corner apartment with a view")
+  })
+}

@@ -37,3 +37,19 @@ awk 'BEGIN {
 "$PROGRAM" line.txt -o line.svg
 expect_count line.svg "class='halo'" 6000
 expect_count line.svg 'Lounge is 3,001 doors deep' 2
+
+# 1,000 homes of three rooms and a loop, off 10 corridors. One corridor is private.
+awk 'BEGIN {
+  print "public: Lobby"
+  for (i = 0; i < 10; i++) print (i ? "public" : "private") ": Wing " i "\ndoor: Lobby - Wing " i
+  for (i = 0; i < 1000; i++) {
+    print "home: Apt " i ", Bed " i ", Bath " i
+    print "door: Apt " i " - Wing " i % 10 ", Bed " i ", Bath " i "\ndoor: Bed " i " - Bath " i
+  }
+}' > wings.txt
+"$PROGRAM" wings.txt -o wings.svg
+expect_count wings.svg "class='loop " 2000
+expect_count wings.svg "class='badge behind_private'" 204  # with two findings and the key's two
+"$PROGRAM" wings.txt --fold -o folded.svg
+expect_count folded.svg "class='loop " 20
+expect_count folded.svg '×100<' 60
