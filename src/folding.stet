@@ -1,5 +1,8 @@
 // Finds the homes that are alike, so that each set of them can be shown once.
+import ./access { Viewer, has_door }
 import ./plan { Plan, RoomId }
+
+part proofs/folding
 
 // Each room is counted in the box of its stand-in. That's the room itself, unless it's left out.
 pub type Folding { pub readonly stand_ins: List<RoomId>, pub readonly counts: List<Size> }
@@ -13,6 +16,9 @@ pub type Folding { pub readonly stand_ins: List<RoomId>, pub readonly counts: Li
 pub fn Folding.new(plan: Plan, start: RoomId, is_wanted: Bool) -> Folding {
   require start < plan.rooms.size
   claim result.stand_ins.size == plan.rooms.size
+  claim every room, stand_in in result.stand_ins {
+    stand_in == room or (is_wanted and are_twins(plan, start, room, stand_in))
+  }
 
   shown_as = if is_wanted { first_alike(plan, start) } else { Map() }
   stand_ins: List<RoomId> = List.filled_by(plan.rooms.size, room => {
@@ -27,11 +33,21 @@ pub fn Folding.new(plan: Plan, start: RoomId, is_wanted: Bool) -> Folding {
 
 // Returns, for each home that could be alike to another, the first that's listed with its shape.
 fn first_alike(plan: Plan, start: RoomId) -> Map<RoomId, RoomId> {
+  claim are_firsts(plan, start, result)
+
   var firsts = Map<Shape, RoomId>(), found = Map<RoomId, RoomId>()
-  for home in plan.homes() {
+  for home, room in plan.rooms {
+    invariant are_firsts(plan, start, found) and every done, _ in found { done < home }
+    invariant every shape, first in firsts {
+      has_shape(plan, first, shape) and found.get(first) == first
+    }
+
+    if room.home != home or plan.rooms[start].home == home { continue }
     shape = Shape(plan, home)
-    if plan.rooms[start].home == home or shape.ways_out() != 1 { continue }
-    found[home] = firsts.get_or_insert(shape, home)
+    if shape.ways_out() != 1 { continue }
+    first: RoomId = firsts.get_or_insert(shape, home)
+    proof one_shape_can_be_swapped(plan, home, first, shape)
+    found[home] = first
   }
 
   found
@@ -48,6 +64,9 @@ Side is Ordered
 type Shape { room_count: Size, doors: List<(Side, Side, Bool)> }
 
 fn Shape.new(plan: Plan, home: RoomId) -> Shape {
+  proved require home < plan.rooms.size and plan.rooms[home].home == home
+  claim has_shape(plan, home, result)
+
   var doors = List<(Side, Side, Bool)>()
   for door in plan.doors {
     (one, other) = (side(plan, home, door.one), side(plan, home, door.other))
@@ -57,7 +76,9 @@ fn Shape.new(plan: Plan, home: RoomId) -> Shape {
     }
   }
 
-  Shape { room_count: plan.rooms.count(room => room.home == home), doors: doors.sorted() }
+  last = plan.rooms.find_last_where(room => room.home == home) else panic("a home has a room")
+  proof rooms_are_together(plan, home, last)
+  Shape { room_count: last - home + 1, doors: doors.sorted() }
 }
 
 fn side(plan: Plan, home: RoomId, room: RoomId) -> Side {

@@ -51,12 +51,7 @@ pub fn Mistake.message(self) -> Text {
 }
 
 pub fn read(contents: [u8]) -> Plan {
-  // Residents can walk from a home's first room to each of its others, without leaving it.
-  claim if succeeds {
-    every id, room in result.rooms {
-      if room.home is some(home) { can_reach(result, :resident, :outside(home), home, id) }
-    }
-  }
+  claim if succeeds { has_whole_homes(result) }
 
   var draft = Draft {}, door_lines = List<DoorLine>()
   for index, bytes in (contents.strip_prefix("\u{feff}") else contents).split('\n').list() {
@@ -81,9 +76,25 @@ pub fn read(contents: [u8]) -> Plan {
   plan
 }
 
+// Whether residents can walk from each home's first room to its others, without leaving it.
+spec fn has_whole_homes(plan: Plan) -> Bool {
+  every id, room in plan.rooms {
+    if room.home is some(home) { can_reach(plan, :resident, :outside(home), home, id) }
+  }
+}
+
 fn check_homes(plan: Plan, lines: Map<RoomId, Int>) {
+  claim succeeds == has_whole_homes(plan)
+
   residents = Access(plan, :resident)
-  for home in plan.homes() {
+  homes = plan.homes()
+  for at, home in homes {
+    invariant every id, room in plan.rooms {
+      if room.home is some(done) and homes[..at].has(done) {
+        can_reach(plan, :resident, :outside(done), done, id)
+      }
+    }
+
     for id, is_reached in residents.reached(:outside(home), home) {
       if plan.rooms[id].home == home and not is_reached {
         problem = Problem.split_home(plan.rooms[home].name, plan.rooms[id].name)

@@ -1,5 +1,5 @@
 // Finds where people have to walk through private space to get to a shared room.
-import ./access { Access, Avoid, Viewer, are_in_one_home, can_reach }
+import ./access { Access, Avoid, Viewer, are_in_one_home, can_reach, can_walk }
 import ./plan { Plan, RoomId }
 
 // A private room, and the shared rooms that there's no way to without it.
@@ -119,4 +119,49 @@ fn has_own_way(access: Access, start: RoomId, home: RoomId) -> Bool {
   }
 
   false
+}
+
+// Whoever starts in a home isn't told that it's behind private space.
+pub proof fn own_home_is_never_flagged(plan: Plan, viewer: Viewer, start: RoomId, room: RoomId) {
+  require are_in_one_home(plan, room, start)
+  claim not is_home_cut_off(plan, viewer, start, room)
+
+  prove can_walk(plan, viewer, :private_rooms([start, room]), start, start, 0)
+}
+
+// A home is flagged if there's no way to it without a private room that's someone else's.
+pub proof fn home_behind_a_neighbor_is_flagged(
+  plan: Plan,
+  viewer: Viewer,
+  start: RoomId,
+  home: RoomId,
+  neighbor: RoomId,
+) {
+  require home < plan.rooms.size, plan.rooms[home].home == home
+  require neighbor < plan.rooms.size, plan.rooms[neighbor].privacy == :private
+  require not are_in_one_home(plan, neighbor, home), not are_in_one_home(plan, neighbor, start)
+  require can_reach(plan, viewer, :nothing, start, home)
+  require every id, room in plan.rooms {
+    if room.home == home { not can_reach(plan, viewer, :room(neighbor), start, id) }
+  }
+
+  claim is_home_cut_off(plan, viewer, start, home)
+
+  prove every id in 0..plan.rooms.size {
+    every doors: Int {
+      if can_walk(plan, viewer, :private_rooms([start, home]), start, id, doors) {
+        can_walk(plan, viewer, :room(neighbor), start, id, doors)
+      }
+    }
+  } by {
+    access.a_walk_misses_what_is_avoided(
+      plan,
+      viewer,
+      :private_rooms([start, home]),
+      neighbor,
+      start,
+      id,
+      doors,
+    )
+  }
 }

@@ -109,3 +109,30 @@ proof fn spare_doors_do_no_harm(
     }
   }
 }
+
+pub proof fn a_walk_misses_what_is_avoided(
+  plan: Plan,
+  viewer: Viewer,
+  avoid: Avoid,
+  missed: RoomId,
+  start: Int,
+  room: Int,
+  doors: Int,
+) {
+  require is_avoided(plan, avoid, missed)
+  claim if can_walk(plan, viewer, avoid, start, room, doors) {
+    can_walk(plan, viewer, :room(missed), start, room, doors)
+  }
+
+  decreases doors
+
+  if doors > 0 {
+    prove every before in 0..plan.rooms.size {
+      if can_walk(plan, viewer, avoid, start, before, doors - 1) {
+        can_walk(plan, viewer, :room(missed), start, before, doors - 1)
+      }
+    } by {
+      a_walk_misses_what_is_avoided(plan, viewer, avoid, missed, start, before, doors - 1)
+    }
+  }
+}
