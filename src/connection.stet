@@ -1,5 +1,5 @@
 // How well connected each room is: the fewer doors from it to all the others, the better.
-import ./access { Access, can_reach }
+import ./access { Access, are_depths, can_reach }
 import ./plan { RoomId }
 
 pub const darkest = 4
@@ -11,11 +11,24 @@ pub type Connection { totals: Map<RoomId, Int>, best: Int, worst: Int }
   claim every _, total in @totals { @best <= total <= @worst }
   claim @totals.values().has(@best) and @totals.values().has(@worst)
 
-pub fn Connection.new(access: Access, start: RoomId) -> Connection {
-  claim every room in 0..access.plan.rooms.size {
-    result.totals.has(room) == can_reach(access.plan, access.viewer, :nothing, start, room)
+// Whether just the rooms in reach have totals, and each adds up that room's fewest doors.
+pub spec fn Connection.is_for(self, access: Access, start: RoomId) -> Bool {
+  are_totals(access, @totals) and every room in 0..access.plan.rooms.size {
+    @totals.has(room) == can_reach(access.plan, access.viewer, :nothing, start, room)
   }
+}
 
+spec fn are_totals(access: Access, totals: Map<RoomId, Int>) -> Bool {
+  every room, total in totals {
+    any depths: List<Size?> {
+      are_depths(access.plan, access.viewer, room, depths)
+        and total == depths.sum(depth => depth else 0)
+    }
+  }
+}
+
+pub fn Connection.new(access: Access, start: RoomId) -> Connection {
+  claim result.is_for(access, start)
   claim every room, total in result.totals {
     room < access.plan.rooms.size
       and total == access.depths(:nothing, room).sum(depth => depth else 0)
@@ -23,6 +36,8 @@ pub fn Connection.new(access: Access, start: RoomId) -> Connection {
 
   var totals = Map<RoomId, Int>()
   for room, is_reached in access.reached(:nothing, start) {
+    invariant are_totals(access, totals)
+
     // The rooms that are out of reach have no depth, and count for nothing.
     if is_reached {
       totals[room] = access.depths(:nothing, room).sum(depth => depth else 0)
@@ -51,6 +66,11 @@ pub proof fn better_is_never_lighter(connection: Connection, room: RoomId, other
   claim if connection.totals[room] <= connection.totals[other] {
     connection.shade(room) >= connection.shade(other)
   }
+}
+
+// Whether two rooms are equally well connected, and so have the same shade, or both out of reach.
+pub spec fn Connection.ties(self, room: RoomId, other: RoomId) -> Bool {
+  @totals.get(room) == @totals.get(other)
 }
 
 // Returns the rooms that tie for first place, unless all of them do.

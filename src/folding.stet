@@ -1,5 +1,5 @@
 // Finds the homes that are alike, so that each set of them can be shown once.
-import ./access { Viewer, has_door }
+import ./access { Avoid, Viewer, can_walk, has_door, is_avoided }
 import ./plan { Plan, RoomId }
 
 part proofs/folding

@@ -1,9 +1,11 @@
 // All that one panel says about a residence.
-import ./access { Access, Viewer, can_walk }
+import ./access { Access, Viewer, are_depths, can_walk }
 import ./connection { Connection }
-import ./folding { Folding }
+import ./folding { Folding, are_twins }
 import ./plan { Door, Plan, RoomId }
 import ./privacy { Passage, are_the_passages, is_cut_off, is_home_cut_off }
+
+part proofs/survey
 
 // Only this module can make or change a survey, so its claims hold wherever one is drawn. It's
 // worked out from the whole plan, and `folding` only says which rooms are shown.
@@ -29,7 +31,8 @@ pub type Survey {
     }
   }
 
-  // The flags are for this viewer and this start.
+  // The shades and the flags are for this viewer and this start.
+  claim @connection.is_for(@access, @start)
   claim are_the_passages(@access.plan, @access.viewer, @start, @passages)
   claim every room: RoomId {
     @behind_private.has(room)
@@ -52,6 +55,9 @@ pub fn Survey.new(
   claim identical(result.connection, Connection(result.access, start))
   claim result.folding == Folding(plan, start, is_folded)
 
+  // Folding hides nothing: the box that counts a room has that room's row, shade and flags.
+  claim every room, stand_in in result.folding.stand_ins { result.look_the_same(room, stand_in) }
+
   access = Access(plan, viewer)
   depths = access.depths(:nothing, start)
   passages = privacy.passages(access, start)
@@ -59,7 +65,7 @@ pub fn Survey.new(
   homes_behind_private = privacy.homes_behind_private_rooms(access, start)
   connection = Connection(access, start)
   folding = Folding(plan, start, is_folded)
-  Survey {
+  survey = Survey {
     access,
     start,
     depth_limit,
@@ -70,6 +76,27 @@ pub fn Survey.new(
     connection,
     folding,
   }
+
+  prove every room, stand_in in survey.folding.stand_ins {
+    survey.look_the_same(room, stand_in)
+  } by {
+    if stand_in != room { twins_look_the_same(survey, room, stand_in) }
+  }
+
+  survey
+}
+
+spec fn Survey.look_the_same(self, one: RoomId, other: RoomId) -> Bool {
+  one < @depths.size
+    and other < @depths.size
+    and @depths[one] == @depths[other]
+    and @access.plan.rooms[one].privacy == @access.plan.rooms[other].privacy
+    and @connection.ties(one, other)
+    and @passages.any(passage => passage.room == one)
+      == @passages.any(passage => passage.room == other)
+    and @behind_private.has(one) == @behind_private.has(other)
+    and @homes_behind_private.has(one) == @homes_behind_private.has(other)
+    and @is_buried(one) == @is_buried(other)
 }
 
 // Whether these are the residents' survey and then the staff's, of one plan and one request.

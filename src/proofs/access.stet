@@ -136,3 +136,13 @@ pub proof fn a_walk_misses_what_is_avoided(
     }
   }
 }
+
+// Whether these are the fewest doors from one room to each of the others.
+pub spec fn are_depths(plan: Plan, viewer: Viewer, from: RoomId, depths: [Size?]) -> Bool {
+  depths.size == plan.rooms.size and every room, depth in depths {
+    every doors: Int {
+      can_walk(plan, viewer, :nothing, from, room, doors)
+        == (depth is some(fewest) and fewest <= doors)
+    }
+  }
+}

@@ -7,13 +7,13 @@ spec fn is_in(plan: Plan, home: RoomId, room: Int) -> Bool {
 }
 
 // Returns where a room ends up if two homes trade rooms.
-spec fn swapped(plan: Plan, one: RoomId, other: RoomId, room: Int) -> Int {
+pub spec fn swapped(plan: Plan, one: RoomId, other: RoomId, room: Int) -> Int {
   if is_in(plan, one, room) { return room - one + other }
   if is_in(plan, other, room) { room - other + one } else { room }
 }
 
 // Whether each room of one home has its like in the other, and each door is still there afterward.
-spec fn can_swap(plan: Plan, one: RoomId, other: RoomId) -> Bool {
+pub spec fn can_swap(plan: Plan, one: RoomId, other: RoomId) -> Bool {
   rooms_pair_up = every room in 0..plan.rooms.size {
     (not is_in(plan, one, room) or is_in(plan, other, room - one + other))
       and (not is_in(plan, other, room) or is_in(plan, one, room - other + one))
@@ -114,4 +114,134 @@ proof fn rooms_are_together(plan: Plan, home: RoomId, last: Int) {
 proof fn one_shape_can_be_swapped(plan: Plan, one: RoomId, other: RoomId, shape: Shape) {
   require has_shape(plan, one, shape), has_shape(plan, other, shape)
   claim can_swap(plan, one, other)
+}
+
+// A walk is still a walk after two homes trade rooms, if what it avoids is traded too.
+pub proof fn a_walk_can_be_swapped(
+  plan: Plan,
+  viewer: Viewer,
+  one: RoomId,
+  other: RoomId,
+  avoid: Avoid,
+  avoid_after: Avoid,
+  start: Int,
+  room: Int,
+  doors: Int,
+) {
+  require can_swap(plan, one, other), 0 <= room < plan.rooms.size
+  require every each in 0..plan.rooms.size {
+    is_avoided(plan, avoid, each) == is_avoided(plan, avoid_after, swapped(plan, one, other, each))
+  }
+
+  claim if can_walk(plan, viewer, avoid, start, room, doors) {
+    can_walk(
+      plan,
+      viewer,
+      avoid_after,
+      swapped(plan, one, other, start),
+      swapped(plan, one, other, room),
+      doors,
+    )
+  }
+
+  decreases doors
+
+  if doors > 0 {
+    prove every before in 0..plan.rooms.size {
+      if has_door(plan, viewer, before, room)
+          and can_walk(plan, viewer, avoid, start, before, doors - 1) {
+        0 <= swapped(plan, one, other, before) < plan.rooms.size
+          and has_door(
+            plan,
+            viewer,
+            swapped(plan, one, other, before),
+            swapped(plan, one, other, room),
+          )
+          and can_walk(
+            plan,
+            viewer,
+            avoid_after,
+            swapped(plan, one, other, start),
+            swapped(plan, one, other, before),
+            doors - 1,
+          )
+      }
+    } by {
+      a_walk_can_be_swapped(plan, viewer, one, other, avoid, avoid_after, start, before, doors - 1)
+    }
+  }
+}
+
+pub proof fn walks_are_the_same(
+  plan: Plan,
+  viewer: Viewer,
+  one: RoomId,
+  other: RoomId,
+  avoid: Avoid,
+  avoid_after: Avoid,
+  start: RoomId,
+) {
+  require can_swap(plan, one, other), start < plan.rooms.size
+  require every each in 0..plan.rooms.size {
+    is_avoided(plan, avoid, each) == is_avoided(plan, avoid_after, swapped(plan, one, other, each))
+  }
+
+  claim every room in 0..plan.rooms.size {
+    every doors: Int {
+      can_walk(plan, viewer, avoid, start, room, doors) == can_walk(
+        plan,
+        viewer,
+        avoid_after,
+        swapped(plan, one, other, start),
+        swapped(plan, one, other, room),
+        doors,
+      )
+    }
+  } by {
+    a_walk_can_be_swapped(plan, viewer, one, other, avoid, avoid_after, start, room, doors)
+    a_walk_can_be_swapped(
+      plan,
+      viewer,
+      one,
+      other,
+      avoid_after,
+      avoid,
+      swapped(plan, one, other, start),
+      swapped(plan, one, other, room),
+      doors,
+    )
+  }
+
+  prove every each in 0..plan.rooms.size {
+    0 <= swapped(plan, one, other, each) < plan.rooms.size
+      and swapped(plan, one, other, swapped(plan, one, other, each)) == each
+  }
+}
+
+// Depths add up the same after two homes trade rooms. The pairs before `done` are traded back.
+pub proof fn sums_are_the_same(
+  plan: Plan,
+  one: RoomId,
+  other: RoomId,
+  before: [Size?],
+  after: [Size?],
+  done: Int,
+) {
+  require can_swap(plan, one, other), 0 <= done <= plan.rooms.size
+  require before.size == plan.rooms.size, after.size == plan.rooms.size
+  require every room in 0..plan.rooms.size {
+    twin = swapped(plan, one, other, room)
+    before[room] == after[if min(room, twin) < done { room } else { twin }]
+  }
+
+  claim before.sum(depth => depth else 0) == after.sum(depth => depth else 0)
+  decreases plan.rooms.size - done
+
+  if done == plan.rooms.size {
+    prove before == after
+  } else {
+    twin = max(done, swapped(plan, one, other, done))
+    permutation_swapped(after, done, twin)
+    sums_are_the_same(plan, one, other, before, after.swapped(done, twin), done + 1)
+  }
 }
