@@ -125,8 +125,6 @@ fn has_own_way(access: Access, start: RoomId, home: RoomId) -> Bool {
 pub proof fn own_home_is_never_flagged(plan: Plan, viewer: Viewer, start: RoomId, room: RoomId) {
   require are_in_one_home(plan, room, start)
   claim not is_home_cut_off(plan, viewer, start, room)
-
-  prove can_walk(plan, viewer, :private_rooms([start, room]), start, start, 0)
 }
 
 // A home is flagged if there's no way to it without a private room that's someone else's.

@@ -211,11 +211,6 @@ pub proof fn walks_are_the_same(
       doors,
     )
   }
-
-  prove every each in 0..plan.rooms.size {
-    0 <= swapped(plan, one, other, each) < plan.rooms.size
-      and swapped(plan, one, other, swapped(plan, one, other, each)) == each
-  }
 }
 
 // Depths add up the same after two homes trade rooms. The pairs before `done` are traded back.
@@ -237,11 +232,8 @@ pub proof fn sums_are_the_same(
   claim before.sum(depth => depth else 0) == after.sum(depth => depth else 0)
   decreases plan.rooms.size - done
 
-  if done == plan.rooms.size {
-    prove before == after
-  } else {
+  if done < plan.rooms.size {
     twin = max(done, swapped(plan, one, other, done))
-    permutation_swapped(after, done, twin)
     sums_are_the_same(plan, one, other, before, after.swapped(done, twin), done + 1)
   }
 }
