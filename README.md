@@ -85,10 +85,17 @@ Two homes are alike if:
 ## What's proved and what's tested
 Proved, for every plan once it has been read, if the run finishes:
 - **Rows.** A room's depth is the fewest doors from the start, counting no staff door for residents.
-  Just the rooms in reach are given boxes, each as many rows above the start as it's doors deep.
-- **Flags.** A room is found to be a passage exactly when it's private, isn't the start, and removing
-  it cuts off a shared room. The shared rooms behind private space, the buried common rooms and the
-  rooms out of reach are found exactly too. A badge is only put on a room that has its fault.
+  Just the rooms in reach that aren't folded away are given boxes, each as many rows above the start
+  as it's doors deep.
+- **Flags.** A room is found to be a passage exactly when it's private, isn't the start or in its home,
+  and removing it cuts off a shared room. The shared rooms and the homes behind private space, the
+  buried common rooms and the rooms out of reach are found exactly too. A badge is only put on a room
+  that has its fault.
+- **Homes.** Residents can walk from a home's first room to its others without leaving it. A home that
+  can only be reached through someone else's private room is always found, and the start's never is.
+- **Folding hides nothing.** Each room is counted under exactly one room that's shown, and the two
+  have the same depth, the same flags, and the same average that the shade comes from. A room is only
+  counted under another if their homes have the same doors, and neither has the start.
 - **Panels.** The first is drawn for residents and the second for staff, from the same start. Each
   door that's drawn joins the rooms of a real one, and for residents it's never a staff door.
 - **Loops.** Each is a walk that the panel's viewer can get to and take. It's marked as for staff
@@ -99,20 +106,22 @@ Proved, for every plan once it has been read, if the run finishes:
 
 The proofs stop at what's handed to src/shapes.stet, which writes the SVG's elements. They show that
 the doors, boxes and badges that are drawn are right, and not that every one is drawn or that a box
-has the right name in it. For loops they stop a step sooner, at the list that's found, so turning
-each into a ring is only tested.
+has the right name and count in it. For loops they stop a step sooner, at the list that's found, so
+turning each into a ring is only tested.
 
 Only tested:
-- **The finished SVG and `--text`.** The tests run the command on generated plans of 8 rooms, on the
-  sample and on a few odd plans. They read the SVG back, by where each mark lands and how its style
-  sheet paints it, and compare it with a slow model (src/inspection.tests). That covers the names,
-  the row numbers, the dotted line, the colors, the findings, the key, the options, and that nothing
-  is missing.
+- **The finished SVG and `--text`.** The tests run the command on generated plans of 8 rooms, on such
+  plans with up to five homes added, folded and not, on the sample and on a few odd plans. They read
+  the SVG back, by where each mark lands and how its style sheet paints it, and compare it with a slow
+  model (src/inspection.tests). That covers the names, the row numbers, the dotted line, the colors,
+  the findings, the key, the options, and that nothing is missing.
 - **That text fits.** Its width is estimated. The estimates are checked against a real font for
   common Latin, Greek and Cyrillic letters, and are a guess for other scripts.
 - **Which loops are found.** Every door on a circular walk is on one, and none repeats a room or is
   made of other loops. As many as possible are green, and then gray, and both panels have the same
   ones. Each door of a walk for all shows green. That loops are short is tested on a few plans.
+- **Which homes are folded:** that all the alike ones are, into the first, and none with a second door.
+  The rest take up no space, and no other loop or finding changes. Nor does a plan with no homes.
 - **How loops are written:** where each begins, which way it goes, and their order.
 - **Reading the plan.** Generated plans read back whole, and a mistake is refused with its line.
   Invisible characters change neither.
@@ -121,7 +130,7 @@ Only tested:
 - **Size,** up to 3,000 rooms. Time grows with the rooms times the doors: by hand, 200 rooms took
   0.3 s, and a tangle of 10,000 took 14 s.
 
-Checked on every run: each door joins two different rooms of the plan, and each loop has at least
-three rooms.
+Checked on every run: each door joins two different rooms of the plan, each home's rooms are private
+and listed together, and each loop has at least three rooms.
 
 The order within a row is the best that a short search finds, so doors may cross where they needn't.
