@@ -223,6 +223,18 @@ test "so does one whose findings have a long name with no spaces" with scenarios
   with_tool(() => inspect(plan, 0, 0))
 }
 
+test "so does one with a home that's both a passage and behind private space" with scenarios {
+  plan = plan_file.read("""
+    public: Hall
+    common: Garden
+    home: Apt
+    home: I
+    door: Apt - Hall, I
+    door: I - Garden
+    """)
+  with_tool(() => inspect(plan, 0, 4))
+}
+
 test "a long title in Cyrillic capitals isn't cut off" with scenarios {
   title = "ЖИЛЫЕ ПОМЕЩЕНИЯ ЮЖНОГО ФЛИГЕЛЯ ДОМА ПОЖИЛЫХ ЛЮДЕЙ, ВТОРОЙ ЭТАЖ"
   width_in_browser = 1101

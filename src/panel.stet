@@ -185,24 +185,35 @@ fn flags(survey: Survey, placed: Layout) -> Html {
   var marks: Html = ""
   for passage in survey.passages {
     marks.add(shapes.halo(placed.boxes[passage.room], placed.grid.half_height))
-    marks.add(corner_badge(placed, passage.room, :passage))
+    marks.add(corner_badge(placed, passage.room, :passage, :left))
   }
 
-  for room in survey.behind_private + survey.homes_behind_private {
-    if survey.is_shown(room) { marks.add(corner_badge(placed, room, :behind_private)) }
+  for room in survey.behind_private {
+    marks.add(corner_badge(placed, room, :behind_private, :left))
   }
 
-  for room in survey.buried() { marks.add(corner_badge(placed, room, :buried)) }
+  for home in survey.homes_behind_private {
+    if survey.is_shown(home) {
+      marks.add(corner_badge(placed, home, :behind_private, :right))
+    }
+  }
+
+  for room in survey.buried() { marks.add(corner_badge(placed, room, :buried, :right)) }
   marks
 }
 
-// A room can be both buried and behind private space, so those badges take different corners.
-fn corner_badge(placed: Layout, room: RoomId, badge: Badge) -> Html {
+// A shared room can be both behind private space and buried, and a home's first room can be both a
+// passage and behind private space. So the badges in each pair take different corners.
+table Corner | side: Int {
+  left       | -1
+  right      | 1
+}
+
+fn corner_badge(placed: Layout, room: RoomId, badge: Badge, corner: Corner) -> Html {
   box = placed.boxes[room]
-  side = if badge == :buried { 1 } else { -1 }
   shapes.badge(
     badge,
-    box.center.x + side * (box.half_width - 4),
+    box.center.x + corner.side * (box.half_width - 4),
     box.center.y - placed.grid.half_height - 1,
   )
 }

@@ -40,9 +40,9 @@ test "flags go on the rooms that they're about" {
   placed = Layout(survey, Grid(survey, 1))
   expected = [
     shapes.halo(placed.boxes[1], placed.grid.half_height),
-    corner_badge(placed, 1, :passage),
-    corner_badge(placed, 2, :behind_private),
-    corner_badge(placed, 2, :buried),
+    corner_badge(placed, 1, :passage, :left),
+    corner_badge(placed, 2, :behind_private, :left),
+    corner_badge(placed, 2, :buried, :right),
   ]
   expect flags(survey, placed).text() == Html.join(expected).text()
 }
