@@ -39,11 +39,13 @@ fn distinct_doors(wanted: [(Int, Int, Bool)]) -> List<Door> {
 type Place = Int where 0 <= it <= 2
 type Pick = Int where 0 <= it <= 1
 
-// A home of up to three rooms in a line. A third room may have a door back to the first.
+// A home of up to three rooms in a line. A third room may have a door back to the first. A garden
+// door is a second way out, from the last room to the sketch's.
 pub data Blueprint {
   last: Place,
   entry: Place,
   has_staff_entry: Bool,
+  has_garden_door: Bool,
   is_shortcut_for_staff: Bool?,
 }
 
@@ -88,6 +90,7 @@ pub fn Estate.plan(self) -> Plan {
       doors
     }
 
+    if blueprint.has_garden_door { outer.push((home + blueprint.last, total - 1, false)) }
     (entry, hub) = (home + min(blueprint.entry, blueprint.last), Int(@hubs[lot.hub]) % total)
     outer.push(
       if lot.is_listed_backward {
