@@ -121,7 +121,8 @@ Only tested:
   made of other loops. As many as possible are green, and then gray, and both panels have the same
   ones. Each door of a walk for all shows green. That loops are short is tested on a few plans.
 - **Which homes are folded:** that all the alike ones are, into the first, and none with a second door.
-  The rest take up no space, and no other loop or finding changes. Nor does a plan with no homes.
+  The rest take up no space, and no other loop or finding changes. `--fold` makes no difference to a
+  plan with no homes.
 - **How loops are written:** where each begins, which way it goes, and their order.
 - **Reading the plan.** Generated plans read back whole, and a mistake is refused with its line.
   Invisible characters change neither.
