@@ -1,7 +1,11 @@
 # Notes
 
 ## Open questions
-None.
+- **Should `--fold` keep a loop that needs two alike homes?** If patio doors are the only way into a
+  garden, the one circular walk goes out through one home and back through another, as in
+  `Hall - Apt 1 - Garden - Apt 2 - Hall`. The ticket on second doors leaves out the other homes' loops,
+  but then Apt 1's doors would be drawn and on no loop, against rule 5. For now the rule wins: the homes
+  are folded, and that loop stays. To drop it, rule 5 would have to count only walks among drawn rooms.
 
 ## Rules that must always hold
 1. A room's row is the fewest permitted doors from the start. A room with no way to it has no row,
@@ -37,12 +41,17 @@ None.
 - A home in reach is behind private space if every way to any of its rooms enters a private room
   outside it, other than the start and the start's home. One finding names them all, in the plan's
   order, just before any `Buried`.
-- Two homes are alike if neither has the start, each has exactly one door to a room outside it, that's
-  the same room for both, and their rooms, paired in the order listed, have the same doors of the same
-  kinds. Staff doors count, so both panels fold the same homes.
+- Two homes are alike if neither has the start, each has at least one door to a room outside it, and
+  their rooms, paired in the order listed, have the same doors of the same kinds. Each door to the
+  outside must lead to the very same room, so two homes with a door between them aren't alike. Staff
+  doors count, so both panels fold the same homes.
 - `--fold` shows each set of alike homes as the one that's listed first, and leaves out the others'
   rooms, doors and loops. All else is worked out from the whole plan. Counts are only in the boxes and
-  the rows, and findings name every room that they would without it.
+  the rows, and findings other than loops name every room that they would without it.
+- With `--fold`, each loop whose rooms are all shown stays as it is. If those are too few for the doors
+  that are drawn, others among the shown rooms make up the number. A loop through a home that's left out
+  only stays if it has a drawn door that would otherwise be on no loop, or for a gray one, on none that
+  residents can take. Its finding names the real rooms, and its ring goes through the boxes that count them.
 - After its loops, a panel has an `Alike` finding for each set in its reach. The homes are in the plan's
   order, and the sets in the order of their first homes.
 - The key explains the count, and the bar on a home, only if one of the panels has them.
@@ -61,9 +70,10 @@ None.
 - Only doors keep residents out of a service room. They can walk through one that has ordinary doors,
   and that isn't flagged.
 - The staff's panel has the same flags, worked out with all the doors.
-- A panel has one loop for each door beyond those needed to join its rooms. Longer walks that are made
-  of those loops aren't drawn separately. As many as possible are green, and then as many as possible
-  of the rest are gray. Beyond that, short loops are preferred, though they may not be the shortest.
+- A panel has one loop for each door beyond those needed to join its rooms, besides any that stay through
+  a home that's left out. Longer walks that are made of those loops aren't drawn separately. As many as
+  possible are green, and then as many as possible of the rest are gray. Beyond that, short loops are
+  preferred, though they may not be the shortest.
 - Each panel's five shades span its own worst and best rooms, so they can't be compared between
   panels. If all rooms are equally well connected, none is shaded.
 - The same plan and options always give the same picture.
