@@ -44,7 +44,7 @@ fn first_alike(plan: Plan, start: RoomId) -> Map<RoomId, RoomId> {
 
     if room.home != home or plan.rooms[start].home == home { continue }
     shape = Shape(plan, home)
-    if shape.ways_out() != 1 { continue }
+    if not shape.has_way_out() { continue }
     first: RoomId = firsts.get_or_insert(shape, home)
     proof one_shape_can_be_swapped(plan, home, first, shape)
     found[home] = first
@@ -86,4 +86,4 @@ fn side(plan: Plan, home: RoomId, room: RoomId) -> Side {
   Side { is_inside, room: if is_inside { room - home } else { room } }
 }
 
-fn Shape.ways_out(self) -> Int { @doors.count(((_, to, _)) => not to.is_inside) }
+fn Shape.has_way_out(self) -> Bool { @doors.any(((_, to, _)) => not to.is_inside) }

@@ -51,8 +51,24 @@ test "any difference in their doors keeps two homes apart" {
   expect not is_folded_with(doors)
 }
 
-test "homes with no way out, or with two, are alike to none" {
-  doors = each("", "door: Hall - A, B\ndoor: Garden - A, B", "door: A - B")
-  plan = plan_file.read("public: Hall, Garden\nhome: A\nhome: B\n{doors}")
-  expect Folding(plan, 0, true).counts == [1, 1, 1, 1]
+fn studio_counts(doors: Str) -> List<Size> {
+  plan = plan_file.read("public: Hall, Garden, Terrace\nhome: A\nhome: B\n{doors}")
+  Folding(plan, 0, true).counts[3..]
+}
+
+test "homes with no way out, or with a door between them, aren't alike" {
+  expect studio_counts(each("", "door: A - B", "door: A - B, Hall\ndoor: B - Hall")) == [1, 1]
+}
+
+test "homes may have any number of ways out, if they're all the same" {
+  expect studio_counts("door: Hall - A, B\ndoor: Garden - A, B") == [2, 0]
+  expect studio_counts("door: A - Hall, Garden, Terrace\ndoor: B - Terrace, Hall, Garden") == [2, 0]
+
+  second = each(
+    "door: B - Hall",
+    "door: B - Hall, Terrace",
+    "door: B - Hall, Garden, Terrace",
+    "door: B - Hall\nstaff door: B - Garden",
+  )
+  expect studio_counts("door: A - Hall, Garden\n{second}") == [1, 1]
 }

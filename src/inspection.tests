@@ -46,7 +46,8 @@ pub fn check_picture(
     card.check_flags()
     card.check_dotted_line()
     card.check_shades()
-    card.check_rings(views[0].as_drawn())
+    card.check_rings(views[0])
+    card.check_ring_counts(views[0])
     card.check_findings()
     words += ["", "{headings[at]}, from {plan.rooms[start].name}"]
     words += card.view.rows_in_words() + card.findings().map(finding => "  {finding.words}")
@@ -245,6 +246,35 @@ fn Card.rooms_on(self, ring: Element) -> List<RoomId> {
   ring.curves().map(curve => @room_at(curve[0]))
 }
 
+// Whether a ring goes through a box twice, as one does that has a room that's left out.
+fn Card.doubles_back(self, ring: Element) -> Bool {
+  Set.of(@rooms_on(ring)).size < ring.curves().size
+}
+
+// Returns each ring with its real rooms. For one that doubles back, those are in its finding.
+fn Card.walks(self) -> List<(Element, List<RoomId>)> {
+  var named = List<List<RoomId>>()
+  for finding in @findings().filter(each => each.mark.ends_with("ring")) {
+    (_, some(words)) = finding.words.cut_text(": ") else panic("a finding has a label")
+    rooms = words.split_text(" - ").map(name => @view.room_called(name))
+    named.push(rooms[..rooms.size - 1])
+  }
+
+  var walks = List<(Element, List<RoomId>)>()
+  for ring in @group.all(".loop") {
+    var rooms = @rooms_on(ring)
+    if @doubles_back(ring) {
+      at = named.find_where(real => real.map(room => @stand_in(room)) == rooms)
+        else panic("no finding has this ring")
+      rooms = named.remove(at)
+    }
+
+    walks.push((ring, rooms))
+  }
+
+  walks
+}
+
 table may_cover(top: Str, below: Str) -> Bool {
   "green" | _       => true
   "gray"  | "gray"  => true
@@ -252,49 +282,66 @@ table may_cover(top: Str, below: Str) -> Bool {
   _       | _       => false
 }
 
-// Each ring follows the lines of doors all the way around, and has its kind's color. As many as
-// possible are green, and then gray. Each door shows the color of the best walk that it's on.
+// Each ring follows the lines of doors all the way around, and has its kind's color. Each door
+// that's drawn shows the color of the best walk that it's on in the whole plan.
 fn Card.check_rings(self, residents: View) {
   lines = (@group.all(".door") + @group.all(".staff-door")).map(line => line.curves()[0])
-  rings = @group.all(".loop")
-  doors_drawn = @view.as_drawn().doors
-  expect rings.size == doors_drawn.size - @rooms.size + 1
-
-  outside = residents.outside_private_rooms()
-  colors = rings.map(ring => svg.color_name(ring.color("stroke")))
-  expect colors.count(color => color == "green") == outside.spare_doors()
-  expect colors.count(color => color != "amber") == residents.spare_doors()
-
   var shown = Map<(RoomId, RoomId), Text>(), door_sets = Set<List<(RoomId, RoomId)>>()
-  for ring in rings {
-    rooms = @rooms_on(ring)
+  for (ring, rooms) in @walks() {
     expect rooms.size >= 3 and Set.of(rooms).size == rooms.size and @view.can_circle(rooms)
-    var doors = List<(RoomId, RoomId)>()
-    for at, curve in ring.curves() {
-      next = rooms[(at + 1) % rooms.size]
-      expect @room_at(curve[3]) == next and (lines.has(curve) or lines.has(curve.reversed()))
-      doors.push((min(rooms[at], next), max(rooms[at], next)))
-    }
-
-    expect door_sets.add(doors.sorted())
     expect ring.attributes["d"].ends_with("Z")
     color = residents.ring_color(rooms)
     expect svg.color_name(ring.color("stroke")) == color
       and svg.color_name(ring.color("fill")) == color
 
-    // A later ring paints over an earlier one.
-    for ends in doors {
+    var doors = List<(RoomId, RoomId)>()
+    for at, curve in ring.curves() {
+      next = rooms[(at + 1) % rooms.size]
+      (from, to) = (@room_at(curve[0]), @room_at(curve[3]))
+      expect to == @stand_in(next) and (lines.has(curve) or lines.has(curve.reversed()))
+      doors.push((min(rooms[at], next), max(rooms[at], next)))
+
+      // A later ring paints over an earlier one.
+      ends = (min(from, to), max(from, to))
       if shown.get(ends) is some(below) { expect may_cover(color, below) }
       shown[ends] = color
     }
+
+    expect door_sets.add(doors.sorted())
   }
 
-  for door in doors_drawn {
+  outside = residents.outside_private_rooms()
+  for door in @view.as_drawn().doors {
     ends = (min(door.one, door.other), max(door.one, door.other))
     expect shown.has(ends) == @view.is_on_circular_walk(door)
+    expect door_sets.any(doors => doors.has(ends)) == shown.has(ends)
     expect (shown.get(ends) is some("green" | "gray")) == residents.is_on_circular_walk(door)
     expect (shown.get(ends) is some("green")) == outside.is_on_circular_walk(door)
   }
+}
+
+// There's a ring for each spare door that's drawn. As many as possible are green, and then gray. A
+// further one has to double back, and have a door that no walk among the boxes could stand for.
+fn Card.check_ring_counts(self, residents: View) {
+  (drawn, for_residents) = (@view.as_drawn(), residents.as_drawn())
+  var colors = List<Text>()
+  for (ring, rooms) in @walks() {
+    color = svg.color_name(ring.color("stroke"))
+    if not @doubles_back(ring) {
+      colors.push(color)
+      continue
+    }
+
+    walker = if color == "amber" { drawn } else { for_residents }
+    expect walker.doors.any(
+      door => model.is_along(door, rooms) and not walker.is_on_circular_walk(door)
+    )
+  }
+
+  expect colors.size == drawn.doors.size - @rooms.size + 1
+  expect colors.count(color => color == "green")
+    == for_residents.outside_private_rooms().spare_doors()
+  expect colors.count(color => color != "amber") == for_residents.spare_doors()
 }
 
 // `mark` describes what's drawn beside the words, if anything is.
@@ -339,10 +386,11 @@ fn Card.check_findings(self) {
   expect found.first_items(expected.size).map(finding => finding.words) == expected
   for finding in found { expect finding.mark == mark_beside(finding.words.cut(':').0) }
 
+  drawn = @walks()
   var walks = List<Text>()
   for (color, label) in [("green", "Loop"), ("gray", "Private loop"), ("amber", "Staff loop")] {
-    rings = @group.all(".loop").filter(ring => svg.color_name(ring.color("stroke")) == color)
-    for rooms in rings.map(ring => @view.written_loop(@rooms_on(ring))).sorted() {
+    rings = drawn.filter(((ring, _)) => svg.color_name(ring.color("stroke")) == color)
+    for rooms in rings.map(((_, real)) => @view.written_loop(real)).sorted() {
       walks.push("{label}: {@view.names(rooms, " - ")}")
     }
   }

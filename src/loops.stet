@@ -34,12 +34,8 @@ pub spec fn enters_private_room(plan: Plan, rooms: [RoomId]) -> Bool {
 }
 
 // Returns the panel's loops, by kind and then by their rooms. None can be put together from the
-// others. They're found in the whole plan, so folding leaves some out but changes none.
+// others.
 pub fn find(survey: Survey) -> List<Loop> {
-  claim every found in result {
-    every room in found.rooms { survey.is_shown(room) }
-  }
-
   claim every found in result {
     can_circle(survey.access.plan, survey.access.viewer, survey.start, found.rooms)
   }
@@ -57,18 +53,65 @@ pub fn find(survey: Survey) -> List<Loop> {
   }
 
   residents = Access(survey.access.plan, :resident)
-  is_reached = residents.reached(:nothing, survey.start)
-  unsorted = circular_walks(survey, residents)
-    .filter(rooms => rooms.all(room => survey.is_shown(room)))
-    .map(rooms => Loop { rooms, kind: kind_of(rooms, residents, is_reached) })
-
-  // The proof is much quicker if this is shown before the sort.
-  prove every found in unsorted {
-    (found.kind == :for_staff)
-      == not can_circle(survey.access.plan, :resident, survey.start, found.rooms)
+  whole = loops_in(:whole_plan, survey, residents)
+  unsorted = if whole.all(found => found.is_shown(survey)) {
+    whole
+  } else {
+    after_folding(survey, whole, loops_in(:shown_rooms, survey, residents))
   }
 
   unsorted.sorted_by(found => (Int(found.kind), found.rooms[..]))
+}
+
+fn Loop.is_shown(self, survey: Survey) -> Bool { @rooms.all(room => survey.is_shown(room)) }
+
+// The rooms that a search for loops may enter.
+type Scope = whole_plan | shown_rooms
+
+// Returns the loops by kind. The residents' are in the same order in both panels.
+fn loops_in(scope: Scope, survey: Survey, residents: Access) -> List<Loop> {
+  proved require residents.plan == survey.access.plan and residents.viewer == :resident
+
+  is_reached = residents.reached(:nothing, survey.start)
+  circular_walks(scope, survey, residents)
+    .map(rooms => Loop { rooms, kind: kind_of(rooms, residents, is_reached) })
+}
+
+// Leaves out the loops through homes that aren't shown, without leaving a drawn door off a loop.
+// `spares` are those of the shown rooms alone, which fill in for any that the picture would lack.
+fn after_folding(survey: Survey, whole: [Loop], spares: [Loop]) -> List<Loop> {
+  shown = independent(whole.filter(found => found.is_shown(survey)) + spares)
+  var kept = List<Loop>(), covered = Set<(RoomId, RoomId)>()
+  for kind in Kind.all {
+    for found in shown {
+      if found.kind != kind { continue }
+      covered.extend(doors_of(found.rooms))
+      kept.push(found)
+    }
+
+    // Some doors are only on a walk that goes out through one home and back through its like.
+    for found in whole {
+      if found.kind != kind { continue }
+      drawn = doors_of(found.rooms)
+        .filter(((one, other)) => survey.is_shown(one) and survey.is_shown(other))
+      if drawn.all(door => covered.has(door)) { continue }
+      covered.extend(drawn)
+      kept.push(found)
+    }
+  }
+
+  kept
+}
+
+// Goes through the loops by kind, and keeps each that can't be put together from those before it.
+fn independent(candidates: [Loop]) -> List<Loop> {
+  numbered = Set.of(candidates.flat_map(found => doors_of(found.rooms)))
+  var kept = List<Loop>(), by_highest = Map<Int, Set<Int>>()
+  for found in candidates.sorted_by(each => Int(each.kind)) {
+    if add_if_new(edit by_highest, numbers_of(doors_of(found.rooms), numbered)) { kept.push(found) }
+  }
+
+  kept
 }
 
 // `is_reached` says which rooms residents can get to from the start.
@@ -83,15 +126,15 @@ fn is_private(plan: Plan, room: RoomId) -> Bool { plan.rooms[room].privacy == :p
 // A residence can have far too many circular walks to draw, so this returns a set of short ones
 // from which all the others can be put together. Each kind only adds what the kinds before it
 // lack, or an apartment or a staff door across a walk would split it into two of a worse kind.
-fn circular_walks(survey: Survey, residents: Access) -> List<List<RoomId>> {
+fn circular_walks(scope: Scope, survey: Survey, residents: Access) -> List<List<RoomId>> {
   proved require residents.plan == survey.access.plan and residents.viewer == :resident
   claim every walk in result {
     can_circle(survey.access.plan, survey.access.viewer, survey.start, walk)
   }
 
   var built = Map<RoomId, List<RoomId>>()
-  for_residents = build_doors(survey, residents, :nothing, survey.start, edit built)
-  for_staff = build_doors(survey, survey.access, :nothing, survey.start, edit built)
+  for_residents = build_doors(scope, survey, residents, :nothing, survey.start, edit built)
+  for_staff = build_doors(scope, survey, survey.access, :nothing, survey.start, edit built)
   walks_for_all(survey, residents) + private_walks(residents.plan, for_residents) + for_staff
 }
 
@@ -105,7 +148,7 @@ fn walks_for_all(survey: Survey, residents: Access) -> List<List<RoomId>> {
   var built = Map<RoomId, List<RoomId>>(), walks = List<List<RoomId>>()
   for room in nearest_first(residents, :nothing, survey.start) {
     if is_private(residents.plan, room) or built.has(room) { continue }
-    walks += build_doors(survey, residents, :private_rooms([]), room, edit built)
+    walks += build_doors(:whole_plan, survey, residents, :private_rooms([]), room, edit built)
   }
 
   walks
@@ -121,18 +164,24 @@ fn private_walks(plan: Plan, walks: [List<RoomId>]) -> List<List<RoomId>> {
   numbered = Set.of(walks.flat_map(walk => private_doors(plan, walk)))
   var kept = List<List<RoomId>>(), by_highest = Map<Int, Set<Int>>()
   for walk in walks.sorted_by(each => each.size) {
-    numbers =
-      private_doors(plan, walk).map(door => numbered.position(door) else panic("it's numbered"))
-    if add_if_new(edit by_highest, Set.of(numbers)) { kept.push(walk) }
+    numbers = numbers_of(private_doors(plan, walk), numbered)
+    if add_if_new(edit by_highest, numbers) { kept.push(walk) }
   }
 
   kept
 }
 
 fn private_doors(plan: Plan, rooms: [RoomId]) -> List<(RoomId, RoomId)> {
-  doors_along(rooms)
-    .filter(((from, to)) => is_private(plan, from) or is_private(plan, to))
-    .map(((from, to)) => (min(from, to), max(from, to)))
+  doors_of(rooms).filter(((one, other)) => is_private(plan, one) or is_private(plan, other))
+}
+
+// Returns a loop's doors, each with its lower room first, so that the direction doesn't matter.
+fn doors_of(rooms: [RoomId]) -> List<(RoomId, RoomId)> {
+  doors_along(rooms).map(((from, to)) => (min(from, to), max(from, to)))
+}
+
+fn numbers_of(doors: [(RoomId, RoomId)], numbered: Set<(RoomId, RoomId)>) -> Set<Int> {
+  Set.of(doors.map(door => numbered.position(door) else panic("it's numbered")))
 }
 
 // Returns false if `doors` can be put together from the sets so far, where a door that's in two of
@@ -155,6 +204,7 @@ fn add_if_new(edit by_highest: Map<Int, Set<Int>>, take doors: Set<Int>) -> Bool
 // Adds the doors of `access` that `built` lacks, a room at a time outward from `first`, and returns
 // the loops that they close. A room's first door attaches it, and each further door closes one.
 fn build_doors(
+  scope: Scope,
   survey: Survey,
   access: Access,
   avoid: Avoid,
@@ -171,6 +221,7 @@ fn build_doors(
 
   var walks = List<List<RoomId>>()
   for room in nearest_first(access, avoid, first) {
+    if scope == :shown_rooms and not survey.is_shown(room) { continue }
     joined = Set.of(built.get_or_insert(room, []))
     var waiting = access.neighbors[room].filter(other => built.has(other) and not joined.has(other))
     while not waiting.is_empty() {

@@ -558,7 +558,7 @@ test "the start's home isn't folded, and the next one stands for the rest" with 
   expect_words(two_wings, "--from 'Bath 1' --fold", both)
 }
 
-test "a folded home's loop is listed once, and a home with a second door stays" with scenarios {
+test "a folded home's loop is listed once, even if it goes out by a second door" with scenarios {
   plan = """
     title: Bathrooms with two doors
     public: Porch, Hall
@@ -577,16 +577,81 @@ test "a folded home's loop is listed once, and a home with a second door stays" 
   both = """
     Porch
        3  Bed 1 ×2, Bath 1 ×2
-       2  Garden, Apt 1 ×2, Studio 3, Studio 4
+       2  Garden, Apt 1 ×2, Studio 3 ×2
        1  Hall
        0  Porch
       Best connected: Hall (1.4 doors from the rest, on average)
       Private loop: Hall - Garden - Studio 3 - Hall
-      Private loop: Hall - Garden - Studio 4 - Hall
       Private loop: Apt 1 - Bed 1 - Bath 1 - Apt 1
       Alike: Apt 1, Apt 2
+      Alike: Studio 3, Studio 4
     """
   expect_words(plan, "--fold", both)
+}
+
+test "the home that's shown gets a loop, though all the whole plan's go through another"
+    with scenarios {
+  plan = """
+    title: The side path
+    public: Hall, Side hall, Path
+    common: Garden
+    home: Apt 1
+    home: Apt 2
+    home: Apt 3
+    door: Hall - Apt 1, Apt 2, Apt 3, Side hall
+    door: Garden - Apt 3, Apt 2, Apt 1, Path
+    door: Path - Side hall
+    """
+  both = """
+    Hall
+       2  Path, Garden
+       1  Side hall, Apt 1 ×3
+       0  Hall
+      Best connected: Hall, Garden (1.3 doors from the rest, on average)
+      Private loop: Hall - Side hall - Path - Garden - Apt 1 - Hall
+      Alike: Apt 1, Apt 2, Apt 3
+    """
+  expect_words(plan, "--fold", both)
+}
+
+const patios_only = """
+  title: Patios only
+  public: Hall
+  common: Garden
+  home: Apt 1
+  home: Apt 2
+  home: Apt 3
+  door: Hall - Apt 1, Apt 2, Apt 3
+  door: Garden - Apt 1, Apt 2, Apt 3
+  """
+
+const patios_only_panel = """
+  Hall
+     2  Garden
+     1  Apt 1 ×3
+     0  Hall
+    Behind private space: Garden
+    Best connected: Hall, Garden (1.3 doors from the rest, on average)
+    Private loop: Hall - Apt 1 - Garden - Apt 2 - Hall
+    Alike: Apt 1, Apt 2, Apt 3
+  """
+
+test "one loop through two alike homes stays, if the shown home's doors are on no other"
+    with scenarios {
+  expect_words(patios_only, "--fold", patios_only_panel)
+}
+
+test "staff have that loop too, though their gate gives those doors another" with scenarios {
+  staff = """
+    Hall
+       1  Garden, Apt 1 ×3
+       0  Hall
+      Best connected: Hall, Garden (1.0 doors from the rest, on average)
+      Private loop: Hall - Apt 1 - Garden - Apt 2 - Hall
+      Staff loop: Hall - Garden - Apt 1 - Hall
+      Alike: Apt 1, Apt 2, Apt 3
+    """
+  expect_words("{patios_only}\nstaff door: Hall - Garden", "--fold", patios_only_panel, staff)
 }
 
 test "findings name every home that's folded, and a set is only listed where it's in reach"
@@ -650,8 +715,18 @@ test "--fold leaves out the other homes' loops, and changes no other finding" (
   with_tool(() => {
     whole = findings_in(run_command(request, input).stdout)
     folded = findings_in(run_command("{request} --fold", input).stdout)
-    expect folded.filter(line => not line.starts_with("Alike:"))
-      == whole.filter(line => not left_out.any(room => line.contains(" {view.names([room])} - ")))
+    staying =
+      whole.filter(line => not left_out.any(room => line.contains(" {view.names([room])} - ")))
+    others = folded.filter(line => not line.starts_with("Alike:"))
+    if view.alike.all(set => view.exits(set[0]).size == 1) { expect others == staying }
+
+    // With a second door, further loops may be needed. check_ring_counts says which.
+    var missing = staying
+    for line in others {
+      if missing.first() == line { _ = missing.remove(0) } else { expect line.contains(" - ") }
+    }
+
+    expect missing == []
   })
 }
 

@@ -133,6 +133,11 @@ pub fn joins(door: Door, one: Int, other: Int) -> Bool {
   (door.one, door.other) == (one, other) or (door.other, door.one) == (one, other)
 }
 
+pub fn is_along(door: Door, walk: [Size]) -> Bool {
+  walk.find(door.one) is some(at)
+    and [1, walk.size - 1].any(step => walk[(at + step) % walk.size] == door.other)
+}
+
 pub fn permitted_doors(plan: Plan, viewer: Viewer) -> List<Door> {
   match viewer {
     :resident => plan.doors.filter(door => not door.is_staff_only)
@@ -214,7 +219,7 @@ fn View.door_kind(self, one: Int, other: Int) -> Bool? {
 }
 
 // Returns the room outside a home that each of its doors leads to, counting staff doors.
-fn View.exits(self, home: [Size]) -> List<Size> {
+pub fn View.exits(self, home: [Size]) -> List<Size> {
   @plan.doors
     .filter(door => home.has(door.one) != home.has(door.other))
     .map(door => if home.has(door.one) { door.other } else { door.one })
@@ -222,10 +227,10 @@ fn View.exits(self, home: [Size]) -> List<Size> {
 
 fn View.are_alike(self, one: [Size], other: [Size]) -> Bool {
   if one.has(@start) or other.has(@start) or one.size != other.size { return false }
-  [outside] = @exits(one) else return false
-  if @exits(other) != [outside] { return false }
+  outside = @exits(one).sorted()
+  if outside.is_empty() or @exits(other).sorted() != outside { return false }
 
-  (these, those) = (one + [outside], other + [outside])
+  (these, those) = (one + outside, other + outside)
   for from in 0..these.size {
     for to in 0..these.size {
       if @door_kind(these[from], these[to]) != @door_kind(those[from], those[to]) { return false }
@@ -353,6 +358,10 @@ pub fn View.spare_doors(self) -> Int {
 pub fn View.is_on_circular_walk(self, door: Door) -> Bool {
   others = @doors.filter(other => other != door)
   @doors.has(door) and fewest_doors(others, door.one, @plan.rooms.size)[door.other] is not none
+}
+
+pub fn View.room_called(self, name: Str) -> Size {
+  @plan.rooms.find_where(room => room.name == name) else panic("no room is {name}")
 }
 
 pub fn View.names(self, rooms: [Size], separator: Str = ", ") -> Text {

@@ -77,8 +77,9 @@ fn Tree.new(survey: Survey) -> Tree {
   for depth, row in reverse survey.rows() {
     for room in row {
       center_tallest(edit branches[room], heights)
-      parent = survey.access.neighbors[room].first_where(other => survey.depth(other) < depth)
-        else continue
+      parent = survey.access.neighbors[room].first_where(
+        other => survey.is_shown(other) and survey.depth(other) < depth
+      ) else continue
       parents[room] = parent
       branches[parent].push(room)
       heights[parent] = max(heights[parent], heights[room] + 1)
@@ -161,7 +162,8 @@ fn Tangle.new(survey: Survey, tree: Tree, movable: [RoomId]) -> Tangle {
 
   var loop_sides = List<(RoomId, RoomId)>()
   for found in loops.find(survey) {
-    for _, level in found.rooms.group_by(room => survey.depth(room)) {
+    shown = found.rooms.filter(room => survey.is_shown(room))
+    for _, level in shown.group_by(room => survey.depth(room)) {
       loop_sides += consecutive_pairs(level)
     }
   }

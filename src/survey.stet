@@ -115,6 +115,9 @@ pub spec fn are_side_by_side(plan: Plan, surveys: [Survey]) -> Bool {
 // Whether a room has a box of its own, if it's in reach.
 pub fn Survey.is_shown(self, room: RoomId) -> Bool { @folding.stand_ins.get(room) == room }
 
+// Returns the room whose box a room is counted in.
+pub fn Survey.stand_in(self, room: RoomId) -> RoomId { @folding.stand_ins[room] }
+
 // Whether each row has just the rooms at its depth that are shown.
 pub spec fn Survey.has_rows(self, rows: [List<RoomId>]) -> Bool {
   none_is_extra = every depth, row in rows {
@@ -198,7 +201,7 @@ pub fn Survey.out_of_reach(self) -> List<RoomId> {
 // Returns each set of alike homes that's in reach, by their first rooms.
 pub fn Survey.alike_homes(self) -> List<List<RoomId>> {
   in_reach = @access.plan.homes().filter(home => @depths[home] is not none)
-  in_reach.group_by(home => @folding.stand_ins[home]).values().filter(set => set.size > 1)
+  in_reach.group_by(home => @stand_in(home)).values().filter(set => set.size > 1)
 }
 
 pub fn Survey.depth(self, room: RoomId) -> Size { @depths[room] else panic("the room is in reach") }
