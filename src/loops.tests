@@ -1,5 +1,5 @@
 import ./access { Viewer }
-import ./model { Sketch, Spot }
+import ./model { Estate, Sketch, Spot }
 import ./plan { Door }
 import ./plan_file
 
@@ -86,6 +86,36 @@ test "the loops that staff share with residents are just the residents' own" (
   for_residents = find(Survey(sketch.plan(), :resident, start, 4))
   expect in_both.map(found => (Int(found.kind), found.rooms.sorted())).sorted()
     == for_residents.map(found => (Int(found.kind), found.rooms.sorted())).sorted()
+}
+
+test "so they are with alike homes folded" (estate: Estate) {
+  plan = estate.plan()
+  for start in 0..plan.rooms.size {
+    panels = Viewer.all.map(
+      viewer => find(Survey(plan, viewer, start, 4, is_folded: true))
+        .filter(found => found.kind != :for_staff)
+        .map(found => doors_of(found.rooms).sorted())
+        .sorted()
+    )
+    expect panels[0] == panels[1]
+  }
+}
+
+test "folding keeps each loop among the shown rooms, and only adds to them if they're too few" (
+  estate: Estate,
+  viewer: Viewer,
+) {
+  plan = estate.plan()
+  for start in 0..plan.rooms.size {
+    view = model.View(plan, viewer, start, 4, is_folded: true)
+    left = find(Survey(plan, viewer, start, 4))
+      .filter(found => found.rooms.all(room => view.has_box(room)))
+    folded = find(Survey(plan, viewer, start, 4, is_folded: true))
+    expect folded.filter(found => left.has(found)) == left
+    for found in folded.filter(each => each.rooms.all(room => view.has_box(room))) {
+      expect left.has(found) or left.size < view.as_drawn().spare_doors()
+    }
+  }
 }
 
 test "the garden walk is found, though patio apartments have a door onto each side of it" {

@@ -235,6 +235,22 @@ test "so does one with a home that's both a passage and behind private space" wi
   with_tool(() => inspect(plan, 0, 4))
 }
 
+test "so does a folded one where each home of a set has a door to each of another" with scenarios {
+  plan = plan_file.read("""
+    public: Hall
+    common: Garden
+    home: Apt 1, Bed 1
+    home: Studio 2
+    home: Apt 3, Bed 3
+    home: Studio 4
+    door: Hall - Apt 3, Apt 1
+    door: Bed 3 - Apt 3, Studio 4, Studio 2
+    door: Bed 1 - Apt 1, Studio 4, Studio 2
+    staff door: Garden - Studio 4, Studio 2
+    """)
+  with_tool(() => inspect(plan, each(0..8), 4, is_folded: true))
+}
+
 test "a long title in Cyrillic capitals isn't cut off" with scenarios {
   title = "ЖИЛЫЕ ПОМЕЩЕНИЯ ЮЖНОГО ФЛИГЕЛЯ ДОМА ПОЖИЛЫХ ЛЮДЕЙ, ВТОРОЙ ЭТАЖ"
   width_in_browser = 1101

@@ -40,12 +40,12 @@ type Place = Int where 0 <= it <= 2
 type Pick = Int where 0 <= it <= 1
 
 // A home of up to three rooms in a line. A third room may have a door back to the first. A garden
-// door is a second way out, from the last room to the sketch's.
+// door is a further way out, from one of its rooms to one of the sketch's, and may be for staff.
 pub data Blueprint {
   last: Place,
   entry: Place,
   has_staff_entry: Bool,
-  has_garden_door: Bool,
+  garden_doors: [(Place, Spot, Bool)?; 2],
   is_shortcut_for_staff: Bool?,
 }
 
@@ -90,7 +90,11 @@ pub fn Estate.plan(self) -> Plan {
       doors
     }
 
-    if blueprint.has_garden_door { outer.push((home + blueprint.last, total - 1, false)) }
+    for (place, garden, is_staff_only) in blueprint.garden_doors.filter_map(door => door) {
+      door = (home + min(place, blueprint.last), moved[garden], is_staff_only)
+      outer.insert(if lot.is_listed_backward { 0 } else { outer.size }, door)
+    }
+
     (entry, hub) = (home + min(blueprint.entry, blueprint.last), Int(@hubs[lot.hub]) % total)
     outer.push(
       if lot.is_listed_backward {

@@ -53,3 +53,13 @@ expect_count wings.svg "class='badge behind_private'" 204  # with two findings a
 "$PROGRAM" wings.txt --fold -o folded.svg
 expect_count folded.svg "class='loop " 20
 expect_count folded.svg '×100<' 60
+
+# The same, with a patio door from each bedroom. Those are the only way into the wing's garden, so
+# each set keeps one loop through two of its homes.
+awk 'BEGIN {
+  for (i = 0; i < 10; i++) print "common: Garden " i
+  for (i = 999; i >= 0; i--) print "door: Bed " i " - Garden " i % 10
+}' | cat wings.txt - > patios.txt
+"$PROGRAM" patios.txt --fold -o patios.svg
+expect_count patios.svg "class='loop " 40
+expect_count patios.svg '×100<' 60
