@@ -54,8 +54,8 @@ pub fn find(survey: Survey) -> List<Loop> {
 
   residents = Access(survey.access.plan, :resident)
   whole = loops_in(:whole_plan, survey, residents)
-  unsorted = if whole.all(found => found.is_shown(survey)) {
-    whole
+  unsorted = if whole.all(found => found.is_shown(survey) or found.drawn_doors(survey).is_empty()) {
+    whole.filter(found => found.is_shown(survey))
   } else {
     after_folding(survey, whole, loops_in(:shown_rooms, survey, residents))
   }
@@ -64,6 +64,10 @@ pub fn find(survey: Survey) -> List<Loop> {
 }
 
 fn Loop.is_shown(self, survey: Survey) -> Bool { @rooms.all(room => survey.is_shown(room)) }
+
+fn Loop.drawn_doors(self, survey: Survey) -> List<(RoomId, RoomId)> {
+  doors_of(@rooms).filter(((one, other)) => survey.is_shown(one) and survey.is_shown(other))
+}
 
 // The rooms that a search for loops may enter.
 type Scope = whole_plan | shown_rooms
@@ -92,8 +96,7 @@ fn after_folding(survey: Survey, whole: [Loop], spares: [Loop]) -> List<Loop> {
     // Some doors are only on a walk that goes out through one home and back through its like.
     for found in whole {
       if found.kind != kind { continue }
-      drawn = doors_of(found.rooms)
-        .filter(((one, other)) => survey.is_shown(one) and survey.is_shown(other))
+      drawn = found.drawn_doors(survey)
       if drawn.all(door => covered.has(door)) { continue }
       covered.extend(drawn)
       kept.push(found)
