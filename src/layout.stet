@@ -1,11 +1,12 @@
 // Gives each room a box and each door a line. x runs right from 0. y runs down, as in SVG, and is 0
 // in the middle of the start's row.
 import ./access { can_walk, has_door }
+import ./folding
 import ./lettering
 import ./loops { can_circle }
 import ./ordering
 import ./plan { RoomId }
-import ./survey { Survey }
+import ./survey { Survey, a_stand_in_shares_the_row }
 
 part proofs/layout
 

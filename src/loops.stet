@@ -52,12 +52,21 @@ pub fn find(survey: Survey) -> List<Loop> {
         and not enters_private_room(survey.access.plan, found.rooms))
   }
 
+  // Folding keeps each loop whose rooms are shown, and takes no drawn door off a loop.
+  claim every found in loops_in(:whole_plan, survey, Access(survey.access.plan, :resident)) {
+    (not found.is_shown(survey) or result.has(found))
+      and every door in found.drawn_doors(survey) { is_covered(survey, result, door, found.kind) }
+  }
+
   residents = Access(survey.access.plan, :resident)
   whole = loops_in(:whole_plan, survey, residents)
+  staying = whole.filter(found => found.is_shown(survey))
+
+  // If a loop that folding breaks has a drawn door, loops among the shown rooms fill in for it.
   unsorted = if whole.all(found => found.is_shown(survey) or found.drawn_doors(survey).is_empty()) {
-    whole.filter(found => found.is_shown(survey))
+    staying
   } else {
-    after_folding(survey, whole, loops_in(:shown_rooms, survey, residents))
+    needed(survey, whole + lacking(staying, loops_in(:shown_rooms, survey, residents)))
   }
 
   unsorted.sorted_by(found => (Int(found.kind), found.rooms[..]))
@@ -75,29 +84,54 @@ type Scope = whole_plan | shown_rooms
 // Returns the loops by kind. The residents' are in the same order in both panels.
 fn loops_in(scope: Scope, survey: Survey, residents: Access) -> List<Loop> {
   proved require residents.plan == survey.access.plan and residents.viewer == :resident
+  claim every found in result {
+    can_circle(survey.access.plan, survey.access.viewer, survey.start, found.rooms)
+  }
+
+  claim every found in result {
+    (found.kind == :for_staff)
+      == not can_circle(survey.access.plan, :resident, survey.start, found.rooms)
+  }
+
+  claim every found in result {
+    if found.kind != :for_staff {
+      (found.kind == :through_private) == enters_private_room(survey.access.plan, found.rooms)
+    }
+  }
 
   is_reached = residents.reached(:nothing, survey.start)
   circular_walks(scope, survey, residents)
     .map(rooms => Loop { rooms, kind: kind_of(rooms, residents, is_reached) })
 }
 
-// Leaves out the loops through homes that aren't shown, without leaving a drawn door off a loop.
-// `spares` are those of the shown rooms alone, which fill in for any that the picture would lack.
-fn after_folding(survey: Survey, whole: [Loop], spares: [Loop]) -> List<Loop> {
-  shown = independent(whole.filter(found => found.is_shown(survey)) + spares)
+// Leaves out the loops through homes that aren't shown, unless a drawn door needs one: its only
+// walk may go out through one home and back through its like.
+fn needed(survey: Survey, candidates: [Loop]) -> List<Loop> {
+  claim every found in result { candidates.has(found) }
+  claim every found in candidates {
+    if found.is_shown(survey) { result.has(found) }
+  }
+
+  // Each door that's drawn and was on a loop still is, and on one of as good a kind.
+  claim every found in candidates {
+    every door in found.drawn_doors(survey) { is_covered(survey, result, door, found.kind) }
+  }
+
+  best_first = candidates.sorted_by(found => (Int(found.kind), not found.is_shown(survey)))
   var kept = List<Loop>(), covered = Set<(RoomId, RoomId)>()
-  for kind in Kind.all {
-    for found in shown {
-      if found.kind != kind { continue }
-      covered.extend(doors_of(found.rooms))
-      kept.push(found)
+  for at, found in best_first {
+    invariant every door in covered {
+      every later in at..best_first.size { is_covered(survey, kept, door, best_first[later].kind) }
     }
 
-    // Some doors are only on a walk that goes out through one home and back through its like.
-    for found in whole {
-      if found.kind != kind { continue }
-      drawn = found.drawn_doors(survey)
-      if drawn.all(door => covered.has(door)) { continue }
+    invariant every done in 0..at {
+      every door in best_first[done].drawn_doors(survey) {
+        is_covered(survey, kept, door, best_first[done].kind)
+      }
+    }
+
+    drawn = found.drawn_doors(survey)
+    if found.is_shown(survey) or drawn.any(door => not covered.has(door)) {
       covered.extend(drawn)
       kept.push(found)
     }
@@ -106,20 +140,38 @@ fn after_folding(survey: Survey, whole: [Loop], spares: [Loop]) -> List<Loop> {
   kept
 }
 
-// Goes through the loops by kind, and keeps each that can't be put together from those before it.
-fn independent(candidates: [Loop]) -> List<Loop> {
-  numbered = Set.of(candidates.flat_map(found => doors_of(found.rooms)))
-  var kept = List<Loop>(), by_highest = Map<Int, Set<Int>>()
-  for found in candidates.sorted_by(each => Int(each.kind)) {
-    if add_if_new(edit by_highest, numbers_of(doors_of(found.rooms), numbered)) { kept.push(found) }
+// Returns each of `spares` that can't be put together from `staying` and the spares before it.
+fn lacking(staying: [Loop], spares: [Loop]) -> List<Loop> {
+  claim every found in result { spares.has(found) }
+
+  numbered = Set.of((staying + spares).flat_map(found => doors_of(found.rooms)))
+  var added = List<Loop>(), by_highest = Map<Int, Set<Int>>()
+  for found in staying {
+    _ = add_if_new(edit by_highest, numbers_of(doors_of(found.rooms), numbered))
   }
 
-  kept
+  for found in spares {
+    if add_if_new(edit by_highest, numbers_of(doors_of(found.rooms), numbered)) {
+      added.push(found)
+    }
+  }
+
+  added
 }
 
 // `is_reached` says which rooms residents can get to from the start.
 fn kind_of(rooms: [RoomId], residents: Access, is_reached: [Bool]) -> Kind {
-  has_staff_door = doors_along(rooms).any(((from, to)) => not residents.neighbors[from].has(to))
+  proved require residents.viewer == :resident
+  claim (result != :for_staff)
+    == (rooms.size > 0
+      and is_walk(residents.plan, :resident, rooms)
+      and has_door(residents.plan, :resident, rooms[rooms.size - 1], rooms[0])
+      and is_reached.get(rooms[0]) == true)
+
+  doors = doors_along(rooms)
+  prove every at in 1..rooms.size { doors[at - 1] == (rooms[at - 1], rooms[at]) }
+  prove if rooms.size > 0 { doors[rooms.size - 1] == (rooms[rooms.size - 1], rooms[0]) }
+  has_staff_door = doors.any(((from, to)) => not residents.neighbors[from].has(to))
   if has_staff_door or not is_reached[rooms[0]] { return :for_staff }
   if rooms.any(room => is_private(residents.plan, room)) { :through_private } else { :for_all }
 }

@@ -141,6 +141,12 @@ fn graph(survey: Survey, placed: Layout) -> Html {
   // Where two rings share a door, the kind that's listed first goes on top.
   for found in reverse loops.find(survey) {
     proof layout.a_walk_can_be_drawn(survey, placed, found.rooms, found.rooms.size)
+    proof layout.a_door_can_be_drawn(
+      survey,
+      placed,
+      found.rooms[found.rooms.size - 1],
+      found.rooms[0],
+    )
     lines = loops.doors_along(found.rooms)
       .map(((from, to)) => placed.line(survey.stand_in(from), survey.stand_in(to)))
     marks.add(shapes.ring(lines, found.kind))

@@ -21,7 +21,7 @@ pub type Survey {
   pub readonly folding: Folding,
 }
   claim @start < @access.plan.rooms.size and @depths.size == @access.plan.rooms.size
-  claim @folding.stand_ins.size == @depths.size
+  claim @folding.is_for(@access.plan, @start)
 
   // A room's depth is the fewest permitted doors from the start, and it has none if there's no way.
   claim every room, depth in @depths {

@@ -39,7 +39,16 @@ spec fn has_door_of_kind(plan: Plan, from: Int, to: Int, is_staff_only: Bool) ->
   }
 }
 
-// Whether two rooms have the same place in homes that can trade rooms, and don't have the start.
+// Whether there's a door between two different homes.
+spec fn are_joined(plan: Plan, one: RoomId, other: RoomId) -> Bool {
+  one != other and any door in plan.doors {
+    (is_in(plan, one, door.one) and is_in(plan, other, door.other))
+      or (is_in(plan, other, door.one) and is_in(plan, one, door.other))
+  }
+}
+
+// Whether two rooms have the same place in homes that can trade rooms, and have neither the start
+// nor a door between them.
 pub spec fn are_twins(plan: Plan, start: RoomId, room: RoomId, twin: RoomId) -> Bool {
   room < plan.rooms.size
     and twin < plan.rooms.size
@@ -49,11 +58,35 @@ pub spec fn are_twins(plan: Plan, start: RoomId, room: RoomId, twin: RoomId) -> 
     and not is_in(plan, one, start)
     and not is_in(plan, other, start)
     and can_swap(plan, one, other)
+    and not are_joined(plan, one, other)
+}
+
+// Whether each room is counted in its own box or a twin's.
+pub spec fn Folding.is_for(self, plan: Plan, start: RoomId) -> Bool {
+  @stand_ins.size == plan.rooms.size and every room, stand_in in @stand_ins {
+    stand_in == room or are_twins(plan, start, room, stand_in)
+  }
+}
+
+// A door never ends up inside one box.
+pub proof fn neighbors_keep_apart(
+  folding: Folding,
+  plan: Plan,
+  viewer: Viewer,
+  start: RoomId,
+  from: RoomId,
+  to: RoomId,
+) {
+  require folding.is_for(plan, start), has_door(plan, viewer, from, to)
+  claim folding.stand_ins[from] != folding.stand_ins[to]
 }
 
 spec fn are_firsts(plan: Plan, start: RoomId, found: Map<RoomId, RoomId>) -> Bool {
   every home, first in found {
-    found.get(first) == first and not is_in(plan, home, start) and can_swap(plan, home, first)
+    found.get(first) == first
+      and not is_in(plan, home, start)
+      and can_swap(plan, home, first)
+      and not are_joined(plan, home, first)
   }
 }
 
@@ -113,7 +146,7 @@ proof fn rooms_are_together(plan: Plan, home: RoomId, last: Int) {
 
 proof fn one_shape_can_be_swapped(plan: Plan, one: RoomId, other: RoomId, shape: Shape) {
   require has_shape(plan, one, shape), has_shape(plan, other, shape)
-  claim can_swap(plan, one, other)
+  claim can_swap(plan, one, other) and not are_joined(plan, one, other)
 }
 
 // A walk is still a walk after two homes trade rooms, if what it avoids is traded too.

@@ -72,10 +72,16 @@ spec fn are_listed(grid: Grid, rows: [List<RoomId>], boxes: Map<RoomId, RoomBox>
 
 // A door leads at most one row up or down, since each room's depth is its fewest doors.
 pub proof fn a_door_can_be_drawn(survey: Survey, layout: Layout, from: RoomId, to: RoomId) {
-  require layout.is_for(survey), layout.boxes.has(from), survey.is_shown(to)
+  require layout.is_for(survey), survey.depths.get(from) is some(some(_))
   require has_door(survey.access.plan, survey.access.viewer, from, to)
-  claim layout.can_join(from, to)
+  claim survey.depths.get(to) is some(some(_))
+  claim layout.can_join(survey.stand_in(from), survey.stand_in(to))
 
+  a_stand_in_shares_the_row(survey, from)
+  a_stand_in_shares_the_row(survey, to)
+  folding.neighbors_keep_apart(
+    survey.folding, survey.access.plan, survey.access.viewer, survey.start, from, to,
+  )
   if survey.depths[from] is some(depth) {
     prove can_walk(survey.access.plan, survey.access.viewer, :nothing, survey.start, to, depth + 1)
   }
@@ -96,9 +102,11 @@ pub proof fn a_door_can_be_drawn(survey: Survey, layout: Layout, from: RoomId, t
 pub proof fn a_walk_can_be_drawn(survey: Survey, layout: Layout, rooms: [RoomId], count: Int) {
   require layout.is_for(survey), 0 < count <= rooms.size
   require can_circle(survey.access.plan, survey.access.viewer, survey.start, rooms)
-  require every room in rooms { survey.is_shown(room) }
-  claim layout.boxes.has(rooms[count - 1])
-  claim every at in 1..count { layout.can_join(rooms[at - 1], rooms[at]) }
+  claim survey.depths.get(rooms[count - 1]) is some(some(_))
+  claim every at in 1..count {
+    layout.can_join(survey.stand_in(rooms[at - 1]), survey.stand_in(rooms[at]))
+  }
+
   decreases count
 
   if count > 1 {

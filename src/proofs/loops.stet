@@ -18,3 +18,10 @@ spec fn leads_back(
     if next == here { here == room } else { built.has(here) and built[here].has(next) }
   }
 }
+
+// Whether a door is drawn as part of a loop that's of this kind, or of one that's listed before it.
+spec fn is_covered(survey: Survey, kept: [Loop], door: (RoomId, RoomId), kind: Kind) -> Bool {
+  any found in kept {
+    Int(found.kind) <= Int(kind) and found.drawn_doors(survey).has(door)
+  }
+}

@@ -40,6 +40,13 @@ proof fn twins_share_a_row(survey: Survey, room: RoomId, twin: RoomId) {
   }
 }
 
+pub proof fn a_stand_in_shares_the_row(survey: Survey, room: RoomId) {
+  require room < survey.depths.size
+  claim survey.depths[survey.stand_in(room)] == survey.depths[room]
+
+  if survey.stand_in(room) != room { twins_share_a_row(survey, room, survey.stand_in(room)) }
+}
+
 proof fn twins_share_a_shade(survey: Survey, room: RoomId, twin: RoomId) {
   require are_twins(survey.access.plan, survey.start, room, twin)
   claim survey.connection.ties(room, twin)
