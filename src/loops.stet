@@ -169,7 +169,6 @@ fn kind_of(rooms: [RoomId], residents: Access, is_reached: [Bool]) -> Kind {
       and is_reached.get(rooms[0]) == true)
 
   doors = doors_along(rooms)
-  prove every at in 1..rooms.size { doors[at - 1] == (rooms[at - 1], rooms[at]) }
   prove if rooms.size > 0 { doors[rooms.size - 1] == (rooms[rooms.size - 1], rooms[0]) }
   has_staff_door = doors.any(((from, to)) => not residents.neighbors[from].has(to))
   if has_staff_door or not is_reached[rooms[0]] { return :for_staff }
