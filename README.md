@@ -76,11 +76,18 @@ The others' rooms, doors and loops are left out, but rows, shades, averages and 
 still those of the whole plan.
 
 Two homes are alike if:
-- Each has exactly one door to a room outside it, counting staff doors, and it's the same room for
-  both. So a home with a second door, onto a garden say, is alike to none.
-- They have as many rooms, with the same doors of the same kinds, the one to the outside included.
-  Rooms are paired in the order listed, so **list each home's rooms in the same order**.
+- They have as many rooms, with the same doors of the same kinds. Rooms are paired in the order listed,
+  so **list each home's rooms in the same order**.
+- That includes each door to the outside, of which they have one or more, counting staff doors. It leads
+  from the paired room to the very same room of the plan. So homes with a patio door from the bedroom
+  onto the garden fold together, and apart from those with no such door, or with one onto the terrace.
+  Two homes with a door between them aren't alike.
 - Neither has the start.
+
+A door that's drawn and is on a circular walk is still on a loop. So `--fold` may list a loop through
+the home that's shown, where the whole plan's went through another. And if the only walk, or the only
+one for residents, goes out through one home and back through its like, that loop stays, as in
+`Hall - Apt 1 - Garden - Apt 2 - Hall`. Its ring runs out and back along the shown home's doors.
 
 ## What's proved and what's tested
 Proved, for every plan once it has been read, if the run finishes:
@@ -95,7 +102,9 @@ Proved, for every plan once it has been read, if the run finishes:
   can only be reached through someone else's private room is always found, and the start's never is.
 - **Folding hides nothing.** Each room is counted under exactly one room that's shown, and the two
   have the same depth, the same flags, and the same average that the shade comes from. A room is only
-  counted under another if their homes have the same doors, and neither has the start.
+  counted under another if their homes have the same doors and none between them, and neither has the
+  start. A loop whose rooms are all shown stays. A drawn door that's on a loop without `--fold` is on one
+  with it, of as good a color.
 - **Panels.** The first is drawn for residents and the second for staff, from the same start. Each
   door that's drawn joins the rooms of a real one, and for residents it's never a staff door.
 - **Loops.** Each is a walk that the panel's viewer can get to and take. It's marked as for staff
@@ -120,9 +129,9 @@ Only tested:
 - **Which loops are found.** Every door on a circular walk is on one, and none repeats a room or is
   made of other loops. As many as possible are green, and then gray, and both panels have the same
   ones. Each door of a walk for all shows green. That loops are short is tested on a few plans.
-- **Which homes are folded:** that all the alike ones are, into the first, and none with a second door.
-  The rest take up no space, and no other loop or finding changes. `--fold` makes no difference to a
-  plan with no homes.
+- **Which homes are folded:** that all the alike ones are, into the first, and none with no way out.
+  The rest take up no space. A loop is only added, or kept through a home that's left out, where the
+  drawn doors need it, and no other finding changes. `--fold` makes no difference to a plan with no homes.
 - **How loops are written:** where each begins, which way it goes, and their order.
 - **Reading the plan.** Generated plans read back whole, and a mistake is refused with its line.
   Invisible characters change neither.
