@@ -98,17 +98,17 @@ Proved, for every plan once it has been read, if the run finishes:
   and removing it cuts off a shared room. The shared rooms and the homes behind private space, the
   buried common rooms and the rooms out of reach are found exactly too. A badge is only put on a room
   that has its fault.
-- **Homes.** Residents can walk from a home's first room to its others without leaving it. A home that
-  can only be reached through someone else's private room is always found, and the start's never is.
-- **Folding hides nothing.** Each room is counted under exactly one room that's shown, and the two
+- **Homes.** A plan is only accepted if residents can walk between each home's rooms without leaving
+  it. A home that can only be reached through someone else's private room is always found to be behind
+  private space. The start and its home count as one's own, and the start's home is never flagged.
+- **Folding hides no room.** Each room is counted under exactly one room that's shown, and the two
   have the same depth, the same flags, and the same average that the shade comes from. A room is only
   counted under another if their homes have the same doors and none between them, and neither has the
-  start. A loop whose rooms are all shown stays. A drawn door that's on a loop without `--fold` is on one
-  with it, of as good a color.
+  start.
 - **Panels.** The first is drawn for residents and the second for staff, from the same start. Each
   door that's drawn joins the rooms of a real one, and for residents it's never a staff door.
-- **Loops.** Each is a walk that the panel's viewer can get to and take. It's marked as for staff
-  only exactly when residents can't, and as for all exactly when they can and it has no private room.
+- **Loops.** Each is a walk that the panel's residents or staff can get to and take. It's amber exactly
+  when residents can't, and green exactly when they can and it has no private room.
 - **Shades.** A room with fewer doors to the others never gets a lighter shade. The worst connected
   room gets the lightest, and the best the darkest unless all are equal.
 - **Room to see.** No two boxes overlap, and no door's line runs through a box.
@@ -130,8 +130,13 @@ Only tested:
   made of other loops. As many as possible are green, and then gray, and both panels have the same
   ones. Each door of a walk for all shows green. That loops are short is tested on a few plans.
 - **Which homes are folded:** that all the alike ones are, into the first, and none with no way out.
-  The rest take up no space. A loop is only added, or kept through a home that's left out, where the
-  drawn doors need it, and no other finding changes. `--fold` makes no difference to a plan with no homes.
+  The rest take up no space. Apart from loops and `Alike`, no finding changes. `--fold` makes no
+  difference to a plan with no homes.
+- **Which loops `--fold` keeps.** A loop whose rooms are all shown stays. A drawn door that's on a loop
+  without `--fold` is on one with it, and shows the same color. The step that picks from the loops is
+  proved, but not that it's given the same ones as without `--fold`, or reads their doors rightly.
+  A loop should only be added, or kept through a home that's left out, where the drawn doors need it.
+  REVIEWS.md has a plan that keeps one too many.
 - **How loops are written:** where each begins, which way it goes, and their order.
 - **Reading the plan.** Generated plans read back whole, and a mistake is refused with its line.
   Invisible characters change neither.
