@@ -111,6 +111,32 @@ test "--out saves what would be printed, but never over the plan" with scenarios
   })
 }
 
+test "--out leaves a plan's file alone, though a room was renamed on its way through a pipe"
+    with scenarios {
+  plan = """
+    title: Elm House
+    public: Porch, Hall
+    common: Lounge
+    home: Apt 1
+    door: Hall - Porch, Lounge, Apt 1
+
+    """
+  panel = """
+    from Porch
+       2  Lounge, Apt 1
+       1  Hall
+       0  Porch
+      Best connected: Hall (1.0 doors from the rest, on average)
+    """
+  with_tool(() => {
+    write_file("plan.txt", plan)
+    ended = run_command("- -o plan.txt", input: plan.replace("Lounge", "Parlor"))
+    expect ended == CommandResult { exit_code: 2, stderr: "rooms: --out would overwrite a plan\n" }
+    expect run_command("plan.txt --text")
+      == CommandResult { stdout: "Elm House\n\nResidents, {panel}\n\nStaff, {panel}\n" }
+  })
+}
+
 type Route = by_name | by_standard_input | by_a_copy
 
 test "however a plan gets to the command, --out leaves its file alone" (
