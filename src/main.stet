@@ -9,6 +9,17 @@ import ./plan_file
 import ./report
 import ./survey { Survey }
 
+// Nothing is saved over a plan. Whatever file is there has been read, and refused as a plan.
+claim before io.save_or_print(out, _) {
+  if out is some(path) {
+    last io.stat(path) returned found
+      and (found?.kind != :file
+        or (last io.read(path, _) returned held and plan_file.read(held) failed _))
+  }
+}
+
+claim never uses files except [files.read, io.save_or_print]
+
 // Ranks the rooms of a residence by the doors between them and a starting point.
 data Options {
   plan: cli.FileOrDash,    // the list of rooms and doors, or - for standard input

@@ -163,6 +163,36 @@ test "however a plan gets to the command, --out leaves its file alone" (
   })
 }
 
+type Ending = nothing | comment | another_room | unknown_room | no_heading
+
+table last_line(ending: Ending) -> Str {
+  :nothing      => ""
+  :comment      => "# <svg>"
+  :another_room => "common: Den"
+  :unknown_room => "door: R0 - Den"
+  :no_heading   => "Den"
+}
+
+test "whatever is being drawn, --out replaces a file just if the command can't draw that file" (
+  drawn: Sketch,
+  saved: Estate,
+  ending: Ending,
+  is_from_windows: Bool,
+  is_text: Bool,
+) with scenarios {
+  input = model.written(drawn.plan()).join("\n")
+  lines = model.written(saved.plan()) + [last_line(ending)]
+  held = if is_from_windows { "\u{feff}{lines.join("\r\n")}" } else { lines.join("\n") }
+  request = if is_text { "- --text" } else { "-" }
+  with_tool(() => {
+    write_file("out", held)
+    is_plan = run_command("out --text").exit_code == 0
+    expect is_plan == (ending is not :unknown_room | :no_heading)
+    expect run_command("{request} -o out", input).exit_code == if is_plan { 2 } else { 0 }
+    expect read_file("out") == if is_plan { held } else { run_command(request, input).stdout }
+  })
+}
+
 test "--out replaces any other file, even one of the plan's size" with scenarios {
   with_tool(() => {
     write_file("elm.svg", "x".repeat(elm_house.size + each(-1, 0, 1)))
