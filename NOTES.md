@@ -29,6 +29,7 @@
     and flags that the room has without `--fold`.
 13. A plan with no homes gets the same picture and words with `--fold` as without, and they make no
     mention of homes.
+14. `--out` never replaces a file that reads as a plan.
 
 ## Other rules
 - Public and common rooms are shared, so cutting off either makes a passage. Only a common room can be
@@ -77,6 +78,6 @@
 - Each panel's five shades span its own worst and best rooms, so they can't be compared between
   panels. If all rooms are equally well connected, none is shaded.
 - The same plan and options always give the same picture.
-- `--out` replaces its file whole or not at all. It refuses to replace the plan's own file or an exact
-  copy of it, even if the plan came through a pipe. It can't know a plan that was edited on the way.
+- `--out` replaces its file whole or not at all. A file that's there but can't be read might be a plan,
+  so it's left alone, and the exit code is 3.
 - A plan with no title is called "Residence".

@@ -13,6 +13,9 @@ passages and the common rooms that are buried too deep.
 shows alike homes once. The exit code is 1 for a mistake in the plan, 2 for a bad option or a plan that
 can't be opened, and 3 if the output can't be written. Findings don't change it.
 
+`--out` won't replace a file that reads as a plan, whichever plan it is. It leaves the file untouched,
+and exits with 2. Any other file is replaced, so **a plan with a mistake in it isn't protected**.
+
 ## The plan
 A plan is a text file. Each line is a heading, a colon and names:
 
@@ -112,6 +115,8 @@ Proved, for every plan once it has been read, if the run finishes:
 - **Shades.** A room with fewer doors to the others never gets a lighter shade. The worst connected
   room gets the lightest, and the best the darkest unless all are equal.
 - **Room to see.** No two boxes overlap, and no door's line runs through a box.
+- **No plan is saved over.** Before `--out` replaces a file, it has read that file and refused it as a
+  plan. That doesn't cover a plan that another program saves there between the reading and the saving.
 
 The proofs stop at what's handed to src/shapes.stet, which writes the SVG's elements. They show that
 the doors, boxes and badges that are drawn are right, and not that every one is drawn or that a box
@@ -141,7 +146,7 @@ Only tested:
 - **Reading the plan.** Generated plans read back whole, and a mistake is refused with its line.
   Invisible characters change neither.
 - **Saving.** `--out` replaces its file whole or not at all, through simulated crashes and disk
-  failures, and beside a second run. It won't replace the plan, even one that was piped in.
+  failures, and beside a second run. It exits with 2 for a plan, and replaces any other file.
 - **Size,** up to 3,000 rooms. Time grows with the rooms times the doors: by hand, 200 rooms took
   0.3 s, and a tangle of 10,000 took 14 s.
 

@@ -50,11 +50,13 @@ fn unwritten(error: io.Error) -> Failure {
   Failure { exit_code: lost_output, message: "couldn't write the output: {error}" }
 }
 
-// A plan that came through a pipe has no path to compare, so its file is known by what it holds.
-fn is_the_plan(file: Path, plan_path: Path?, contents: [u8]) -> Bool {
+// Only a regular file is read, since reading a pipe would wait, and take what's in it.
+fn is_a_plan(file: Path, plan_path: Path?) -> Bool {
   if plan_path is some(named) and io.is_same_file(named, file) { return true }
-  found = io.stat(file) else return false
-  found.kind == :file and found.size == contents.size and io.read(file) == contents
+  if io.stat(file)?.kind != :file { return false }
+  held = io.read(file)
+  _ = plan_file.read(held) catch _ { return false }
+  true
 }
 
 fn run(options: Options) {
@@ -66,17 +68,19 @@ fn run(options: Options) {
     fail Failure { exit_code: bad_plan, message: mistake.message() }
   }
 
-  if options.out is some(out) {
-    is_taken = is_the_plan(out.path(), options.plan.path(), contents) catch e { fail unwritten(e) }
-    if is_taken {
-      fail Failure { exit_code: bad_request, message: "--out would overwrite the plan" }
-    }
-  }
-
   start = starting_room(plan, options.from)
   surveys =
     Viewer.all.map(viewer => Survey(plan, viewer, start, options.buried_after, options.fold))
   output = if options.text { report.text(plan.title, surveys) } else { picture.svg(plan, surveys) }
+
+  // This comes last, so that it sees a plan that was saved there while a large one was being drawn.
+  if options.out is some(out) {
+    is_taken = is_a_plan(out.path(), options.plan.path()) catch e { fail unwritten(e) }
+    if is_taken {
+      fail Failure { exit_code: bad_request, message: "--out would overwrite a plan" }
+    }
+  }
+
   io.save_or_print(options.out?.path(), add => add(output)) catch e { fail unwritten(e) }
 }
 

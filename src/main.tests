@@ -105,7 +105,7 @@ test "--out saves what would be printed, but never over the plan" with scenarios
     expect run_command("- -o elm.svg", input: "a bad plan").exit_code == 1
     expect read_file("elm.svg") == picture
     expect run_command("elm.txt -o ./elm.txt")
-      == CommandResult { exit_code: 2, stderr: "rooms: --out would overwrite the plan\n" }
+      == CommandResult { exit_code: 2, stderr: "rooms: --out would overwrite a plan\n" }
     expect read_file("elm.txt") == elm_house
     expect run_command("elm.txt -o nowhere/elm.svg").exit_code == 3
   })
@@ -158,8 +158,7 @@ test "however a plan gets to the command, --out leaves its file alone" (
     }
 
     expect read_file("plan.txt") == plan
-    expect ended
-      == CommandResult { exit_code: 2, stderr: "rooms: --out would overwrite the plan\n" }
+    expect ended == CommandResult { exit_code: 2, stderr: "rooms: --out would overwrite a plan\n" }
   })
 }
 

@@ -24,6 +24,7 @@ for out in plan.txt link.txt; do
   expect_refusal - -o $out < plan.txt
   cat plan.txt | expect_refusal - -o $out
   cat plan.txt | expect_refusal /dev/stdin -o $out
+  sed s/Lounge/Parlor/ plan.txt | expect_refusal - -o $out
 done
 
 # Looking for the plan doesn't wait on a pipe, or take anything from it.
