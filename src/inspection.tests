@@ -275,6 +275,27 @@ fn Card.walks(self) -> List<(Element, List<RoomId>)> {
   walks
 }
 
+// Returns the colors of the bands that can be seen along a door in the staff's panel, with no ring
+// painted over them.
+pub fn bands_in_view(source: Str, staff: View, one: Str, other: Str) -> List<Text> {
+  panels = svg.read(source).children.filter(child => not child.all(".card").is_empty())
+  card = Card(panels[1], staff)
+  ends = [staff.room_called(one), staff.room_called(other)].sorted()
+  line = (card.group.all(".door") + card.group.all(".staff-door")).first_where(
+    door => [0, 3].map(at => card.room_at(door.curves()[0][at])).sorted() == ends
+  ) else panic("the door isn't drawn")
+
+  rings = card.drawing().all("path").filter(path => path.attributes["d"].ends_with("Z"))
+  var colors = List<Text>()
+  for point in line.trace()
+      .filter(each => card.rooms.all((room, _) => not card.box(room).touches(each))) {
+    top = rings.last_where(ring => ring.paint_at(point) is not none) else continue
+    if top.paint_at(point) == "stroke" { colors.push_unique(svg.color_name(top.color("stroke"))) }
+  }
+
+  colors
+}
+
 table may_cover(top: Str, below: Str) -> Bool {
   "green" | _       => true
   "gray"  | "gray"  => true

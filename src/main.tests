@@ -306,6 +306,30 @@ test "so does a folded one where each home of a set has a door to each of anothe
   with_tool(() => inspect(plan, each(0..8), 4, is_folded: true))
 }
 
+test "a staff loop's doors show amber among the gray rings of 24 patio homes" with scenarios {
+  var listed = """
+    public: Lobby, Hall
+    common: Lounge, Garden
+    service: Kitchen
+    door: Lobby - Hall, Lounge
+    door: Lounge - Garden
+    staff door: Kitchen - Hall, Garden
+    """
+  for number in 1..=24 {
+    (apartment, bed) = ("Apt {number}", "Bed {number}")
+    listed.add("\nhome: {apartment}, {bed}\ndoor: {apartment} - Hall, {bed}\ndoor: {bed} - Garden")
+  }
+
+  staff = model.View(plan_file.read(listed), :staff, 0, 1)
+  with_tool(() => {
+    write_file("patios.svg", "<svg xmlns=\"http://www.w3.org/2000/svg\"></svg>\n")
+    expect run_command("- --buried-after 1 -o patios.svg", input: listed) == CommandResult {}
+    drawn = read_file("patios.svg") else panic("it was saved")
+    expect inspection.bands_in_view(drawn, staff, "Hall", "Kitchen").has("amber")
+    expect inspection.bands_in_view(drawn, staff, "Kitchen", "Garden").has("amber")
+  })
+}
+
 test "a long title in Cyrillic capitals isn't cut off" with scenarios {
   title = "ЖИЛЫЕ ПОМЕЩЕНИЯ ЮЖНОГО ФЛИГЕЛЯ ДОМА ПОЖИЛЫХ ЛЮДЕЙ, ВТОРОЙ ЭТАЖ"
   width_in_browser = 1101

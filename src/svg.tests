@@ -120,6 +120,61 @@ pub fn Element.curves(self) -> List<List<Point>> {
     .map(point => Point { x: @origin.x + point.x, y: @origin.y + point.y }))
 }
 
+// Returns points along a path, close enough together to stand for it.
+pub fn Element.trace(self) -> List<Point> {
+  @curves().flat_map(curve => List.filled_by(33, step => {
+    (done, left) = (step, 32 - step)
+    weights = [
+      left * left * left,
+      3 * left * left * done,
+      3 * left * done * done,
+      done * done * done,
+    ]
+    Point {
+      x: [0, 1, 2, 3].sum(at => weights[at] * curve[at].x).floor_div(32 * 32 * 32),
+      y: [0, 1, 2, 3].sum(at => weights[at] * curve[at].y).floor_div(32 * 32 * 32),
+    }
+  }))
+}
+
+// SVG fills a shape unless it's told not to.
+pub fn Element.is_filled(self) -> Bool { @style.get("fill") != "none" }
+
+pub fn Element.is_stroked(self) -> Bool { (@style.get("stroke") else "none") != "none" }
+
+// Returns the property that a path paints a point with, if it paints it at all.
+pub fn Element.paint_at(self, point: Point) -> Str? {
+  outline = @trace()
+  var turns = 0
+  for at, from in outline {
+    to = outline[(at + 1) % outline.size]
+    is_drawn = at + 1 < outline.size or @attributes["d"].ends_with("Z")
+    if is_drawn and @is_stroked() and 2.0 * distance(point, from, to) <= @amount("stroke-width") {
+      return "stroke"
+    }
+
+    side = (to.x - from.x) * (point.y - from.y) - (to.y - from.y) * (point.x - from.x)
+    if from.y <= point.y < to.y and side > 0 { turns += 1 }
+    if to.y <= point.y < from.y and side < 0 { turns -= 1 }
+  }
+
+  if @is_filled() and turns != 0 { "fill" } else { none }
+}
+
+// Returns how far a point is from the straight line between two others.
+fn distance(point: Point, from: Point, to: Point) -> F64 {
+  (x, y) = (F64(point.x - from.x), F64(point.y - from.y))
+  (across, down) = (F64(to.x - from.x), F64(to.y - from.y))
+  if from == to { return x.hypot(y) }
+  share = ((x * across + y * down) / (across * across + down * down)).clamp(0.0, 1.0)
+  (x - share * across).hypot(y - share * down)
+}
+
+// Returns a width or an opacity, which is 1 unless it's set.
+pub fn Element.amount(self, property: Str) -> F64 {
+  (@style.get(property) else "1").to_float() else panic("{property} isn't a number")
+}
+
 pub fn Element.is_dashed(self) -> Bool { @style.has("stroke-dasharray") }
 
 pub fn Element.color(self, property: Str) -> colors.Color {
