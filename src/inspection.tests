@@ -48,6 +48,8 @@ pub fn check_picture(
     card.check_shades()
     card.check_rings(views[0])
     card.check_ring_counts(views[0])
+    card.check_tints()
+    card.check_layers()
     card.check_findings()
     words += ["", "{headings[at]}, from {plan.rooms[start].name}"]
     words += card.view.rows_in_words() + card.findings().map(finding => "  {finding.words}")
@@ -285,7 +287,7 @@ pub fn bands_in_view(source: Str, staff: View, one: Str, other: Str) -> List<Tex
     door => [0, 3].map(at => card.room_at(door.curves()[0][at])).sorted() == ends
   ) else panic("the door isn't drawn")
 
-  rings = card.drawing().all("path").filter(path => path.attributes["d"].ends_with("Z"))
+  rings = card.group.all("path").filter(path => is_closed(path))
   var colors = List<Text>()
   for point in line.trace()
       .filter(each => card.rooms.all((room, _) => not card.box(room).touches(each))) {
@@ -313,7 +315,6 @@ fn Card.check_rings(self, residents: View) {
     expect ring.attributes["d"].ends_with("Z")
     color = residents.ring_color(rooms)
     expect svg.color_name(ring.color("stroke")) == color
-      and svg.color_name(ring.color("fill")) == color
 
     var doors = List<(RoomId, RoomId)>()
     for at, curve in ring.curves() {
@@ -363,6 +364,58 @@ fn Card.check_ring_counts(self, residents: View) {
   expect colors.count(color => color == "green")
     == for_residents.outside_private_rooms().spare_doors()
   expect colors.count(color => color != "amber") == for_residents.spare_doors()
+}
+
+fn is_closed(mark: Element) -> Bool { mark.tag == "path" and mark.attributes["d"].ends_with("Z") }
+
+// Returns how much of what's behind them the tints in a group would hide, if they all overlapped.
+fn strongest_tint(mark: Element) -> F64 {
+  var clear = 1.0
+  if is_closed(mark) and mark.is_filled() { clear -= mark.amount("fill-opacity") }
+  for child in mark.children { clear *= 1.0 - strongest_tint(child) }
+  mark.amount("opacity") * (1.0 - clear)
+}
+
+// Each ring is tinted inside with its own color, and the tints are pale even all together.
+fn Card.check_tints(self) {
+  tints = @group.all("path").filter(path => is_closed(path) and path.is_filled())
+  expect tints.map(tint => (tint.curves(), svg.color_name(tint.color("fill"))))
+    == @group.all(".loop").map(ring => (ring.curves(), svg.color_name(ring.color("stroke"))))
+  if not tints.is_empty() { expect 0.1 < strongest_tint(@group) < 0.15 }
+}
+
+// Returns the marks in the order that they're painted, each with the opacity that it and its groups
+// give it. A room or a badge is one mark.
+fn layers(mark: Element, outer: F64 = 1.0) -> List<(Element, F64)> {
+  opacity = outer * mark.amount("opacity")
+  if mark.tag != "g" or mark.matches(".room") or mark.matches(".badge") { return [(mark, opacity)] }
+  mark.children.flat_map(child => layers(child, opacity))
+}
+
+// A halo is part of its room. The last three are in the findings, which are below the drawing.
+const may_follow_a_band: List<Text> = [
+  ".loop", ".door", ".staff-door", ".room", ".halo", ".badge", ".depth-limit", ".label", ".finding",
+  ".small-loop",
+]
+
+// Nothing shows through a ring's band, or is painted after it but lines, rooms and badges. No part
+// of a ring is painted after the dotted line.
+fn Card.check_layers(self) {
+  var is_after_band = false, is_after_dotted_line = false
+  for (mark, opacity) in layers(@group) {
+    if is_after_band {
+      expect may_follow_a_band.any(selector => mark.matches(selector))
+      expect mark.tag != "path" or not mark.is_filled()
+    }
+
+    if is_closed(mark) { expect not is_after_dotted_line }
+    if is_closed(mark) and mark.is_stroked() {
+      expect mark.matches(".loop") and opacity * mark.amount("stroke-opacity") == 1.0
+      is_after_band = true
+    }
+
+    if mark.matches(".depth-limit") { is_after_dotted_line = true }
+  }
 }
 
 // `mark` describes what's drawn beside the words, if anything is.
