@@ -30,6 +30,7 @@
 13. A plan with no homes gets the same picture and words with `--fold` as without, and they make no
     mention of homes.
 14. `--out` never replaces a file that reads as a plan.
+15. No ring's band is dimmed by the tint inside any ring.
 
 ## Other rules
 - Public and common rooms are shared, so cutting off either makes a passage. Only a common room can be
@@ -75,6 +76,8 @@
   a home that's left out. Longer walks that are made of those loops aren't drawn separately. As many as
   possible are green, and then as many as possible of the rest are gray. Beyond that, short loops are
   preferred, though they may not be the shortest.
+- Only another ring's band, a door's line, a room, a badge or the dotted line may cover a ring's band.
+  Where tints overlap, only one shows, in the same order as the bands: green, then gray, then amber.
 - Each panel's five shades span its own worst and best rooms, so they can't be compared between
   panels. If all rooms are equally well connected, none is shaded.
 - The same plan and options always give the same picture.

@@ -51,7 +51,8 @@ doors, or it will count toward their rows and may be on a green ring.
 ## The picture
 - **Rows** count the fewest doors from the start. Staff doors are dashed, and only staff use them.
 - **Shade** is darker where a room is fewer doors, on average, from the others in its panel.
-- **Rings** are circular walks. Where they share a door, green shows over gray, and gray over amber.
+- **Rings** are circular walks. Each is a band along its doors, with a tint inside that stays pale however
+  many overlap. Where bands share a door or cross, green shows over gray, and gray over amber.
   - Green, a `Loop`: residents can get to it and walk around it, and none of its rooms is private.
     It may have service rooms, and may lie behind private space, which has its own flag.
   - Gray, a `Private loop`: residents can take it, but it has a private room, even if that's the start.
@@ -128,7 +129,8 @@ Only tested:
   plans with up to five homes added, folded and not, on the sample and on a few odd plans. They read
   the SVG back, by where each mark lands and how its style sheet paints it, and compare it with a slow
   model (src/inspection.tests). That covers the names, the row numbers, the dotted line, the colors,
-  the findings, the key, the options, and that nothing is missing.
+  the findings, the key, the options, and that nothing is missing. It also covers what's painted over
+  what: no tint dims a ring's band, the tints stay pale, and the dotted line is over the rings.
 - **That text fits.** Its width is estimated. The estimates are checked against a real font for
   common Latin, Greek and Cyrillic letters, and are a guess for other scripts.
 - **Which loops are found.** Every door on a circular walk is on one, and none repeats a room or is

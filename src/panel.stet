@@ -5,7 +5,7 @@ import ./lettering
 import ./loops
 import ./plan { RoomId }
 import ./report { Finding }
-import ./shapes { Badge }
+import ./shapes { Badge, Ring }
 import ./survey { Survey }
 
 const least_width = 460
@@ -26,10 +26,17 @@ pub fn Panel.new(survey: Survey, grid: Grid, row_count: Size) -> Panel {
   start_y = bottom - grid.row_pitch() / 2
 
   var contents = shapes.text("heading", margin, 36, survey.access.viewer.title)
-  contents.add(shapes.moved(0, start_y, row_bands(grid, row_count, width, survey.depth_limit)))
+  contents.add(shapes.moved(0, start_y, row_bands(grid, row_count, width)))
   contents.add(
     shapes.moved((gutter + width - margin - placed.width) / 2, start_y, graph(survey, placed))
   )
+
+  // The dotted line goes over the rings, so that it can be followed across them.
+  if survey.depth_limit < row_count - 1 {
+    y = start_y - survey.depth_limit * grid.row_pitch() - grid.row_pitch() / 2
+    contents.add("<path class='depth-limit' d='M1 {y}H{width - 1}'/>\n")
+  }
+
   var panel = Panel { width, height: bottom + margin, contents }
   panel.add_findings(findings)
   panel
@@ -80,7 +87,7 @@ fn Panel.add_findings(edit self, findings: [Finding]) {
   @height += 6
 }
 
-fn row_bands(grid: Grid, row_count: Size, width: Int, depth_limit: Size) -> Html {
+fn row_bands(grid: Grid, row_count: Size, width: Int) -> Html {
   var bands: Html = ""
   for depth in 0..row_count {
     y = -depth * grid.row_pitch()
@@ -98,11 +105,6 @@ fn row_bands(grid: Grid, row_count: Size, width: Int, depth_limit: Size) -> Html
 
     bands.add(shapes.text("heading quiet centered", gutter / 2, y, "{depth}"))
     bands.add(shapes.text("quiet centered", gutter / 2, y + 14, unit))
-  }
-
-  if depth_limit < row_count - 1 {
-    y = -depth_limit * grid.row_pitch() - grid.row_pitch() / 2
-    bands.add("<path class='depth-limit' d='M1 {y}H{width - 1}'/>\n")
   }
 
   bands
@@ -136,9 +138,8 @@ fn graph(survey: Survey, placed: Layout) -> Html {
     }
   }
 
-  var marks: Html = ""
-
   // Where two rings share a door, the kind that's listed first goes on top.
+  var rings = List<Ring>()
   for found in reverse loops.find(survey) {
     proof layout.a_walk_can_be_drawn(survey, placed, found.rooms, found.rooms.size)
     proof layout.a_door_can_be_drawn(
@@ -149,9 +150,10 @@ fn graph(survey: Survey, placed: Layout) -> Html {
     )
     lines = loops.doors_along(found.rooms)
       .map(((from, to)) => placed.line(survey.stand_in(from), survey.stand_in(to)))
-    marks.add(shapes.ring(lines, found.kind))
+    rings.push(Ring { lines, kind: found.kind })
   }
 
+  var marks = shapes.rings(rings)
   for door in survey.doors() {
     proof layout.a_door_can_be_drawn(survey, placed, door.one, door.other)
     marks.add(shapes.door(placed.line(door.one, door.other), door.is_staff_only))

@@ -37,10 +37,21 @@ pub fn door(line: Line, is_staff_only: Bool) -> Html {
   "<path class='{class}' d='M{line.from.x} {line.from.y}{curve(line)}'/>\n"
 }
 
-// Draws a ring through the lines, each of which ends at the room where the next begins.
-pub fn ring(lines: [Line], kind: loops.Kind) -> Html {
-  outline = lines.map(line => "{line.from.x} {line.from.y}{curve(line)}").join("L")
-  "<path class='loop {loop_class(kind)}' d='M{outline}Z'/>\n"
+// Each of a ring's lines ends at the room where the next begins.
+pub data Ring { lines: List<Line>, kind: loops.Kind }
+
+// Draws each ring over those before it. The tints all go under the bands, and are faded as one
+// layer, so that they don't add up where they overlap.
+pub fn rings(drawn: [Ring]) -> Html {
+  if drawn.is_empty() { return "" }
+  var tints: Html = "", bands: Html = ""
+  for Ring { lines, kind } in drawn {
+    outline = lines.map(line => "{line.from.x} {line.from.y}{curve(line)}").join("L")
+    tints.add("<path class='tint {loop_class(kind)}' d='M{outline}Z'/>\n")
+    bands.add("<path class='loop {loop_class(kind)}' d='M{outline}Z'/>\n")
+  }
+
+  "<g class='tints'>\n{tints}</g>\n{bands}"
 }
 
 // Stands for a loop, beside words about it.

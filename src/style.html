@@ -22,11 +22,13 @@ text { fill: #22303a; font-size: 12px; }
 .shade-3 rect { fill: #7fbbd1; }
 .shade-4 rect { fill: #236f92; }
 .shade-4 text { fill: #ffffff; }
-.loop { fill-opacity: 0.12; stroke-width: 8; stroke-linejoin: round; }
 .small-loop { fill-opacity: 0.16; stroke-width: 3.5; }
 .for-all { fill: #3fae6a; stroke: #93d6aa; }
 .through-private { fill: #b4b4b4; stroke: #c6c6c6; }
 .for-staff { fill: #f0b323; stroke: #f7d98b; }
+.tints { opacity: 0.12; }
+.tint { stroke: none; }
+.loop { fill: none; stroke-width: 8; stroke-linejoin: round; }
 .halo { fill: none; stroke: #d1342b; stroke-width: 3; }
 .badge circle { stroke: #ffffff; stroke-width: 1.5; }
 .badge path { fill: none; stroke: #ffffff; stroke-width: 2; stroke-linecap: round; stroke-linejoin: round; }
@@ -34,5 +36,5 @@ text { fill: #22303a; font-size: 12px; }
 .behind_private circle { fill: #e0701a; }
 .buried circle { fill: #7a4bb3; }
 .out_of_reach circle { fill: #22303a; }
-.depth-limit { stroke: #7a4bb3; stroke-width: 1; stroke-dasharray: 1 4; stroke-linecap: round; }
+.depth-limit { fill: none; stroke: #7a4bb3; stroke-width: 1; stroke-dasharray: 1 4; stroke-linecap: round; }
 </style>
