@@ -512,6 +512,27 @@ fn expect_words(listed: Str, options: Str, residents: Str, staff: Str? = none) {
   })
 }
 
+test "the garden's doors give the same loops in either order" with scenarios {
+  plan = """
+    title: Three ways to the garden
+    public: Porch, Hall, North, Middle, South
+    common: Garden
+    door: Hall - Porch, North, Middle, South
+    door: Garden - {each("North, Middle, South", "South, Middle, North")}
+    """
+  both = """
+    Porch
+       3  Garden
+       2  North, Middle, South
+       1  Hall
+       0  Porch
+      Best connected: Hall (1.2 doors from the rest, on average)
+      Loop: Hall - North - Garden - Middle - Hall
+      Loop: Hall - North - Garden - South - Hall
+    """
+  expect_words(plan, "", both)
+}
+
 const two_apartments = """
   title: Two apartments
   public: Porch, Hall
