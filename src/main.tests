@@ -1,10 +1,12 @@
 // These tests run the real main on a simulated machine.
+import random
 import server/scenarios {
   CommandResult, check_all_or_nothing, check_concurrent, read_file, run_command, write_file,
 }
 import ./font
 import ./inspection
 import ./model { Estate, Sketch, Spot }
+import ./plan { Door }
 import ./svg
 
 const maple_court: Str = embed "../examples/maple-court.txt"
@@ -531,6 +533,35 @@ test "the garden's doors give the same loops in either order" with scenarios {
       Loop: Hall - North - Garden - South - Hall
     """
   expect_words(plan, "", both)
+}
+
+// Expects the same output after the doors are shuffled, and some of them turned around.
+fn expect_same_if_shuffled(plan: Plan, seed: u8, request: Str) {
+  var rng = random.new(seed), shuffled = copy plan
+  rng.shuffle(edit shuffled.doors)
+  for edit door in shuffled.doors {
+    if rng.below(2) == 0 { door = Door { ..door, one: door.other, other: door.one } }
+  }
+
+  for form in [request, "{request} --text"] {
+    listed = run_command(form, input: model.written(plan).join("\n"))
+    expect listed.exit_code == 0
+    expect run_command(form, input: model.written(shuffled).join("\n")) == listed
+  }
+}
+
+test "however a plan's doors are written, the picture and the words are the same" (
+  estate: Estate,
+  seed: u8,
+  start: Spot,
+  is_folded: Bool,
+) with scenarios {
+  request = "- --from R{start}{if is_folded { " --fold" } else { "" }}"
+  with_tool(() => expect_same_if_shuffled(estate.plan(), seed, request))
+}
+
+test "so are the sample's" (seed: u8) with scenarios {
+  with_tool(() => expect_same_if_shuffled(plan_file.read(maple_court), seed, "-"))
 }
 
 const two_apartments = """

@@ -52,6 +52,7 @@ pub fn Mistake.message(self) -> Text {
 
 pub fn read(contents: [u8]) -> Plan {
   claim if succeeds { has_whole_homes(result) }
+  claim if succeeds { are_in_order(result.doors) }
 
   var draft = Draft {}, door_lines = List<DoorLine>()
   for index, bytes in (contents.strip_prefix("\u{feff}") else contents).split('\n').list() {
@@ -74,6 +75,17 @@ pub fn read(contents: [u8]) -> Plan {
 
   check_homes(plan, draft.home_lines)
   plan
+}
+
+// Whether each door is from its earlier room, and they're sorted by that room and then the other.
+// A set of doors has only one such list, so nothing can depend on how they were written.
+spec fn are_in_order(doors: [Door]) -> Bool {
+  every at, door in doors {
+    door.one < door.other
+      and every earlier in 0..at {
+        (doors[earlier].one, doors[earlier].other) < (door.one, door.other)
+      }
+  }
 }
 
 // Whether residents can walk from each home's first room to its others, without leaving it.
