@@ -31,6 +31,8 @@
     mention of homes.
 14. `--out` never replaces a file that reads as a plan.
 15. No ring's band is dimmed by the tint inside any ring.
+16. The same rooms, listed in the same order, with the same doors, title and options, always give the
+    same picture and words.
 
 ## Other rules
 - Public and common rooms are shared, so cutting off either makes a passage. Only a common room can be
@@ -80,7 +82,6 @@
   Where tints overlap, only one shows, in the same order as the bands: green, then gray, then amber.
 - Each panel's five shades span its own worst and best rooms, so they can't be compared between
   panels. If all rooms are equally well connected, none is shaded.
-- The same plan and options always give the same picture.
 - `--out` replaces its file whole or not at all. A file that's there but can't be read might be a plan,
   so it's left alone, and the exit code is 3.
 - A plan with no title is called "Residence".

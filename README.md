@@ -39,7 +39,8 @@ A plan is a text file. Each line is a heading, a colon and names:
 | `staff door` | the same, for doors that residents may not use |
 
 The first room listed is the entrance. Headings can repeat, in any order. A line that begins with `#`
-is a comment.
+is a comment. Neither the order of the doors nor which of a door's rooms is written first changes the
+picture or the words. The order of the rooms does.
 
 Each `home` line is another home, which is called by its first room, as in `home: Apt 1, Bed 1, Bath 1`.
 Residents must be able to walk between all of its rooms without leaving it. A room is listed only once,
@@ -116,6 +117,9 @@ Proved, for every plan once it has been read, if the run finishes:
 - **Shades.** A room with fewer doors to the others never gets a lighter shade. The worst connected
   room gets the lightest, and the best the darkest unless all are equal.
 - **Room to see.** No two boxes overlap, and no door's line runs through a box.
+- **The order of the doors.** However they're written, a plan's doors are handed on in one order: each
+  from its earlier room, and sorted by that room and then the other. That the picture and the words
+  then come out the same is only tested, by shuffling them.
 - **No plan is saved over.** Before `--out` replaces a file, it has read that file and refused it as a
   plan. That doesn't cover a plan that another program saves there between the reading and the saving.
 

@@ -133,6 +133,19 @@ pub fn written(plan: Plan) -> List<Text> {
   lines
 }
 
+// The same plan, with its doors found by going through each pair of rooms in the plan's order.
+pub fn in_order(plan: Plan) -> Plan {
+  var doors = List<Door>()
+  for one in 0..plan.rooms.size {
+    for other in one + 1..plan.rooms.size {
+      door = plan.doors.first_where(listed => joins(listed, one, other)) else continue
+      doors.push(Door { one, other, is_staff_only: door.is_staff_only })
+    }
+  }
+
+  Plan { ..plan, doors }
+}
+
 pub fn joins(door: Door, one: Int, other: Int) -> Bool {
   (door.one, door.other) == (one, other) or (door.other, door.one) == (one, other)
 }

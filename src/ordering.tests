@@ -23,7 +23,7 @@ test "the two sides of a loop are drawn together, so that no door crosses anothe
   rows = names_by_row(
     "public: Hall, A, B, C, Top, Den\ndoor: Hall - A, B, C\ndoor: Top - A, C\ndoor: B - Den"
   )
-  expect rows == ["Hall", "A C B", "Top Den"]
+  expect rows == ["Hall", "B A C", "Den Top"]
 }
 
 test "of two mirror images, the one in the plan's order is drawn" {

@@ -67,12 +67,8 @@ pub fn read(contents: [u8]) -> Plan {
   }
 
   if draft.rooms.is_empty() { fail Mistake { line: none, problem: :no_rooms } }
-  plan = Plan {
-    title: draft.title else "Residence",
-    rooms: draft.rooms,
-    doors: draft.doors.values(),
-  }
-
+  doors = draft.sorted_doors()
+  plan = Plan { title: draft.title else "Residence", rooms: draft.rooms, doors }
   check_homes(plan, draft.home_lines)
   plan
 }
@@ -81,10 +77,9 @@ pub fn read(contents: [u8]) -> Plan {
 // A set of doors has only one such list, so nothing can depend on how they were written.
 spec fn are_in_order(doors: [Door]) -> Bool {
   every at, door in doors {
-    door.one < door.other
-      and every earlier in 0..at {
-        (doors[earlier].one, doors[earlier].other) < (door.one, door.other)
-      }
+    door.one < door.other and every earlier in 0..at {
+      (doors[earlier].one, doors[earlier].other) < (door.one, door.other)
+    }
   }
 }
 
@@ -128,9 +123,10 @@ type Draft {
   title: Text? = none,
   rooms: List<Room> = [],
   ids: Map<Text, RoomId> = Map(),
-  doors: Map<(RoomId, RoomId), Door> = Map(),
+  doors: Map<(RoomId, RoomId), Bool> = Map(),  // whether each is for staff only
   home_lines: Map<RoomId, Int> = Map(),
 }
+  claim every ends, _ in @doors { ends.0 < ends.1 }
 
 // Adds a line's title or rooms to the draft. A line of doors is returned, to be added later.
 fn Draft.read_line(edit self, line: Int, bytes: [u8]) -> DoorLine? {
@@ -191,10 +187,17 @@ fn Draft.add_doors(edit self, listed: DoorLine) {
 
     // Someone who lists a door both ways may have meant to close it to residents, or may mean two
     // doors. A wrong guess could send residents through a staff door.
-    door = Door { one, other, is_staff_only: listed.is_staff_only }
-    kept = @doors.get_or_insert((min(one, other), max(one, other)), door)
-    if kept.is_staff_only != door.is_staff_only { fail Problem.conflicting_doors(from, to) }
+    is_staff_only = @doors.get_or_insert((min(one, other), max(one, other)), listed.is_staff_only)
+    if is_staff_only != listed.is_staff_only { fail Problem.conflicting_doors(from, to) }
   }
+}
+
+fn Draft.sorted_doors(self) -> List<Door> {
+  claim are_in_order(result)
+
+  @doors.keys()
+    .sorted()
+    .map(ends => Door { one: ends.0, other: ends.1, is_staff_only: @doors[ends] })
 }
 
 fn Draft.id_of(self, name: Str) -> RoomId {

@@ -37,7 +37,7 @@ test "reads a title, rooms of each privacy and both kinds of door" {
     doors: [
       Door { one: 0, other: 1, is_staff_only: false },
       Door { one: 0, other: 3, is_staff_only: false },
-      Door { one: 4, other: 2, is_staff_only: true },
+      Door { one: 2, other: 4, is_staff_only: true },
     ],
   }
 }
@@ -102,7 +102,7 @@ test "a plan reads back whole, with nothing added" (
 ) {
   var lines = padded(sketch.plan(), fillers)
   if has_doors_first { lines.sort_by(line => not line.contains("door:")) }
-  expect read(lines.join(if has_crlf { "\r\n" } else { "\n" })) == sketch.plan()
+  expect read(lines.join(if has_crlf { "\r\n" } else { "\n" })) == model.in_order(sketch.plan())
 }
 
 test "a mistake anywhere in a plan is refused, with its line" (
@@ -218,7 +218,7 @@ test "a home's rooms aren't joined by a staff door, or by a room outside it" {
 test "a plan with homes reads back whole" (estate: Estate, has_doors_first: Bool) {
   var lines = model.written(estate.plan())
   if has_doors_first { lines.sort_by(line => not line.contains("door:")) }
-  expect read(lines.join("\n")) == estate.plan()
+  expect read(lines.join("\n")) == model.in_order(estate.plan())
 }
 
 test "without one of its doors, it's refused just if that splits a home" (estate: Estate) {
