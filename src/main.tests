@@ -958,6 +958,32 @@ test "staff have that loop too, though their gate gives those doors another" wit
   expect_words("{patios_only}\nstaff door: Hall - Garden", "--fold", patios_only_panel, staff)
 }
 
+test "a loop through two alike homes goes, if its drawn doors are on the others" with scenarios {
+  plan = """
+    title: Residence
+    public: Hall
+    common: Garden
+    private: Bath
+    home: Apt 1, Bed 1
+    home: Apt 2, Bed 2
+    door: Apt 1 - Hall, Bed 1, Garden, Bath
+    door: Apt 2 - Hall, Bed 2, Garden, Bath
+    door: Garden - Bed 1, Bed 2
+    """
+  both = """
+    Hall
+       2  Garden, Bath, Bed 1 ×2
+       1  Apt 1 ×2
+       0  Hall
+      Behind private space: Garden
+      Best connected: Garden, Apt 1, Apt 2 (1.3 doors from the rest, on average)
+      Private loop: Hall - Apt 1 - Bath - Apt 2 - Hall
+      Private loop: Apt 1 - Garden - Bed 1 - Apt 1
+      Alike: Apt 1, Apt 2
+    """
+  expect_words(plan, "--fold", both)
+}
+
 test "findings name every home that's folded, and a set is only listed where it's in reach"
     with scenarios {
   plan = """
