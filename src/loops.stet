@@ -58,6 +58,9 @@ pub fn find(survey: Survey) -> List<Loop> {
       and every door in found.drawn_doors(survey) { is_covered(survey, result, door, found.kind) }
   }
 
+  // A loop through a home that's left out only stays if a drawn door needs it.
+  claim every found in result { found.is_shown(survey) or is_needed(survey, result, found) }
+
   residents = Access(survey.access.plan, :resident)
   whole = loops_in(:whole_plan, survey, residents)
   staying = whole.filter(found => found.is_shown(survey))

@@ -1,5 +1,5 @@
 import ./access { Viewer }
-import ./model { Estate, Sketch, Spot }
+import ./model { Estate, Sketch, Spot, Terrace }
 import ./plan { Door }
 import ./plan_file
 
@@ -88,8 +88,8 @@ test "the loops that staff share with residents are just the residents' own" (
     == for_residents.map(found => (Int(found.kind), found.rooms.sorted())).sorted()
 }
 
-test "so they are with alike homes folded" (estate: Estate) {
-  plan = estate.plan()
+test "so they are with alike homes folded" (estate: Estate, terrace: Terrace) {
+  plan = each(estate.plan(), terrace.plan())
   for start in 0..plan.rooms.size {
     panels = Viewer.all.map(
       viewer => find(Survey(plan, viewer, start, 4, is_folded: true))
@@ -114,6 +114,27 @@ test "folding keeps each loop among the shown rooms, and only adds to them if th
     expect folded.filter(found => left.has(found)) == left
     for found in folded.filter(each => each.rooms.all(room => view.has_box(room))) {
       expect left.has(found) or left.size < view.as_drawn().spare_doors()
+    }
+  }
+}
+
+test "without any one loop through a home that's left out, a drawn door would lose its last" (
+  terrace: Terrace,
+  viewer: Viewer,
+) {
+  plan = terrace.plan()
+  for start in 0..plan.rooms.size {
+    view = model.View(plan, viewer, start, 4, is_folded: true)
+    folded = find(Survey(plan, viewer, start, 4, is_folded: true))
+    for at, found in folded {
+      if found.rooms.all(room => view.has_box(room)) { continue }
+      others = (folded[..at] + folded[at + 1..]).filter(
+        other => found.kind == :for_staff or other.kind != :for_staff
+      )
+      expect view.as_drawn().doors.any(
+        door => model.is_along(door, found.rooms)
+          and not others.any(other => model.is_along(door, other.rooms))
+      )
     }
   }
 }

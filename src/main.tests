@@ -5,7 +5,7 @@ import server/scenarios {
 }
 import ./font
 import ./inspection
-import ./model { Estate, Sketch, Spot }
+import ./model { Estate, Sketch, Spot, Terrace }
 import ./plan { Door }
 import ./svg
 
@@ -256,6 +256,11 @@ test "so does the same plan's, folded" (estate: Estate, start: u8, depth_limit: 
     with scenarios {
   plan = estate.plan()
   with_tool(() => inspect(plan, Int(start) % plan.rooms.size, depth_limit, is_folded: true))
+}
+
+test "so does a folded one whose homes have many ways out" (terrace: Terrace, start: Spot)
+    with scenarios {
+  with_tool(() => inspect(terrace.plan(), start, 4, is_folded: true))
 }
 
 test "so does the sample's, from its entrance and from an apartment" with scenarios {

@@ -116,6 +116,41 @@ pub fn Estate.plan(self) -> Plan {
   Plan { title: "Estate", rooms: rooms + base.rooms[@at..], doors: distinct_doors(inner + outer) }
 }
 
+type Way = wall | door | another_door | staff_door  // A door is twice as likely as the others.
+
+// Two or three alike homes of two rooms, which may each have a door to any of four rooms outside.
+// Those have few doors of their own, so many walks need two of the homes.
+pub data Terrace {
+  privacies: [Privacy; 4],
+  ways_out: [[Way; 2]; 4],
+  has_third_home: Bool,
+  paths: [(Place, Bool)?; 2],
+}
+
+pub fn Terrace.plan(self) -> Plan {
+  var rooms = List.filled_by(4, room => Room { name: "R{room}", privacy: @privacies[room] })
+  var doors = List<(Int, Int, Bool)>()
+  for (room, is_staff_only) in @paths.filter_map(path => path) {
+    doors.push((room, room + 1, is_staff_only))
+  }
+
+  for _ in 0..if @has_third_home { 3 } else { 2 } {
+    home = rooms.size
+    for room in home..home + 2 {
+      rooms.push(Room { name: "H{room}", privacy: :private, home })
+    }
+
+    doors.push((home, home + 1, false))
+    for outside, ways in @ways_out {
+      for place, way in ways {
+        if way != :wall { doors.push((home + place, outside, way == :staff_door)) }
+      }
+    }
+  }
+
+  Plan { title: "Terrace", rooms, doors: distinct_doors(doors) }
+}
+
 // Lists a plan as an architect might. Rooms or doors in a row that can share a line do.
 pub fn written(plan: Plan) -> List<Text> {
   var lines: List<Text> = ["title: {plan.title}"]

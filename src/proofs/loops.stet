@@ -25,3 +25,13 @@ spec fn is_covered(survey: Survey, kept: [Loop], door: (RoomId, RoomId), kind: K
     Int(found.kind) <= Int(kind) and found.drawn_doors(survey).has(door)
   }
 }
+
+// Whether one of a loop's drawn doors is on no other that's of its kind, or of one listed before
+// it.
+spec fn is_needed(survey: Survey, kept: [Loop], found: Loop) -> Bool {
+  any door in found.drawn_doors(survey) {
+    every other in kept {
+      other == found or Int(other.kind) > Int(found.kind) or not other.drawn_doors(survey).has(door)
+    }
+  }
+}
