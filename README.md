@@ -144,10 +144,10 @@ Only tested:
   The rest take up no space. Apart from loops and `Alike`, no finding changes. `--fold` makes no
   difference to a plan with no homes.
 - **Which loops `--fold` keeps.** A loop whose rooms are all shown stays. A drawn door that's on a loop
-  without `--fold` is on one with it, and shows the same color. The step that picks from the loops is
-  proved, but not that it's given the same ones as without `--fold`, or reads their doors rightly.
-  A loop should only be added, or kept through a home that's left out, where the drawn doors need it.
-  REVIEWS.md has a plan that keeps one too many.
+  without `--fold` is on one with it, and shows the same color. A loop through a home that's left out only
+  stays if one of its drawn doors is on no other loop, or for a gray one, on no other green or gray one.
+  The step that picks from the loops is proved to do all that, but not that it's given the same ones as
+  without `--fold`, or reads their doors rightly. A loop is only added where the drawn doors need it.
 - **How loops are written:** where each begins, which way it goes, and their order.
 - **Reading the plan.** Generated plans read back whole, and a mistake is refused with its line.
   Invisible characters change neither.

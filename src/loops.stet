@@ -72,7 +72,10 @@ pub fn find(survey: Survey) -> List<Loop> {
     needed(survey, whole + lacking(staying, loops_in(:shown_rooms, survey, residents)))
   }
 
-  unsorted.sorted_by(found => (Int(found.kind), found.rooms[..]))
+  spec kept = unsorted
+  sorted = unsorted.sorted_by(found => (Int(found.kind), found.rooms[..]))
+  proof still_needed(survey, kept, sorted)
+  sorted
 }
 
 fn Loop.is_shown(self, survey: Survey) -> Bool { @rooms.all(room => survey.is_shown(room)) }
@@ -120,27 +123,70 @@ fn needed(survey: Survey, candidates: [Loop]) -> List<Loop> {
     every door in found.drawn_doors(survey) { is_covered(survey, result, door, found.kind) }
   }
 
+  claim every found in result { found.is_shown(survey) or is_needed(survey, result, found) }
+
   best_first = candidates.sorted_by(found => (Int(found.kind), not found.is_shown(survey)))
-  var kept = List<Loop>(), covered = Set<(RoomId, RoomId)>()
-  for at, found in best_first {
-    invariant every door in covered {
-      every later in at..best_first.size { is_covered(survey, kept, door, best_first[later].kind) }
+  firsts = first_loops(survey, best_first)
+
+  // A door needs the first loop that it's on, unless a later one of that kind stays anyway. So the
+  // later ones are settled first. `covered` has the best kind that has been kept for each door.
+  var kept = List<Loop>(), covered = Map<(RoomId, RoomId), Kind>()
+  for at, found in reverse best_first {
+    invariant every other in kept { best_first[at..].has(other) }
+    invariant every door, kind in covered {
+      is_covered(survey, kept, door, kind)
+        and every earlier in 0..at { Int(best_first[earlier].kind) <= Int(kind) }
     }
 
-    invariant every done in 0..at {
-      every door in best_first[done].drawn_doors(survey) {
-        is_covered(survey, kept, door, best_first[done].kind)
+    invariant every other in kept {
+      every door in other.drawn_doors(survey) {
+        covered.get(door) is some(kind) and Int(kind) <= Int(other.kind)
+      }
+    }
+
+    invariant every door, first in firsts {
+      if first >= at { is_covered(survey, kept, door, best_first[first].kind) }
+    }
+
+    invariant every other in kept {
+      other.is_shown(survey) or any door in other.drawn_doors(survey) {
+        firsts.get(door) is some(first) and first >= at and is_only_on(survey, kept, door, other)
       }
     }
 
     drawn = found.drawn_doors(survey)
-    if found.is_shown(survey) or drawn.any(door => not covered.has(door)) {
-      covered.extend(drawn)
+    if found.is_shown(survey)
+        or drawn.any(door => firsts[door] == at and covered.get(door) != found.kind) {
+      for door in drawn { covered[door] = found.kind }
       kept.push(found)
     }
   }
 
   kept
+}
+
+// Returns the position of the first loop that each drawn door is on.
+fn first_loops(survey: Survey, listed: [Loop]) -> Map<(RoomId, RoomId), Size> {
+  claim every door, first in result {
+    first < listed.size and listed[first].drawn_doors(survey).has(door)
+  }
+
+  claim every at, found in listed {
+    every door in found.drawn_doors(survey) { result.get(door) is some(first) and first <= at }
+  }
+
+  var firsts = Map<(RoomId, RoomId), Size>()
+  for at, found in reverse listed {
+    invariant every done in at..listed.size {
+      every door in listed[done].drawn_doors(survey) {
+        firsts.get(door) is some(first) and first <= done
+      }
+    }
+
+    for door in found.drawn_doors(survey) { firsts[door] = at }
+  }
+
+  firsts
 }
 
 // Returns each of `spares` that can't be put together from `staying` and the spares before it.
