@@ -1,11 +1,7 @@
 # Notes
 
 ## Open questions
-- **Should `--fold` keep a loop that needs two alike homes?** If patio doors are the only way into a
-  garden, the one circular walk goes out through one home and back through another, as in
-  `Hall - Apt 1 - Garden - Apt 2 - Hall`. The ticket on second doors leaves out the other homes' loops,
-  but then Apt 1's doors would be drawn and on no loop, against rule 5. For now the rule wins: the homes
-  are folded, and that loop stays. To drop it, rule 5 would have to count only walks among drawn rooms.
+None.
 
 ## Rules that must always hold
 1. A room's row is the fewest permitted doors from the start. A room with no way to it has no row,
@@ -56,6 +52,8 @@
   that are drawn, others among the shown rooms make up the number. A loop through a home that's left out
   only stays if it has a drawn door that would otherwise be on no loop, or for a gray one, on none that
   residents can take. Its finding names the real rooms, and its ring goes through the boxes that count them.
+- So a loop that needs two alike homes, such as `Hall - Apt 1 - Garden - Apt 2 - Hall`, stays with `--fold`,
+  and its ring runs out and back along the shown home's doors. The owner has settled that.
 - After its loops, a panel has an `Alike` finding for each set in its reach. The homes are in the plan's
   order, and the sets in the order of their first homes.
 - The key explains the count, and the bar on a home, only if one of the panels has them.
