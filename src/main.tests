@@ -63,6 +63,31 @@ test "--from puts another room at the bottom" with scenarios {
   })
 }
 
+test "a Turkish name matches its own capitals, in a door and in --from" with scenarios {
+  plan = "public: Giriş\ncommon: Salon, Çatı\ndoor: GİRİŞ - SALON\ndoor: Salon - ÇATI\n"
+  panel = """
+    from Giriş
+       2  Çatı
+       1  Salon
+       0  Giriş
+      Best connected: Salon (1.0 doors from the rest, on average)
+    """
+  with_tool(() => {
+    expect run_command("- --text --from GİRİŞ", input: plan)
+      == CommandResult { stdout: "Residence\n\nResidents, {panel}\n\nStaff, {panel}\n" }
+  })
+}
+
+test "so it can't be listed again in capitals" with scenarios {
+  plan = "public: Giriş\ncommon: Çatı\nservice: ÇATI\ndoor: Giriş - Çatı\n"
+  with_tool(() => {
+    expect run_command("- --text", input: plan) == CommandResult {
+      exit_code: 1,
+      stderr: "rooms: line 3: there's already a room called 'ÇATI'\n",
+    }
+  })
+}
+
 test "a common room is buried one door past the limit, and no other kind of room is"
     with scenarios {
   wing = """
