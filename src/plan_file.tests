@@ -47,6 +47,51 @@ test "case, spacing, line endings and a byte-order mark don't matter" {
     == read("public: Great hall, Café\nstaff door: Great hall - Café")
 }
 
+// Each list has the ways to write one letter: in either case, and with its accent typed apart.
+const letters: List<List<Text>> = [
+  ["i", "I", "ı", "İ", "i\u{307}", "I\u{307}"],
+  ["î", "Î", "i\u{302}", "I\u{302}", "ı\u{302}", "İ\u{302}"],
+  ["ş", "Ş", "s\u{327}"],
+  ["z", "Z"],
+  ["ż", "Ż", "z\u{307}"],
+  ["σ", "ς", "Σ"],
+  ["ι", "Ι"],
+  ["ί", "Ί", "ι\u{301}"],
+]
+
+// Expects two names to be one room's, or two rooms', wherever names are matched.
+fn expect_match(listed: Str, typed: Str, is_same: Bool) {
+  rooms = "public: Hall, {listed}"
+  expect (find_room(read(rooms), typed) == 1) == is_same
+  expect mistake_in("{rooms}\ndoor: Hall - {typed}")?.problem
+    == if is_same { none } else { Problem.unknown_room(typed) }
+  expect mistake_in("{rooms}\ncommon: {typed}")?.problem
+    == if is_same { Problem.repeated_room(typed) } else { none }
+}
+
+test "two names match just if they have the same letters, however each is written" (
+  rest: [(u8, u8, u8); 2],
+) {
+  var listed = "", typed = ""
+  for (letter, one, other) in rest {
+    ways = letters[Int(letter) % letters.size]
+    listed.add(ways[Int(one) % ways.size])
+    typed.add(ways[Int(other) % ways.size])
+  }
+
+  firsts = letters.flat_map(ways => ways.map(way => (way, ways[0])))
+  for (one, letter) in firsts {
+    for (other, other_letter) in firsts {
+      expect_match(one + listed, other + typed, letter == other_letter)
+    }
+  }
+}
+
+test "other accents matter, and so does a space that's left out" {
+  expect_match("Είσοδος", "ΕΙΣΟΔΟΣ", false)
+  expect_match("Apt 1", "Apt1", false)
+}
+
 test "a plan with no title is called Residence" { expect read("public: Hall").title == "Residence" }
 
 test "a door that's listed twice counts once" {
