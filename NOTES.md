@@ -59,8 +59,8 @@ None.
 - The key explains the count, and the bar on a home, only if one of the panels has them.
 - Well connected means few doors, on average, to the panel's other rooms. It isn't the number of doors
   that the room itself has.
-- Names match whatever their case and spacing. One can't have a comma, a dash between spaces, or a
-  control character. A `#` only begins a comment at the start of a line.
+- A name can't have a comma, a dash between spaces, or a control character. A `#` only begins a comment
+  at the start of a line.
 - A character that can't be seen, such as a zero-width space or a soft hyphen, makes no difference to
   how a plan is read. But a mark that changes the text's direction counts as a control character.
 - A line ends with LF or CR LF. Any other line break in the middle of one, such as a bare carriage

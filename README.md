@@ -42,6 +42,10 @@ The first room listed is the entrance. Headings can repeat, in any order. A line
 is a comment. Neither the order of the doors nor which of a door's rooms is written first changes the
 picture or the words. The order of the rooms does.
 
+Names match whatever their case, in the plan and in `--from`, and several spaces count as one. A plan
+doesn't give its language, so `I`, `İ`, `ı` and `i` are one letter, and `GİRİŞ` is `Giriş`. Other accents
+matter, so `ΕΙΣΟΔΟΣ` isn't `Είσοδος`. So does a space that's left out: `Apt1` isn't `Apt 1`.
+
 Each `home` line is another home, which is called by its first room, as in `home: Apt 1, Bed 1, Bath 1`.
 Residents must be able to walk between all of its rooms without leaving it. A room is listed only once,
 so a bathroom that two homes share goes under `private`.
@@ -150,7 +154,7 @@ Only tested:
   without `--fold`, or reads their doors rightly. A loop is only added where the drawn doors need it.
 - **How loops are written:** where each begins, which way it goes, and their order.
 - **Reading the plan.** Generated plans read back whole, and a mistake is refused with its line.
-  Invisible characters change neither.
+  Invisible characters change neither. Which names match is tried on a few Latin and Greek letters.
 - **Saving.** `--out` replaces its file whole or not at all, through simulated crashes and disk
   failures, and beside a second run. It exits with 2 for a plan, and replaces any other file.
 - **Size,** up to 3,000 rooms. Time grows with the rooms times the doors: by hand, 200 rooms took

@@ -211,7 +211,11 @@ fn names_in(list: Str) -> List<Text> {
 }
 
 // Two names are the same room's if they differ only in case, spacing or what can't be seen.
-fn name_key(name: Str) -> Text { unicode.name_key(visible(name)) }
+// Turkish pairs İ with i and I with ı, and a plan doesn't give its language, so all four are one
+// letter. In lower case, İ is an i and a separate dot.
+fn name_key(name: Str) -> Text {
+  unicode.nfd(unicode.name_key(visible(name))).replace("ı", "i").replace("i\u{307}", "i")
+}
 
 // Pasted text can carry characters that don't show, such as a zero-width space. They mean nothing
 // in a plan, but a name is drawn with them, since some shape the letters beside them. A mark that
