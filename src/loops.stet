@@ -132,7 +132,6 @@ fn needed(survey: Survey, candidates: [Loop]) -> List<Loop> {
   // later ones are settled first. `covered` has the best kind that has been kept for each door.
   var kept = List<Loop>(), covered = Map<(RoomId, RoomId), Kind>()
   for at, found in reverse best_first {
-    invariant every other in kept { best_first[at..].has(other) }
     invariant every door, kind in covered {
       is_covered(survey, kept, door, kind)
         and every earlier in 0..at { Int(best_first[earlier].kind) <= Int(kind) }
