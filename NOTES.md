@@ -48,8 +48,8 @@ None.
 - `--fold` shows each set of alike homes as the one that's listed first, and leaves out the others'
   rooms, doors and loops. All else is worked out from the whole plan. Counts are only in the boxes and
   the rows, and findings other than loops name every room that they would without it.
-- With `--fold`, each loop whose rooms are all shown stays as it is. If those are too few for the doors
-  that are drawn, others among the shown rooms make up the number. A loop through a home that's left out
+- With `--fold`, each loop whose rooms are all shown stays as it is, and none is added.
+  A loop through a home that's left out
   only stays if it has a drawn door that would otherwise be on no loop, or for a gray one, on none that
   residents can take. Its finding names the real rooms, and its ring goes through the boxes that count them.
 - So a loop that needs two alike homes, such as `Hall - Apt 1 - Garden - Apt 2 - Hall`, stays with `--fold`,

@@ -93,9 +93,8 @@ Two homes are alike if:
   Two homes with a door between them aren't alike.
 - Neither has the start.
 
-A door that's drawn and is on a circular walk is still on a loop. So `--fold` may list a loop through
-the home that's shown, where the whole plan's went through another. And if the only walk, or the only
-one for residents, goes out through one home and back through its like, that loop stays, as in
+`--fold` never adds a loop, and a door that's drawn and is on a circular walk is still on one. So if the
+only walk, or the only one for residents, goes out through one home and back through its like, that loop stays, as in
 `Hall - Apt 1 - Garden - Apt 2 - Hall`. Its ring runs out and back along the shown home's doors.
 
 ## What's proved and what's tested
@@ -151,7 +150,7 @@ Only tested:
   without `--fold` is on one with it, and shows the same color. A loop through a home that's left out only
   stays if one of its drawn doors is on no other loop, or for a gray one, on no other green or gray one.
   The step that picks from the loops is proved to do all that, but not that it's given the same ones as
-  without `--fold`, or reads their doors rightly. A loop is only added where the drawn doors need it.
+  without `--fold`, or reads their doors rightly. No loop is added, and those among the shown rooms are enough for them.
 - **How loops are written:** where each begins, which way it goes, and their order.
 - **Reading the plan.** Generated plans read back whole, and a mistake is refused with its line.
   Invisible characters change neither. Which names match is tried on a few Latin and Greek letters.

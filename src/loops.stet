@@ -53,7 +53,7 @@ pub fn find(survey: Survey) -> List<Loop> {
   }
 
   // Folding keeps each loop whose rooms are shown, and takes no drawn door off a loop.
-  claim every found in loops_in(:whole_plan, survey, Access(survey.access.plan, :resident)) {
+  claim every found in loops_in(survey, Access(survey.access.plan, :resident)) {
     (not found.is_shown(survey) or result.has(found))
       and every door in found.drawn_doors(survey) { is_covered(survey, result, door, found.kind) }
   }
@@ -62,14 +62,13 @@ pub fn find(survey: Survey) -> List<Loop> {
   claim every found in result { found.is_shown(survey) or is_needed(survey, result, found) }
 
   residents = Access(survey.access.plan, :resident)
-  whole = loops_in(:whole_plan, survey, residents)
-  staying = whole.filter(found => found.is_shown(survey))
+  whole = loops_in(survey, residents)
 
-  // If a loop that folding breaks has a drawn door, loops among the shown rooms fill in for it.
+  // Most plans have no choice to make, since no loop that folding breaks has a drawn door.
   unsorted = if whole.all(found => found.is_shown(survey) or found.drawn_doors(survey).is_empty()) {
-    staying
+    whole.filter(found => found.is_shown(survey))
   } else {
-    needed(survey, whole + lacking(staying, loops_in(:shown_rooms, survey, residents)))
+    needed(survey, whole)
   }
 
   spec kept = unsorted
@@ -84,11 +83,8 @@ fn Loop.drawn_doors(self, survey: Survey) -> List<(RoomId, RoomId)> {
   doors_of(@rooms).filter(((one, other)) => survey.is_shown(one) and survey.is_shown(other))
 }
 
-// The rooms that a search for loops may enter.
-type Scope = whole_plan | shown_rooms
-
 // Returns the loops by kind. The residents' are in the same order in both panels.
-fn loops_in(scope: Scope, survey: Survey, residents: Access) -> List<Loop> {
+fn loops_in(survey: Survey, residents: Access) -> List<Loop> {
   proved require residents.plan == survey.access.plan and residents.viewer == :resident
   claim every found in result {
     can_circle(survey.access.plan, survey.access.viewer, survey.start, found.rooms)
@@ -106,7 +102,7 @@ fn loops_in(scope: Scope, survey: Survey, residents: Access) -> List<Loop> {
   }
 
   is_reached = residents.reached(:nothing, survey.start)
-  circular_walks(scope, survey, residents)
+  circular_walks(survey, residents)
     .map(rooms => Loop { rooms, kind: kind_of(rooms, residents, is_reached) })
 }
 
@@ -188,25 +184,6 @@ fn first_loops(survey: Survey, listed: [Loop]) -> Map<(RoomId, RoomId), Size> {
   firsts
 }
 
-// Returns each of `spares` that can't be put together from `staying` and the spares before it.
-fn lacking(staying: [Loop], spares: [Loop]) -> List<Loop> {
-  claim every found in result { spares.has(found) }
-
-  numbered = Set.of((staying + spares).flat_map(found => doors_of(found.rooms)))
-  var added = List<Loop>(), by_highest = Map<Int, Set<Int>>()
-  for found in staying {
-    _ = add_if_new(edit by_highest, numbers_of(doors_of(found.rooms), numbered))
-  }
-
-  for found in spares {
-    if add_if_new(edit by_highest, numbers_of(doors_of(found.rooms), numbered)) {
-      added.push(found)
-    }
-  }
-
-  added
-}
-
 // `is_reached` says which rooms residents can get to from the start.
 fn kind_of(rooms: [RoomId], residents: Access, is_reached: [Bool]) -> Kind {
   proved require residents.viewer == :resident
@@ -228,15 +205,15 @@ fn is_private(plan: Plan, room: RoomId) -> Bool { plan.rooms[room].privacy == :p
 // A residence can have far too many circular walks to draw, so this returns a set of short ones
 // from which all the others can be put together. Each kind only adds what the kinds before it
 // lack, or an apartment or a staff door across a walk would split it into two of a worse kind.
-fn circular_walks(scope: Scope, survey: Survey, residents: Access) -> List<List<RoomId>> {
+fn circular_walks(survey: Survey, residents: Access) -> List<List<RoomId>> {
   proved require residents.plan == survey.access.plan and residents.viewer == :resident
   claim every walk in result {
     can_circle(survey.access.plan, survey.access.viewer, survey.start, walk)
   }
 
   var built = Map<RoomId, List<RoomId>>()
-  for_residents = build_doors(scope, survey, residents, :nothing, survey.start, edit built)
-  for_staff = build_doors(scope, survey, survey.access, :nothing, survey.start, edit built)
+  for_residents = build_doors(survey, residents, :nothing, survey.start, edit built)
+  for_staff = build_doors(survey, survey.access, :nothing, survey.start, edit built)
   walks_for_all(survey, residents) + private_walks(residents.plan, for_residents) + for_staff
 }
 
@@ -250,7 +227,7 @@ fn walks_for_all(survey: Survey, residents: Access) -> List<List<RoomId>> {
   var built = Map<RoomId, List<RoomId>>(), walks = List<List<RoomId>>()
   for room in nearest_first(residents, :nothing, survey.start) {
     if is_private(residents.plan, room) or built.has(room) { continue }
-    walks += build_doors(:whole_plan, survey, residents, :private_rooms([]), room, edit built)
+    walks += build_doors(survey, residents, :private_rooms([]), room, edit built)
   }
 
   walks
@@ -305,8 +282,11 @@ fn add_if_new(edit by_highest: Map<Int, Set<Int>>, take doors: Set<Int>) -> Bool
 
 // Adds the doors of `access` that `built` lacks, a room at a time outward from `first`, and returns
 // the loops that they close. A room's first door attaches it, and each further door closes one.
+//
+// Every tie goes to the room that's listed first, or to the door that was built first. So of
+// several alike homes, the first gets each door before the others, and a door between rooms that
+// --fold shows always closes a loop among such rooms. That's why folding never has to add a loop.
 fn build_doors(
-  scope: Scope,
   survey: Survey,
   access: Access,
   avoid: Avoid,
@@ -323,17 +303,16 @@ fn build_doors(
 
   var walks = List<List<RoomId>>()
   for room in nearest_first(access, avoid, first) {
-    if scope == :shown_rooms and not survey.is_shown(room) { continue }
     joined = Set.of(built.get_or_insert(room, []))
     var waiting = access.neighbors[room].filter(other => built.has(other) and not joined.has(other))
-    while not waiting.is_empty() {
+    while waiting.min() is some(earliest) {
       invariant has_only_doors(survey.access, built)
 
       invariant every other in waiting {
         has_door(survey.access.plan, survey.access.viewer, room, other)
       }
 
-      var other = waiting[0]
+      var other = earliest
       if not built[room].is_empty() {
         way = shortest_way(built, room, Set.of(waiting))
         other = way[0]

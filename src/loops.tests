@@ -101,20 +101,20 @@ test "so they are with alike homes folded" (estate: Estate, terrace: Terrace) {
   }
 }
 
-test "folding keeps each loop among the shown rooms, and only adds to them if they're too few" (
+test "folding adds no loop, and keeps those among the shown rooms, which are enough for them" (
   estate: Estate,
+  terrace: Terrace,
   viewer: Viewer,
 ) {
-  plan = estate.plan()
+  plan = each(estate.plan(), terrace.plan())
   for start in 0..plan.rooms.size {
     view = model.View(plan, viewer, start, 4, is_folded: true)
-    left = find(Survey(plan, viewer, start, 4))
-      .filter(found => found.rooms.all(room => view.has_box(room)))
+    whole = find(Survey(plan, viewer, start, 4))
+    left = whole.filter(found => found.rooms.all(room => view.has_box(room)))
     folded = find(Survey(plan, viewer, start, 4, is_folded: true))
+    expect folded.all(found => whole.has(found))
     expect folded.filter(found => left.has(found)) == left
-    for found in folded.filter(each => each.rooms.all(room => view.has_box(room))) {
-      expect left.has(found) or left.size < view.as_drawn().spare_doors()
-    }
+    expect left.size == view.as_drawn().spare_doors()
   }
 }
 

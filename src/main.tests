@@ -923,7 +923,7 @@ test "homes may have two doors onto the hall, but not one between them" with sce
   expect_words(plan, "--fold", both)
 }
 
-test "the home that's shown gets a loop, though all the whole plan's go through another"
+test "a loop that could go through any of the alike homes goes through the one that's shown"
     with scenarios {
   plan = """
     title: The side path
