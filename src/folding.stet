@@ -31,6 +31,9 @@ pub fn Folding.new(plan: Plan, start: RoomId, is_wanted: Bool) -> Folding {
   Folding { stand_ins, counts }
 }
 
+// Whether a room stands for itself, and so isn't left out.
+pub fn Folding.is_shown(self, room: RoomId) -> Bool { @stand_ins.get(room) == room }
+
 // Returns, for each home that could be alike to another, the first that's listed with its shape.
 fn first_alike(plan: Plan, start: RoomId) -> Map<RoomId, RoomId> {
   claim are_firsts(plan, start, result)

@@ -1,15 +1,17 @@
 // Finds circular walks.
 import ./access { Access, Avoid, Viewer, can_reach, can_walk, has_door }
+import ./loop_list
 import ./plan { Plan, RoomId }
 import ./survey { Survey }
 
 part proofs/loops
 
-// The kinds of loop, in the order that they're listed.
-pub type Kind =
-  | for_all          // Residents can take it, and it has no private room.
-  | through_private  // Residents can take it, but it has a private room.
-  | for_staff        // It has a staff door, or residents can't get to it from the start.
+// The kinds of loop. One with a smaller rank is a better walk, and is listed first.
+pub table Kind    | rank: Int {
+  for_all         | 1  // Residents can take it, and it has no private room.
+  through_private | 2  // Residents can take it, but it has a private room.
+  for_staff       | 3  // It has a staff door, or residents can't get to it from the start.
+}
 
 // The rooms of a circular walk, in order. A door leads from the last back to the first.
 pub data Loop { rooms: List<RoomId>, kind: Kind } where rooms.size >= 3
@@ -52,35 +54,8 @@ pub fn find(survey: Survey) -> List<Loop> {
         and not enters_private_room(survey.access.plan, found.rooms))
   }
 
-  // Folding keeps each loop whose rooms are shown, and takes no drawn door off a loop.
-  claim every found in loops_in(survey, Access(survey.access.plan, :resident)) {
-    (not found.is_shown(survey) or result.has(found))
-      and every door in found.drawn_doors(survey) { is_covered(survey, result, door, found.kind) }
-  }
-
-  // A loop through a home that's left out only stays if a drawn door needs it.
-  claim every found in result { found.is_shown(survey) or is_needed(survey, result, found) }
-
   residents = Access(survey.access.plan, :resident)
-  whole = loops_in(survey, residents)
-
-  // Most plans have no choice to make, since no loop that folding breaks has a drawn door.
-  unsorted = if whole.all(found => found.is_shown(survey) or found.drawn_doors(survey).is_empty()) {
-    whole.filter(found => found.is_shown(survey))
-  } else {
-    needed(survey, whole)
-  }
-
-  spec kept = unsorted
-  sorted = unsorted.sorted_by(found => (Int(found.kind), found.rooms[..]))
-  proof still_needed(survey, kept, sorted)
-  sorted
-}
-
-fn Loop.is_shown(self, survey: Survey) -> Bool { @rooms.all(room => survey.is_shown(room)) }
-
-fn Loop.drawn_doors(self, survey: Survey) -> List<(RoomId, RoomId)> {
-  doors_of(@rooms).filter(((one, other)) => survey.is_shown(one) and survey.is_shown(other))
+  loop_list.listed(survey.folding, loops_in(survey, residents))
 }
 
 // Returns the loops by kind. The residents' are in the same order in both panels.
@@ -104,84 +79,6 @@ fn loops_in(survey: Survey, residents: Access) -> List<Loop> {
   is_reached = residents.reached(:nothing, survey.start)
   circular_walks(survey, residents)
     .map(rooms => Loop { rooms, kind: kind_of(rooms, residents, is_reached) })
-}
-
-// Leaves out the loops through homes that aren't shown, unless a drawn door needs one: its only
-// walk may go out through one home and back through its like.
-fn needed(survey: Survey, candidates: [Loop]) -> List<Loop> {
-  claim every found in result { candidates.has(found) }
-  claim every found in candidates {
-    if found.is_shown(survey) { result.has(found) }
-  }
-
-  // Each door that's drawn and was on a loop still is, and on one of as good a kind.
-  claim every found in candidates {
-    every door in found.drawn_doors(survey) { is_covered(survey, result, door, found.kind) }
-  }
-
-  claim every found in result { found.is_shown(survey) or is_needed(survey, result, found) }
-
-  best_first = candidates.sorted_by(found => (Int(found.kind), not found.is_shown(survey)))
-  firsts = first_loops(survey, best_first)
-
-  // A door needs the first loop that it's on, unless a later one of that kind stays anyway. So the
-  // later ones are settled first. `covered` has the best kind that has been kept for each door.
-  var kept = List<Loop>(), covered = Map<(RoomId, RoomId), Kind>()
-  for at, found in reverse best_first {
-    invariant every door, kind in covered {
-      is_covered(survey, kept, door, kind)
-        and every earlier in 0..at { Int(best_first[earlier].kind) <= Int(kind) }
-    }
-
-    invariant every other in kept {
-      every door in other.drawn_doors(survey) {
-        covered.get(door) is some(kind) and Int(kind) <= Int(other.kind)
-      }
-    }
-
-    invariant every door, first in firsts {
-      if first >= at { is_covered(survey, kept, door, best_first[first].kind) }
-    }
-
-    invariant every other in kept {
-      other.is_shown(survey) or any door in other.drawn_doors(survey) {
-        firsts.get(door) is some(first) and first >= at and is_only_on(survey, kept, door, other)
-      }
-    }
-
-    drawn = found.drawn_doors(survey)
-    if found.is_shown(survey)
-        or drawn.any(door => firsts[door] == at and covered.get(door) != found.kind) {
-      for door in drawn { covered[door] = found.kind }
-      kept.push(found)
-    }
-  }
-
-  kept
-}
-
-// Returns the position of the first loop that each drawn door is on.
-fn first_loops(survey: Survey, listed: [Loop]) -> Map<(RoomId, RoomId), Size> {
-  claim every door, first in result {
-    first < listed.size and listed[first].drawn_doors(survey).has(door)
-  }
-
-  claim every at, found in listed {
-    every door in found.drawn_doors(survey) { result.get(door) is some(first) and first <= at }
-  }
-
-  var firsts = Map<(RoomId, RoomId), Size>()
-  for at, found in reverse listed {
-    invariant every done in at..listed.size {
-      every door in listed[done].drawn_doors(survey) {
-        firsts.get(door) is some(first) and first <= done
-      }
-    }
-
-    for door in found.drawn_doors(survey) { firsts[door] = at }
-  }
-
-  firsts
 }
 
 // `is_reached` says which rooms residents can get to from the start.
@@ -254,8 +151,9 @@ fn private_doors(plan: Plan, rooms: [RoomId]) -> List<(RoomId, RoomId)> {
   doors_of(rooms).filter(((one, other)) => is_private(plan, one) or is_private(plan, other))
 }
 
-// Returns a loop's doors, each with its lower room first, so that the direction doesn't matter.
-fn doors_of(rooms: [RoomId]) -> List<(RoomId, RoomId)> {
+// Returns a loop's doors, each from the room that the plan lists earlier, so that the direction
+// doesn't matter.
+pub fn doors_of(rooms: [RoomId]) -> List<(RoomId, RoomId)> {
   doors_along(rooms).map(((from, to)) => (min(from, to), max(from, to)))
 }
 

@@ -1,5 +1,5 @@
 import ./access { Viewer }
-import ./model { Estate, Sketch, Spot, Terrace }
+import ./model { Sketch, Spot }
 import ./plan { Door }
 import ./plan_file
 
@@ -86,57 +86,6 @@ test "the loops that staff share with residents are just the residents' own" (
   for_residents = find(Survey(sketch.plan(), :resident, start, 4))
   expect in_both.map(found => (Int(found.kind), found.rooms.sorted())).sorted()
     == for_residents.map(found => (Int(found.kind), found.rooms.sorted())).sorted()
-}
-
-test "so they are with alike homes folded" (estate: Estate, terrace: Terrace) {
-  plan = each(estate.plan(), terrace.plan())
-  for start in 0..plan.rooms.size {
-    panels = Viewer.all.map(
-      viewer => find(Survey(plan, viewer, start, 4, is_folded: true))
-        .filter(found => found.kind != :for_staff)
-        .map(found => doors_of(found.rooms).sorted())
-        .sorted()
-    )
-    expect panels[0] == panels[1]
-  }
-}
-
-test "folding adds no loop, and keeps those among the shown rooms, which are enough for them" (
-  estate: Estate,
-  terrace: Terrace,
-  viewer: Viewer,
-) {
-  plan = each(estate.plan(), terrace.plan())
-  for start in 0..plan.rooms.size {
-    view = model.View(plan, viewer, start, 4, is_folded: true)
-    whole = find(Survey(plan, viewer, start, 4))
-    left = whole.filter(found => found.rooms.all(room => view.has_box(room)))
-    folded = find(Survey(plan, viewer, start, 4, is_folded: true))
-    expect folded.all(found => whole.has(found))
-    expect folded.filter(found => left.has(found)) == left
-    expect left.size == view.as_drawn().spare_doors()
-  }
-}
-
-test "without any one loop through a home that's left out, a drawn door would lose its last" (
-  terrace: Terrace,
-  viewer: Viewer,
-) {
-  plan = terrace.plan()
-  for start in 0..plan.rooms.size {
-    view = model.View(plan, viewer, start, 4, is_folded: true)
-    folded = find(Survey(plan, viewer, start, 4, is_folded: true))
-    for at, found in folded {
-      if found.rooms.all(room => view.has_box(room)) { continue }
-      others = (folded[..at] + folded[at + 1..]).filter(
-        other => found.kind == :for_staff or other.kind != :for_staff
-      )
-      expect view.as_drawn().doors.any(
-        door => model.is_along(door, found.rooms)
-          and not others.any(other => model.is_along(door, other.rooms))
-      )
-    }
-  }
 }
 
 test "the garden walk is found, though patio apartments have a door onto each side of it" {

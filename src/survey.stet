@@ -113,7 +113,7 @@ pub spec fn are_side_by_side(plan: Plan, surveys: [Survey]) -> Bool {
 }
 
 // Whether a room has a box of its own, if it's in reach.
-pub fn Survey.is_shown(self, room: RoomId) -> Bool { @folding.stand_ins.get(room) == room }
+pub fn Survey.is_shown(self, room: RoomId) -> Bool { @folding.is_shown(room) }
 
 // Returns the room whose box a room is counted in.
 pub fn Survey.stand_in(self, room: RoomId) -> RoomId { @folding.stand_ins[room] }

@@ -18,28 +18,3 @@ spec fn leads_back(
     if next == here { here == room } else { built.has(here) and built[here].has(next) }
   }
 }
-
-// Whether a door is drawn as part of a loop that's of this kind, or of one that's listed before it.
-spec fn is_covered(survey: Survey, kept: [Loop], door: (RoomId, RoomId), kind: Kind) -> Bool {
-  any found in kept {
-    Int(found.kind) <= Int(kind) and found.drawn_doors(survey).has(door)
-  }
-}
-
-spec fn is_needed(survey: Survey, kept: [Loop], found: Loop) -> Bool {
-  any door in found.drawn_doors(survey) { is_only_on(survey, kept, door, found) }
-}
-
-// Whether a door is drawn as part of no other loop of this one's kind, or of one listed before it.
-spec fn is_only_on(survey: Survey, kept: [Loop], door: (RoomId, RoomId), found: Loop) -> Bool {
-  every other in kept {
-    other == found or Int(other.kind) > Int(found.kind) or not other.drawn_doors(survey).has(door)
-  }
-}
-
-// A loop that's needed still is once the loops are in another order.
-proof fn still_needed(survey: Survey, kept: [Loop], sorted: [Loop]) {
-  require every found in sorted { kept.has(found) }
-  require every found in kept { found.is_shown(survey) or is_needed(survey, kept, found) }
-  claim every found in sorted { found.is_shown(survey) or is_needed(survey, sorted, found) }
-}
