@@ -9,7 +9,7 @@ test "with alike homes folded, both panels still have the same green and gray lo
   plan = each(estate.plan(), terrace.plan())
   for start in 0..plan.rooms.size {
     panels = Viewer.all.map(
-      viewer => loops.find(Survey(plan, viewer, start, 4, is_folded: true))
+      viewer => Survey(plan, viewer, start, 4, is_folded: true).loops
         .filter(found => found.kind != :for_staff)
         .map(found => loops.doors_of(found.rooms).sorted())
         .sorted()
@@ -26,9 +26,9 @@ test "folding adds no loop, and keeps those among the shown rooms, which are eno
   plan = each(estate.plan(), terrace.plan())
   for start in 0..plan.rooms.size {
     view = model.View(plan, viewer, start, 4, is_folded: true)
-    whole = loops.find(Survey(plan, viewer, start, 4))
+    whole = Survey(plan, viewer, start, 4).loops
     left = whole.filter(found => found.rooms.all(room => view.has_box(room)))
-    folded = loops.find(Survey(plan, viewer, start, 4, is_folded: true))
+    folded = Survey(plan, viewer, start, 4, is_folded: true).loops
     expect folded.all(found => whole.has(found))
     expect folded.filter(found => left.has(found)) == left
     expect left.size == view.as_drawn().spare_doors()
@@ -42,7 +42,7 @@ test "without any one loop through a home that's left out, a drawn door would lo
   plan = terrace.plan()
   for start in 0..plan.rooms.size {
     view = model.View(plan, viewer, start, 4, is_folded: true)
-    folded = loops.find(Survey(plan, viewer, start, 4, is_folded: true))
+    folded = Survey(plan, viewer, start, 4, is_folded: true).loops
     for at, found in folded {
       if found.rooms.all(room => view.has_box(room)) { continue }
       others = (folded[..at] + folded[at + 1..]).filter(

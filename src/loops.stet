@@ -1,8 +1,6 @@
-// Finds circular walks.
-import ./access { Access, Avoid, Viewer, can_reach, can_walk, has_door }
-import ./loop_list
+// Finds the circular walks of a whole plan. loop_list.stet chooses the ones that a panel lists.
+import ./access { Access, Avoid, Viewer, are_depths, can_reach, can_walk, has_door }
 import ./plan { Plan, RoomId }
-import ./survey { Survey }
 
 part proofs/loops
 
@@ -21,12 +19,16 @@ pub spec fn is_walk(plan: Plan, viewer: Viewer, rooms: [RoomId]) -> Bool {
   every at in 1..rooms.size { has_door(plan, viewer, rooms[at - 1], rooms[at]) }
 }
 
-// Whether the viewer can get to the rooms from the start, and walk all the way around them.
-pub spec fn can_circle(plan: Plan, viewer: Viewer, start: Int, rooms: [RoomId]) -> Bool {
+// Whether a door also leads from the last room back to the first.
+spec fn is_circular(plan: Plan, viewer: Viewer, rooms: [RoomId]) -> Bool {
   rooms.size > 0
     and is_walk(plan, viewer, rooms)
     and has_door(plan, viewer, rooms[rooms.size - 1], rooms[0])
-    and can_reach(plan, viewer, :nothing, start, rooms[0])
+}
+
+// Whether the viewer can get to the rooms from the start, and walk all the way around them.
+pub spec fn can_circle(plan: Plan, viewer: Viewer, start: Int, rooms: [RoomId]) -> Bool {
+  is_circular(plan, viewer, rooms) and can_reach(plan, viewer, :nothing, start, rooms[0])
 }
 
 pub spec fn enters_private_room(plan: Plan, rooms: [RoomId]) -> Bool {
@@ -35,60 +37,34 @@ pub spec fn enters_private_room(plan: Plan, rooms: [RoomId]) -> Bool {
   }
 }
 
-// Returns the panel's loops, by kind and then by their rooms. None can be put together from the
-// others.
-pub fn find(survey: Survey) -> List<Loop> {
-  claim every found in result {
-    can_circle(survey.access.plan, survey.access.viewer, survey.start, found.rooms)
-  }
-
-  claim every found in result {
-    (found.kind == :for_staff)
-      == not can_circle(survey.access.plan, :resident, survey.start, found.rooms)
-  }
-
-  // A loop is offered to all exactly when residents can take it, and it keeps out of private rooms.
-  claim every found in result {
-    (found.kind == :for_all)
-      == (can_circle(survey.access.plan, :resident, survey.start, found.rooms)
-        and not enters_private_room(survey.access.plan, found.rooms))
-  }
-
-  residents = Access(survey.access.plan, :resident)
-  loop_list.listed(survey.folding, loops_in(survey, residents))
+// Whether the viewer can take a loop, and it's of the right kind.
+pub spec fn Loop.is_for(self, plan: Plan, viewer: Viewer, start: RoomId) -> Bool {
+  residents_can = can_circle(plan, :resident, start, @rooms)
+  can_circle(plan, viewer, start, @rooms)
+    and (@kind == :for_staff) == (not residents_can)
+    and (@kind == :for_all) == (residents_can and not enters_private_room(plan, @rooms))
 }
 
-// Returns the loops by kind. The residents' are in the same order in both panels.
-fn loops_in(survey: Survey, residents: Access) -> List<Loop> {
-  proved require residents.plan == survey.access.plan and residents.viewer == :resident
-  claim every found in result {
-    can_circle(survey.access.plan, survey.access.viewer, survey.start, found.rooms)
-  }
+// Returns the loops in reach, none of which can be put together from the others. They're by kind,
+// and the residents' are in the same order for both viewers.
+pub fn find(access: Access, start: RoomId) -> List<Loop> {
+  require start < access.plan.rooms.size
+  claim every found in result { found.is_for(access.plan, access.viewer, start) }
 
-  claim every found in result {
-    (found.kind == :for_staff)
-      == not can_circle(survey.access.plan, :resident, survey.start, found.rooms)
-  }
-
-  claim every found in result {
-    if found.kind != :for_staff {
-      (found.kind == :through_private) == enters_private_room(survey.access.plan, found.rooms)
-    }
-  }
-
-  is_reached = residents.reached(:nothing, survey.start)
-  circular_walks(survey, residents)
-    .map(rooms => Loop { rooms, kind: kind_of(rooms, residents, is_reached) })
+  residents = Access(access.plan, :resident)
+  depths = access.depths(:nothing, start)
+  is_reached = residents.reached(:nothing, start)
+  circular_walks(access, residents, start).map(walk => {
+    rooms = as_written(access, start, depths, walk)
+    Loop { rooms, kind: kind_of(rooms, residents, is_reached) }
+  })
 }
 
 // `is_reached` says which rooms residents can get to from the start.
 fn kind_of(rooms: [RoomId], residents: Access, is_reached: [Bool]) -> Kind {
   proved require residents.viewer == :resident
   claim (result != :for_staff)
-    == (rooms.size > 0
-      and is_walk(residents.plan, :resident, rooms)
-      and has_door(residents.plan, :resident, rooms[rooms.size - 1], rooms[0])
-      and is_reached.get(rooms[0]) == true)
+    == (is_circular(residents.plan, :resident, rooms) and is_reached.get(rooms[0]) == true)
 
   doors = doors_along(rooms)
   prove if rooms.size > 0 { doors[rooms.size - 1] == (rooms[rooms.size - 1], rooms[0]) }
@@ -102,29 +78,24 @@ fn is_private(plan: Plan, room: RoomId) -> Bool { plan.rooms[room].privacy == :p
 // A residence can have far too many circular walks to draw, so this returns a set of short ones
 // from which all the others can be put together. Each kind only adds what the kinds before it
 // lack, or an apartment or a staff door across a walk would split it into two of a worse kind.
-fn circular_walks(survey: Survey, residents: Access) -> List<List<RoomId>> {
-  proved require residents.plan == survey.access.plan and residents.viewer == :resident
-  claim every walk in result {
-    can_circle(survey.access.plan, survey.access.viewer, survey.start, walk)
-  }
+fn circular_walks(access: Access, residents: Access, start: RoomId) -> List<List<RoomId>> {
+  proved require residents.plan == access.plan and residents.viewer == :resident
+  claim every walk in result { is_circular(access.plan, access.viewer, walk) }
 
   var built = Map<RoomId, List<RoomId>>()
-  for_residents = build_doors(survey, residents, :nothing, survey.start, edit built)
-  for_staff = build_doors(survey, survey.access, :nothing, survey.start, edit built)
-  walks_for_all(survey, residents) + private_walks(residents.plan, for_residents) + for_staff
+  for_residents = build_doors(residents, :nothing, start, edit built)
+  for_staff = build_doors(access, :nothing, start, edit built)
+  walks_for_all(residents, start) + private_walks(residents.plan, for_residents) + for_staff
 }
 
 // Private rooms may divide the others into several areas, and each is built by itself.
-fn walks_for_all(survey: Survey, residents: Access) -> List<List<RoomId>> {
-  proved require residents.plan == survey.access.plan and residents.viewer == :resident
-  claim every walk in result {
-    can_circle(survey.access.plan, survey.access.viewer, survey.start, walk)
-  }
+fn walks_for_all(residents: Access, start: RoomId) -> List<List<RoomId>> {
+  claim every walk in result { is_circular(residents.plan, residents.viewer, walk) }
 
   var built = Map<RoomId, List<RoomId>>(), walks = List<List<RoomId>>()
-  for room in nearest_first(residents, :nothing, survey.start) {
+  for room in nearest_first(residents, :nothing, start) {
     if is_private(residents.plan, room) or built.has(room) { continue }
-    walks += build_doors(survey, residents, :private_rooms([]), room, edit built)
+    walks += build_doors(residents, :private_rooms([]), room, edit built)
   }
 
   walks
@@ -185,36 +156,30 @@ fn add_if_new(edit by_highest: Map<Int, Set<Int>>, take doors: Set<Int>) -> Bool
 // several alike homes, the first gets each door before the others, and a door between rooms that
 // --fold shows always closes a loop among such rooms. That's why folding never has to add a loop.
 fn build_doors(
-  survey: Survey,
   access: Access,
   avoid: Avoid,
   first: RoomId,
   edit built: Map<RoomId, List<RoomId>>,
 ) -> List<List<RoomId>> {
-  proved require access.plan == survey.access.plan
-  proved require access.viewer == :resident or access.viewer == survey.access.viewer
-  proved require has_only_doors(survey.access, built)
-  claim has_only_doors(survey.access, built)
-  claim every walk in result {
-    can_circle(survey.access.plan, survey.access.viewer, survey.start, walk)
-  }
+  proved require has_only_doors(access, built)
+  claim has_only_doors(access, built)
+  claim every walk in result { is_circular(access.plan, access.viewer, walk) }
 
   var walks = List<List<RoomId>>()
   for room in nearest_first(access, avoid, first) {
     joined = Set.of(built.get_or_insert(room, []))
     var waiting = access.neighbors[room].filter(other => built.has(other) and not joined.has(other))
     while waiting.min() is some(earliest) {
-      invariant has_only_doors(survey.access, built)
+      invariant has_only_doors(access, built)
 
-      invariant every other in waiting {
-        has_door(survey.access.plan, survey.access.viewer, room, other)
-      }
+      invariant every other in waiting { has_door(access.plan, access.viewer, room, other) }
 
       var other = earliest
       if not built[room].is_empty() {
         way = shortest_way(built, room, Set.of(waiting))
         other = way[0]
-        walks.push(as_written(survey, way))
+        prove every at in 1..way.size { has_door(access.plan, access.viewer, way[at], way[at - 1]) }
+        walks.push(way)
       }
 
       waiting.retain(each => each != other)
@@ -292,21 +257,23 @@ pub fn doors_along(rooms: [RoomId]) -> List<(RoomId, RoomId)> {
 
 // Begins a loop where someone who comes from the start would join it, and goes on toward the
 // neighbor that the plan lists first. So a loop is written the same way however it was found.
-fn as_written(survey: Survey, rooms: [RoomId]) -> List<RoomId> {
-  proved require rooms.size > 0, is_walk(survey.access.plan, survey.access.viewer, rooms)
-  proved require has_door(survey.access.plan, survey.access.viewer, rooms[rooms.size - 1], rooms[0])
-  claim can_circle(survey.access.plan, survey.access.viewer, survey.start, result)
+fn as_written(access: Access, start: RoomId, depths: [Size?], rooms: [RoomId]) -> List<RoomId> {
+  proved require are_depths(access.plan, access.viewer, start, depths)
+  proved require is_circular(access.plan, access.viewer, rooms)
+  claim can_circle(access.plan, access.viewer, start, result)
 
-  lowest = rooms.find_min_by(room => (survey.depth(room), room)) else panic("a loop has rooms")
+  nearest = rooms.find_min_by(room => (depth_of(depths, room), room)) else panic("a loop has rooms")
   prove can_walk(
-    survey.access.plan,
-    survey.access.viewer,
+    access.plan,
+    access.viewer,
     :nothing,
-    survey.start,
-    rooms[lowest],
-    survey.depth(rooms[lowest]),
+    start,
+    rooms[nearest],
+    depth_of(depths, rooms[nearest]),
   )
-  var written = rooms[lowest..] + rooms[..lowest]
+  var written = rooms[nearest..] + rooms[..nearest]
   if written[1] > written[written.size - 1] { written[1..].reverse() }
   written
 }
+
+fn depth_of(depths: [Size?], room: RoomId) -> Size { depths[room] else panic("a loop is in reach") }

@@ -12,7 +12,7 @@ test "every loop can be walked, and every door on a circular walk is on one" (
   permitted = model.permitted_doors(plan, viewer)
   depths = model.fewest_doors(permitted, start)
   doors = permitted.filter(door => depths[door.one] is not none)
-  found = find(Survey(plan, viewer, start, 4))
+  found = find(Access(plan, viewer), start)
   expect found.size == doors.size - depths.count(depth => depth is not none) + 1
 
   for_residents = model.fewest_doors(model.permitted_doors(plan, :resident), start)
@@ -50,7 +50,7 @@ test "every loop can be walked, and every door on a circular walk is on one" (
 test "two courtyards side by side are two small loops, and not a large one" {
   plan =
     plan_file.read("public: A, B, C, D, E, F\ndoor: A - B, D\ndoor: C - B, F\ndoor: E - D, B, F")
-  expect find(Survey(plan, :resident, 0, 4)).map(found => found.rooms.sorted()).sorted()
+  expect find(Access(plan, :resident), 0).map(found => found.rooms.sorted()).sorted()
     == [[0, 1, 3, 4], [1, 2, 4, 5]]
 }
 
@@ -62,8 +62,8 @@ test "a loop of ordinary doors is for staff only if residents can't get to it" {
     door: Kitchen - Pantry, Store
     door: Pantry - Store
     """)
-  expect find(Survey(plan, :staff, 0, 4)).map(found => found.kind) == [:for_staff]
-  expect find(Survey(plan, :staff, 1, 4)).map(found => found.kind) == [:for_all]
+  expect find(Access(plan, :staff), 0).map(found => found.kind) == [:for_staff]
+  expect find(Access(plan, :staff), 1).map(found => found.kind) == [:for_all]
 }
 
 test "a staff door across the residents' walk doesn't make it a walk for staff" {
@@ -74,7 +74,7 @@ test "a staff door across the residents' walk doesn't make it a walk for staff" 
     door: Garden - West corridor, East corridor
     staff door: West corridor - East corridor
     """)
-  for_all = find(Survey(plan, :staff, 0, 4)).filter(found => found.kind == :for_all)
+  for_all = find(Access(plan, :staff), 0).filter(found => found.kind == :for_all)
   expect for_all.map(found => found.rooms.sorted()) == [[0, 1, 2, 3]]
 }
 
@@ -82,8 +82,8 @@ test "the loops that staff share with residents are just the residents' own" (
   sketch: Sketch,
   start: Spot,
 ) {
-  in_both = find(Survey(sketch.plan(), :staff, start, 4)).filter(found => found.kind != :for_staff)
-  for_residents = find(Survey(sketch.plan(), :resident, start, 4))
+  in_both = find(Access(sketch.plan(), :staff), start).filter(found => found.kind != :for_staff)
+  for_residents = find(Access(sketch.plan(), :resident), start)
   expect in_both.map(found => (Int(found.kind), found.rooms.sorted())).sorted()
     == for_residents.map(found => (Int(found.kind), found.rooms.sorted())).sorted()
 }
@@ -102,7 +102,7 @@ test "the garden walk is found, though patio apartments have a door onto each si
     door: Corridor - {apartments}
     door: Terrace - {apartments}
     """)
-  found = find(Survey(plan, each(Viewer.all), 0, 4))
+  found = find(Access(plan, each(Viewer.all)), 0)
   for_all = found.filter(walk => walk.kind == :for_all)
   expect for_all.map(walk => walk.rooms.sorted()) == [[0, 1, 2, 3, 4, 5, 6]]
 
@@ -121,7 +121,7 @@ test "a walk for all is found on each side of a private room" {
     door: Lounge - Den
     door: Sunroom - Garden
     """)
-  found = find(Survey(plan, each(Viewer.all), each(0..7), 4))
+  found = find(Access(plan, each(Viewer.all)), each(0..7))
   expect found.map(walk => (Int(walk.kind), walk.rooms.sorted())).sorted()
     == [(0, [0, 1, 2]), (0, [3, 4, 5]), (1, [1, 2, 6]), (1, [3, 4, 6])]
 }
@@ -137,6 +137,6 @@ test "apartments across a U-shaped corridor make short loops, and none goes the 
     door: Apt 2 - West 2, East 2
     door: Apt 3 - West 3, East 3
     """)
-  expect find(Survey(plan, :resident, each(0..10), 4)).map(walk => walk.rooms.size).sorted()
+  expect find(Access(plan, :resident), each(0..10)).map(walk => walk.rooms.size).sorted()
     == [4, 6, 6]
 }

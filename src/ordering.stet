@@ -3,7 +3,6 @@
 // Each room hangs from one neighbor in the row below, which makes a tree. A tree's doors never
 // cross, whatever the order of each room's branches, so only that order is searched.
 import random
-import ./loops
 import ./plan { Door, RoomId }
 import ./survey { Survey }
 
@@ -161,7 +160,7 @@ fn Tangle.new(survey: Survey, tree: Tree, movable: [RoomId]) -> Tangle {
   }
 
   var loop_sides = List<(RoomId, RoomId)>()
-  for found in loops.find(survey) {
+  for found in survey.loops {
     shown = found.rooms.filter(room => survey.is_shown(room))
     for _, level in shown.group_by(room => survey.depth(room)) {
       loop_sides += consecutive_pairs(level)

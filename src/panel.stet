@@ -140,7 +140,7 @@ fn graph(survey: Survey, placed: Layout) -> Html {
 
   // Where two rings share a door, the kind that's listed first goes on top.
   var rings = List<Ring>()
-  for found in reverse loops.find(survey) {
+  for found in reverse survey.loops {
     proof layout.a_walk_can_be_drawn(survey, placed, found.rooms, found.rooms.size)
     proof layout.a_door_can_be_drawn(
       survey,

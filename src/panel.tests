@@ -28,7 +28,7 @@ test "each room and door in reach is drawn once" (sketch: Sketch, viewer: Viewer
 test "each loop and flag is drawn once" (sketch: Sketch, viewer: Viewer, start: Spot) {
   survey = Survey(sketch.plan(), viewer, start, 2)
   svg = graph(survey, Layout(survey, Grid(survey, 1))).xml()
-  expect svg.count("class='loop ") == loops.find(survey).size
+  expect svg.count("class='loop ") == survey.loops.size
   expect svg.count("badge passage") == survey.passages.size
   expect svg.count("badge behind_private") == survey.behind_private.size
   expect svg.count("badge buried") == survey.buried().size

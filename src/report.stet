@@ -59,7 +59,7 @@ pub fn findings(survey: Survey) -> List<Finding> {
     })
   }
 
-  for loops.Loop { rooms, kind } in loops.find(survey) {
+  for loops.Loop { rooms, kind } in survey.loops {
     found.push(Finding {
       topic: loop_topic(kind),
       text: (rooms + [rooms[0]]).map(room => survey.name(room)).join(" - "),

@@ -2,13 +2,15 @@
 import ./access { Access, Viewer, are_depths, can_walk }
 import ./connection { Connection }
 import ./folding { Folding, are_twins }
+import ./loop_list
+import ./loops { Loop }
 import ./plan { Door, Plan, RoomId }
 import ./privacy { Passage, are_the_passages, is_cut_off, is_home_cut_off }
 
 part proofs/survey
 
 // Only this module can make or change a survey, so its claims hold wherever one is drawn. It's
-// worked out from the whole plan, and `folding` only says which rooms are shown.
+// worked out from the whole plan, and `folding` only says which rooms and loops are shown.
 pub type Survey {
   pub readonly access: Access,
   pub readonly start: RoomId,
@@ -19,6 +21,7 @@ pub type Survey {
   pub readonly homes_behind_private: List<RoomId>,
   pub readonly connection: Connection,
   pub readonly folding: Folding,
+  pub readonly loops: List<Loop>,  // in the order that they're listed
 }
   claim @start < @access.plan.rooms.size and @depths.size == @access.plan.rooms.size
   claim @folding.is_for(@access.plan, @start)
@@ -31,7 +34,8 @@ pub type Survey {
     }
   }
 
-  // The shades and the flags are for this viewer and this start.
+  // The loops, the shades and the flags are for this viewer and this start.
+  claim every found in @loops { found.is_for(@access.plan, @access.viewer, @start) }
   claim @connection.is_for(@access, @start)
   claim are_the_passages(@access.plan, @access.viewer, @start, @passages)
   claim every room: RoomId {
@@ -54,6 +58,7 @@ pub fn Survey.new(
   claim result.depth_limit == depth_limit
   claim identical(result.connection, Connection(result.access, start))
   claim result.folding == Folding(plan, start, is_folded)
+  claim result.loops == loop_list.listed(result.folding, loops.find(result.access, start))
 
   // Folding hides nothing: the box that counts a room has that room's row, shade and flags.
   claim every room, stand_in in result.folding.stand_ins { result.look_the_same(room, stand_in) }
@@ -75,6 +80,7 @@ pub fn Survey.new(
     homes_behind_private,
     connection,
     folding,
+    loops: loop_list.listed(folding, loops.find(access, start)),
   }
 
   prove every room, stand_in in survey.folding.stand_ins {
