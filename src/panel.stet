@@ -68,14 +68,12 @@ fn Panel.add_findings(edit self, findings: [Finding]) {
       :passage => @contents.add(shapes.badge(:passage, x, y))
       :behind_private | :home_behind => @contents.add(shapes.badge(:behind_private, x, y))
       :buried => @contents.add(shapes.badge(:buried, x, y))
-      :circular_walk => @contents.add(shapes.small_ring(:for_all, x, y))
-      :private_walk => @contents.add(shapes.small_ring(:through_private, x, y))
-      :staff_walk => @contents.add(shapes.small_ring(:for_staff, x, y))
+      :circular_walk(kind) => @contents.add(shapes.small_ring(kind, x, y))
       :out_of_reach => @contents.add(shapes.badge(:out_of_reach, x, y))
       :closed_service | :best_connected | :alike => {}
     }
 
-    @contents.add(shapes.text("label", x + 18, y + 4, finding.topic.label))
+    @contents.add(shapes.text("label", x + 18, y + 4, report.label(finding.topic)))
     for line in lettering.wrap(finding.text, layout.font_size, @width - indent - margin) {
       @contents.add(shapes.text("finding", indent, @height + 8, line))
       @height += 16

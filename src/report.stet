@@ -3,18 +3,29 @@ import ./loops
 import ./plan { RoomId }
 import ./survey { Survey }
 
-pub table Topic  | label: Str {
-  passage        | "Passage"
-  behind_private | "Behind private space"
-  home_behind    | "Home behind private space"
-  buried         | "Buried"
-  out_of_reach   | "Out of reach"
-  closed_service | "No way in (service)"
-  best_connected | "Best connected"
-  circular_walk  | "Loop"
-  private_walk   | "Private loop"
-  staff_walk     | "Staff loop"
-  alike          | "Alike"
+pub type Topic =
+  | passage
+  | behind_private
+  | home_behind
+  | buried
+  | out_of_reach
+  | closed_service
+  | best_connected
+  | circular_walk(loops.Kind)
+  | alike
+
+pub table label(topic: Topic) -> Str {
+  :passage                         => "Passage"
+  :behind_private                  => "Behind private space"
+  :home_behind                     => "Home behind private space"
+  :buried                          => "Buried"
+  :out_of_reach                    => "Out of reach"
+  :closed_service                  => "No way in (service)"
+  :best_connected                  => "Best connected"
+  :circular_walk(:for_all)         => "Loop"
+  :circular_walk(:through_private) => "Private loop"
+  :circular_walk(:for_staff)       => "Staff loop"
+  :alike                           => "Alike"
 }
 
 pub data Finding { topic: Topic, text: Text }
@@ -61,7 +72,7 @@ pub fn findings(survey: Survey) -> List<Finding> {
 
   for loops.Loop { rooms, kind } in survey.loops {
     found.push(Finding {
-      topic: loop_topic(kind),
+      topic: :circular_walk(kind),
       text: (rooms + [rooms[0]]).map(room => survey.name(room)).join(" - "),
     })
   }
@@ -69,12 +80,6 @@ pub fn findings(survey: Survey) -> List<Finding> {
   for homes in survey.alike_homes() { found += listing(survey, :alike, homes) }
 
   found
-}
-
-table loop_topic(kind: loops.Kind) -> Topic {
-  :for_all         => :circular_walk
-  :through_private => :private_walk
-  :for_staff       => :staff_walk
 }
 
 // Lists each panel's rows, with the start at the bottom, and then its findings.
@@ -87,7 +92,7 @@ pub fn text(title: Str, surveys: [Survey]) -> Text {
       report.add("{"{depth}".pad_start(4)}  {counted}\n")
     }
 
-    for finding in findings(survey) { report.add("  {finding.topic.label}: {finding.text}\n") }
+    for finding in findings(survey) { report.add("  {label(finding.topic)}: {finding.text}\n") }
   }
 
   report
