@@ -50,9 +50,11 @@ fn unwritten(error: io.Error) -> Failure {
   Failure { exit_code: lost_output, message: "couldn't write the output: {error}" }
 }
 
-// Only a regular file is read, since reading a pipe would wait, and take what's in it.
 fn is_a_plan(file: Path, plan_path: Path?) -> Bool {
+  // The input's own file has just been read as a plan. If it's a pipe, it can't be read again.
   if plan_path is some(named) and io.is_same_file(named, file) { return true }
+
+  // Only a regular file is read, since reading a pipe would wait, and take what's in it.
   if io.stat(file)?.kind != :file { return false }
   held = io.read(file)
   _ = plan_file.read(held) catch _ { return false }

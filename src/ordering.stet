@@ -37,7 +37,8 @@ fn places_in(rows: [List<RoomId>], room_count: Size) -> List<Size> {
 fn untangled_rows(survey: Survey) -> List<List<RoomId>> {
   var tree = Tree(survey)
 
-  // Rooms that no loop depends on never move, so apartments stay in the order that they're listed.
+  // The search only moves a room that's on the way to a door outside the tree, such as an apartment
+  // with a patio door. The rest keep their order among themselves.
   movable = tree.rooms_leading_to(survey.doors().filter(door => not tree.has(door)))
   if movable.is_empty() { return tree.rows() }
 
@@ -141,7 +142,8 @@ type Tangle {
   listed_pairs: List<(RoomId, RoomId)>,  // movable siblings, in the plan's order
 }
 
-// Each door is its lower room and then its upper one. The extra doors are those outside the tree.
+// Each door is its room in the lower row, nearer the start, and then its room in the upper one. The
+// extra doors are those outside the tree.
 type Gap { doors: List<(RoomId, RoomId)> = [], extra_doors: List<(RoomId, RoomId)> = [] }
 
 fn Tangle.new(survey: Survey, tree: Tree, movable: [RoomId]) -> Tangle {

@@ -12,6 +12,8 @@ const least_width = 460
 const margin = 24
 const gutter = 64  // holds the rows' numbers
 const heading_height = 56
+const usual_indent = 188  // clears every label but "Home behind private space"
+const wide_indent = 226   // clears that one too
 
 // `contents` has its top left corner at 0, 0.
 pub data Panel { width: Int, height: Int, contents: Html }
@@ -42,9 +44,10 @@ pub fn Panel.new(survey: Survey, grid: Grid, row_count: Size) -> Panel {
   panel
 }
 
-// Returns where the findings' words begin, which is clear of their longest label.
+// Returns where the findings' words begin. One label is much longer than the rest, and only a panel
+// that has it gives up the space.
 fn indent_of(findings: [Finding]) -> Int {
-  if findings.any(finding => finding.topic == :home_behind) { 226 } else { 188 }
+  if findings.any(finding => finding.topic == :home_behind) { wide_indent } else { usual_indent }
 }
 
 // A word isn't broken, so the panel has to be wide enough for each.

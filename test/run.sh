@@ -33,3 +33,10 @@ timeout 20 cat pipe > piped.svg &
 timeout 20 "$PROGRAM" - -o pipe < plan.txt
 wait
 cmp piped.svg plan.svg
+
+# The pipe that the plan came through counts as a plan, though it's empty by then.
+timeout 20 sh -c 'cat plan.txt > pipe' &
+code=0
+timeout 20 "$PROGRAM" pipe -o pipe || code=$?
+wait
+[ "$code" = 2 ]
