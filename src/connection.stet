@@ -20,7 +20,7 @@ pub spec fn Connection.is_for(self, access: Access, start: RoomId) -> Bool {
 
 spec fn are_totals(access: Access, totals: Map<RoomId, Int>) -> Bool {
   every room, total in totals {
-    any depths: List<Size?> {
+    room < access.plan.rooms.size and any depths: List<Size?> {
       are_depths(access.plan, access.viewer, room, depths)
         and total == depths.sum(depth => depth else 0)
     }
@@ -29,10 +29,6 @@ spec fn are_totals(access: Access, totals: Map<RoomId, Int>) -> Bool {
 
 pub fn Connection.new(access: Access, start: RoomId) -> Connection {
   claim result.is_for(access, start)
-  claim every room, total in result.totals {
-    room < access.plan.rooms.size
-      and total == access.depths(:nothing, room).sum(depth => depth else 0)
-  }
 
   var totals = Map<RoomId, Int>()
   for room, is_reached in access.reached(:nothing, start) {

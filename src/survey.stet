@@ -23,16 +23,11 @@ pub type Survey {
   pub readonly folding: Folding,
   pub readonly loops: List<Loop>,  // in the order that they're listed
 }
-  claim @start < @access.plan.rooms.size and @depths.size == @access.plan.rooms.size
+  claim @start < @access.plan.rooms.size
   claim @folding.is_for(@access.plan, @start)
 
   // A room's depth is the fewest permitted doors from the start, and it has none if there's no way.
-  claim every room, depth in @depths {
-    every doors: Int {
-      can_walk(@access.plan, @access.viewer, :nothing, @start, room, doors)
-        == (depth is some(fewest) and fewest <= doors)
-    }
-  }
+  claim are_depths(@access.plan, @access.viewer, @start, @depths)
 
   // The loops, the shades and the flags are for this viewer and this start.
   claim every found in @loops { found.is_for(@access.plan, @access.viewer, @start) }
