@@ -1,7 +1,7 @@
-import ./model { Sketch, Spot }
+import ./generated { Sketch, Spot }
+import ./model { View }
 
 test "depths match the model's" (sketch: Sketch, viewer: Viewer, start: Spot) {
   plan = sketch.plan()
-  expect Access(plan, viewer).depths(:nothing, start)
-    == model.fewest_doors(model.permitted_doors(plan, viewer), start)
+  expect Access(plan, viewer).depths(:nothing, start) == View(plan, viewer, start, 4).depths
 }

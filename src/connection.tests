@@ -1,5 +1,6 @@
 import ./access { Viewer }
-import ./model { Sketch, Spot }
+import ./generated { Sketch, Spot }
+import ./model { View }
 import ./plan_file
 
 fn connection_of(text: Str) -> Connection { Connection(Access(plan_file.read(text), :resident), 0) }
@@ -23,14 +24,7 @@ test "a room with fewer doors to the others is never lighter" (
   start: Spot,
 ) {
   plan = sketch.plan()
-  doors = model.permitted_doors(plan, viewer)
-  var totals = Map<RoomId, Int>()
-  for room, depth in model.fewest_doors(doors, start) {
-    if depth is not none {
-      totals[room] = model.fewest_doors(doors, room).filter_map(count => count).sum()
-    }
-  }
-
+  totals = View(plan, viewer, start, 4).totals()
   connection = Connection(Access(plan, viewer), start)
   expect connection.totals == totals
   for room, total in totals {

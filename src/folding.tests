@@ -1,4 +1,5 @@
-import ./model { Estate, View }
+import ./generated { Estate }
+import ./model { View }
 import ./plan_file
 
 test "each room's stand-in and count are the model's, from each start" (estate: Estate) {

@@ -1,16 +1,8 @@
 import ./access { Viewer }
-import ./model { Sketch, Spot }
+import ./generated { Sketch, Spot }
+import ./model { View }
 import ./plan_file
-
-type Area { left: Int, right: Int, top: Int, bottom: Int }
-
-fn Area.overlaps(self, other: Area) -> Bool {
-  @left < other.right and other.left < @right and @top < other.bottom and other.top < @bottom
-}
-
-fn Area.touches(self, point: Point) -> Bool {
-  @left <= point.x <= @right and @top <= point.y <= @bottom
-}
+import ./svg { Area }
 
 fn Layout.area(self, room: RoomId) -> Area {
   RoomBox { center, half_width, .. } = @boxes[room]
@@ -22,11 +14,11 @@ fn Layout.area(self, room: RoomId) -> Area {
   }
 }
 
+fn Point.in_svg(self) -> svg.Point { svg.Point { x: @x, y: @y } }
+
 // A curve never leaves the area that holds its ends and its handles.
 fn Line.area(self) -> Area {
-  points = [@from, @from_handle, @to_handle, @to]
-  (xs, ys) = (points.map(point => point.x).sorted(), points.map(point => point.y).sorted())
-  Area { left: xs[0], right: xs[3], top: ys[0], bottom: ys[3] }
+  svg.around([@from, @from_handle, @to_handle, @to].map(point => point.in_svg()))
 }
 
 type Words = Int where 0 <= it <= 5
@@ -36,13 +28,13 @@ test "each room is in its row, and clear of other rooms and of doors" (
   viewer: Viewer,
   start: Spot,
   longest_row: u8,
-  words: [Words; model.room_count],
+  words: [Words; generated.room_count],
 ) {
   var plan = sketch.plan()
   for room, count in words { plan.rooms[room].name += " wing".repeat(count) }
   survey = Survey(plan, viewer, start, 4)
   layout = Layout(survey, Grid(survey, longest_row))
-  for room, depth in model.fewest_doors(model.permitted_doors(plan, viewer), start) {
+  for room, depth in View(plan, viewer, start, 4).depths {
     expect layout.boxes.get(room)?.center.y == depth.map(doors => -doors * layout.grid.row_pitch())
   }
 
@@ -53,8 +45,8 @@ test "each room is in its row, and clear of other rooms and of doors" (
     for door in survey.doors() {
       line = layout.line(door.one, door.other)
       expect not area.overlaps(line.area())
-      expect area.touches(line.from) == (room == door.one)
-        and area.touches(line.to) == (room == door.other)
+      expect area.touches(line.from.in_svg()) == (room == door.one)
+        and area.touches(line.to.in_svg()) == (room == door.other)
     }
   }
 }

@@ -1,5 +1,6 @@
 import ./access { Viewer }
-import ./model { Estate, Terrace }
+import ./generated { Estate, Terrace }
+import ./model { View }
 import ./survey { Survey }
 
 test "with alike homes folded, both panels still have the same green and gray loops" (
@@ -25,7 +26,7 @@ test "folding adds no loop, and keeps those among the shown rooms, which are eno
 ) {
   plan = each(estate.plan(), terrace.plan())
   for start in 0..plan.rooms.size {
-    view = model.View(plan, viewer, start, 4, is_folded: true)
+    view = View(plan, viewer, start, 4, is_folded: true)
     whole = Survey(plan, viewer, start, 4).loops
     left = whole.filter(found => found.rooms.all(room => view.has_box(room)))
     folded = Survey(plan, viewer, start, 4, is_folded: true).loops
@@ -41,7 +42,7 @@ test "without any one loop through a home that's left out, a drawn door would lo
 ) {
   plan = terrace.plan()
   for start in 0..plan.rooms.size {
-    view = model.View(plan, viewer, start, 4, is_folded: true)
+    view = View(plan, viewer, start, 4, is_folded: true)
     folded = Survey(plan, viewer, start, 4, is_folded: true).loops
     for at, found in folded {
       if found.rooms.all(room => view.has_box(room)) { continue }

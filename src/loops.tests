@@ -1,7 +1,13 @@
 import ./access { Viewer }
-import ./model { Sketch, Spot }
-import ./plan { Door }
+import ./generated { Sketch, Spot }
+import ./model { View }
 import ./plan_file
+
+table color_of(kind: Kind) -> Str {
+  :for_all         => "green"
+  :through_private => "gray"
+  :for_staff       => "amber"
+}
 
 test "every loop can be walked, and every door on a circular walk is on one" (
   sketch: Sketch,
@@ -9,41 +15,28 @@ test "every loop can be walked, and every door on a circular walk is on one" (
   start: Spot,
 ) {
   plan = sketch.plan()
-  permitted = model.permitted_doors(plan, viewer)
-  depths = model.fewest_doors(permitted, start)
-  doors = permitted.filter(door => depths[door.one] is not none)
+  (view, residents) = (View(plan, viewer, start, 4), View(plan, :resident, start, 4))
   found = find(Access(plan, viewer), start)
-  expect found.size == doors.size - depths.count(depth => depth is not none) + 1
+  expect found.size == view.spare_doors()
 
-  for_residents = model.fewest_doors(model.permitted_doors(plan, :resident), start)
-  var walked = List<Door>(), door_sets = List<u32>()
+  var door_sets = List<u32>()
   for Loop { rooms, kind } in found {
-    expect Set.of(rooms).size == rooms.size
-    has_staff_door = doors_along(rooms)
-      .any(((from, to)) => doors.any(door => door.is_staff_only and model.joins(door, from, to)))
-    is_staff_only = has_staff_door or rooms.any(room => for_residents[room] is none)
-    is_private = rooms.any(room => plan.rooms[room].privacy == :private)
-    expect (kind == :for_staff) == is_staff_only
-    expect (kind == :for_all) == (not is_staff_only and not is_private)
-    var previous = rooms[rooms.size - 1], door_set: u32 = 0
-    for room in rooms {
-      at = doors.find_where(door => model.joins(door, previous, room))
-        else panic("the loop has no door here")
-      walked.push_unique(doors[at])
-      door_set |= u32(1) << at
-      previous = room
-    }
+    expect Set.of(rooms).size == rooms.size and view.can_circle(rooms)
+    expect color_of(kind) == residents.ring_color(rooms)
 
     // No loop can be put together from earlier ones. A set has a bit for each of its doors.
+    var door_set: u32 = 0
+    for at, door in view.doors {
+      if model.is_along(door, rooms) { door_set |= u32(1) << at }
+    }
+
     for earlier in door_sets { door_set = min(door_set, door_set ^ earlier) }
     expect door_set != 0
     door_sets.push(door_set)
   }
 
-  for door in doors {
-    has_way_around =
-      model.fewest_doors(doors.filter(other => other != door), door.one)[door.other] is not none
-    expect walked.has(door) == has_way_around
+  for door in view.doors {
+    expect found.any(each => model.is_along(door, each.rooms)) == view.is_on_circular_walk(door)
   }
 }
 

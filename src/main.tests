@@ -5,7 +5,8 @@ import server/scenarios {
 }
 import ./font
 import ./inspection
-import ./model { Estate, Sketch, Spot, Terrace }
+import ./generated { Estate, Sketch, Spot, Terrace }
+import ./model { View }
 import ./plan { Door }
 import ./svg
 
@@ -172,7 +173,7 @@ test "however a plan gets to the command, --out leaves its file alone" (
   has_other_spelling: Bool,
   is_text: Bool,
 ) with scenarios {
-  plan = model.written(sketch.plan()).join("\n")
+  plan = generated.written(sketch.plan()).join("\n")
   out = if has_other_spelling { "./plan.txt" } else { "plan.txt" }
   options = "-o {out}{if is_text { " --text" } else { "" }}"
   with_tool(() => {
@@ -206,8 +207,8 @@ test "whatever is being drawn, --out replaces a file just if the command can't d
   is_from_windows: Bool,
   is_text: Bool,
 ) with scenarios {
-  input = model.written(drawn.plan()).join("\n")
-  lines = model.written(saved.plan()) + [last_line(ending)]
+  input = generated.written(drawn.plan()).join("\n")
+  lines = generated.written(saved.plan()) + [last_line(ending)]
   held = if is_from_windows { "\u{feff}{lines.join("\r\n")}" } else { lines.join("\n") }
   request = if is_text { "- --text" } else { "-" }
   with_tool(() => {
@@ -250,7 +251,7 @@ test "a bad plan exits with 1, and a bad request with 2" with scenarios {
 
 // Runs the command on a plan, and checks all that it draws and says against the model.
 fn inspect(plan: Plan, start: RoomId, depth_limit: Size, is_folded: Bool = false) {
-  input = model.written(plan).join("\n")
+  input = generated.written(plan).join("\n")
   fold = if is_folded { " --fold" } else { "" }
   request = "- --from '{plan.rooms[start].name}' --buried-after {depth_limit}{fold}"
   (drawn, told) = (run_command(request, input), run_command("{request} --text", input))
@@ -262,7 +263,7 @@ type Words = Int where 0 <= it <= 3
 
 test "the picture of a generated plan shows what the model does" (
   sketch: Sketch,
-  words: [Words; model.room_count],
+  words: [Words; generated.room_count],
   start: Spot,
   depth_limit: Spot,
 ) with scenarios {
@@ -352,7 +353,7 @@ test "a staff loop's doors show amber among the gray rings of 24 patio homes" wi
     listed.add("\nhome: {apartment}, {bed}\ndoor: {apartment} - Hall, {bed}\ndoor: {bed} - Garden")
   }
 
-  staff = model.View(plan_file.read(listed), :staff, 0, 1)
+  staff = View(plan_file.read(listed), :staff, 0, 1)
   with_tool(() => {
     write_file("patios.svg", "<svg xmlns=\"http://www.w3.org/2000/svg\"></svg>\n")
     expect run_command("- --buried-after 1 -o patios.svg", input: listed) == CommandResult {}
@@ -574,9 +575,9 @@ fn expect_same_if_shuffled(plan: Plan, seed: u8, request: Str) {
   }
 
   for form in [request, "{request} --text"] {
-    listed = run_command(form, input: model.written(plan).join("\n"))
+    listed = run_command(form, input: generated.written(plan).join("\n"))
     expect listed.exit_code == 0
-    expect run_command(form, input: model.written(shuffled).join("\n")) == listed
+    expect run_command(form, input: generated.written(shuffled).join("\n")) == listed
   }
 }
 
@@ -1049,7 +1050,7 @@ test "findings name every home that's folded, and a set is only listed where it'
 }
 
 test "--fold changes nothing in a plan with no homes" (sketch: Sketch, start: Spot) with scenarios {
-  input = model.written(sketch.plan()).join("\n")
+  input = generated.written(sketch.plan()).join("\n")
   with_tool(() => {
     for request in ["- --from R{start}", "- --from R{start} --text"] {
       plain = run_command(request, input)
@@ -1069,9 +1070,10 @@ test "--fold leaves out the other homes' loops, and changes no other finding" (
   start: u8,
 ) with scenarios {
   plan = estate.plan()
-  view = model.View(plan, :staff, Int(start) % plan.rooms.size, 4, is_folded: true)
+  view = View(plan, :staff, Int(start) % plan.rooms.size, 4, is_folded: true)
   left_out = view.rooms_where((room, _) => view.counted_in(room).is_empty())
-  (request, input) = ("- --text --from {view.names([view.start])}", model.written(plan).join("\n"))
+  (request, input) =
+    ("- --text --from {view.names([view.start])}", generated.written(plan).join("\n"))
   with_tool(() => {
     whole = findings_in(run_command(request, input).stdout)
     folded = findings_in(run_command("{request} --fold", input).stdout)

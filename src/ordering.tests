@@ -1,5 +1,5 @@
 import ./access { Viewer }
-import ./model { Sketch, Spot }
+import ./generated { Sketch, Spot }
 import ./plan_file
 
 fn names_by_row(text: Str) -> List<Text> {

@@ -1,11 +1,12 @@
 import ./access { Viewer }
-import ./model { Sketch, Spot }
+import ./generated { Sketch, Spot }
+import ./model { View }
 import ./plan { Plan }
 import ./plan_file
 
 fn drawn(plan: Plan, viewer: Viewer, start: Size) -> Text {
   survey = Survey(plan, viewer, start, 2)
-  Panel(survey, Grid(survey, 1), model.room_count).contents.xml()
+  Panel(survey, Grid(survey, 1), generated.room_count).contents.xml()
 }
 
 test "the residents' panel is the same without the staff doors" (sketch: Sketch, start: Spot) {
@@ -16,9 +17,7 @@ test "the residents' panel is the same without the staff doors" (sketch: Sketch,
 
 test "each room and door in reach is drawn once" (sketch: Sketch, viewer: Viewer, start: Spot) {
   plan = sketch.plan()
-  permitted = model.permitted_doors(plan, viewer)
-  depths = model.fewest_doors(permitted, start)
-  doors = permitted.filter(door => depths[door.other] is not none)
+  View { depths, doors, .. } = View(plan, viewer, start, 2)
   svg = drawn(plan, viewer, start)
   expect svg.count("class='room ") == depths.count(depth => depth is not none)
   expect svg.count("class='door'") == doors.count(door => not door.is_staff_only)

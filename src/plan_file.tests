@@ -1,4 +1,5 @@
-import ./model { Estate, Sketch }
+import ./generated { Estate, Sketch }
+import ./model
 
 fn mistake_in(contents: [u8]) -> Mistake? {
   _ = read(contents) catch mistake { return mistake }
@@ -131,7 +132,7 @@ table filler_line(filler: Filler) -> Str {
 
 // Returns a plan's lines, with others among them that mean nothing.
 fn padded(plan: Plan, fillers: [(u8, Filler)]) -> List<Text> {
-  var lines = model.written(plan)
+  var lines = generated.written(plan)
   for (at, filler) in fillers {
     lines.insert(Int(at) % (lines.size + 1), filler_line(filler))
   }
@@ -261,7 +262,7 @@ test "a home's rooms aren't joined by a staff door, or by a room outside it" {
 }
 
 test "a plan with homes reads back whole" (estate: Estate, has_doors_first: Bool) {
-  var lines = model.written(estate.plan())
+  var lines = generated.written(estate.plan())
   if has_doors_first { lines.sort_by(line => not line.contains("door:")) }
   expect read(lines.join("\n")) == model.in_order(estate.plan())
 }
@@ -277,7 +278,7 @@ test "without one of its doors, it's refused just if that splits a home" (estate
     is_split =
       depths.count(depth => depth is not none) < plan.rooms.count(room => room.home == home)
 
-    lines = model.written(plan)
+    lines = generated.written(plan)
     line = lines.find_where(text => text.starts_with("home: {plan.rooms[home].name}"))
     expect mistake_in(lines.join("\n"))?.line
       == if is_split { line.map(at => at + 1) } else { none }

@@ -1,4 +1,5 @@
-import ./model { Estate, Sketch, Spot, View }
+import ./generated { Estate, Sketch, Spot }
+import ./model { View }
 import ./plan_file
 
 fn for_residents(text: Str) -> Access { Access(plan_file.read(text), :resident) }
