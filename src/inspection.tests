@@ -22,7 +22,7 @@ pub fn check_picture(
   expect picture.all("text")
     .any(each => each.text == "Rooms ranked by the fewest doors from {plan.rooms[start].name}")
 
-  groups = picture.children.filter(child => not child.all(".card").is_empty())
+  groups = panels_in(picture)
   headings = groups.map(group => group.all(".heading")[0].text)
   expect headings == ["Residents", "Staff"]
   (left, right) = (groups[0].only(".card").area(), groups[1].only(".card").area())
@@ -46,7 +46,10 @@ pub fn check_picture(
     card.check_flags()
     card.check_dotted_line()
     card.check_shades()
-    card.check_rings(views[0])
+    card.check_ring_walks()
+    card.check_ring_colors(views[0])
+    card.check_ring_order()
+    card.check_doors_on_rings(views[0])
     card.check_ring_counts(views[0])
     card.check_tints()
     card.check_layers()
@@ -56,6 +59,12 @@ pub fn check_picture(
   }
 
   expect report == words.join("\n") + "\n"
+}
+
+fn is_panel(group: Element) -> Bool { not group.all(".card").is_empty() }
+
+pub fn panels_in(picture: Element) -> List<Element> {
+  picture.children.filter(child => is_panel(child))
 }
 
 // The title and the line below it end inside the picture, at their real widths.
@@ -68,7 +77,7 @@ pub fn check_headlines(picture: Element) {
 }
 
 // One panel, beside what it should show. `rooms` has each room's box and name.
-data Card { group: Element, view: View, rooms: Map<RoomId, Element> }
+data Card { group: Element, view: View, rooms: Map<RoomId, Element>, rings: List<Ring> = [] }
 
 fn Card.new(group: Element, view: View) -> Card {
   names = List.filled_by(view.plan.rooms.size, room => view.counted_name(room))
@@ -80,7 +89,8 @@ fn Card.new(group: Element, view: View) -> Card {
     rooms[id] = room
   }
 
-  Card { group, view, rooms }
+  card = Card { group, view, rooms }
+  Card { ..card, rings: card.read_rings() }
 }
 
 fn Card.box(self, room: RoomId) -> svg.Area { @rooms[room].only("rect").area() }
@@ -97,6 +107,16 @@ fn Card.room_at(self, point: Point) -> RoomId {
   [room] = @rooms.keys().filter(each => @box(each).touches(point)) else panic("not at one room")
   room
 }
+
+// A door's two rooms, with the one that the plan lists earlier first.
+type Ends = (RoomId, RoomId)
+
+fn ends(one: RoomId, other: RoomId) -> Ends { (min(one, other), max(one, other)) }
+
+// Returns the rooms whose boxes a curve joins.
+fn Card.ends_of(self, curve: [Point]) -> Ends { ends(@room_at(curve[0]), @room_at(curve[3])) }
+
+fn Card.door_lines(self) -> List<Element> { @group.all(".door") + @group.all(".staff-door") }
 
 fn Card.row_numbers(self) -> List<Element> {
   @group.all(".heading").filter(text => text.matches(".centered"))
@@ -132,20 +152,17 @@ fn Card.check_boxes(self, key: Map<Text, Element>) {
 
 // The lines join just the rooms that the viewer's doors do, and only a staff door is dashed.
 fn Card.check_doors(self) {
-  var drawn = List<(Int, Int, Bool)>()
-  for line in @group.all(".door") + @group.all(".staff-door") {
+  var drawn = List<(Ends, Bool)>()
+  for line in @door_lines() {
     [curve] = line.curves() else panic("a door is one curve")
-    (one, other) = (@room_at(curve[0]), @room_at(curve[3]))
-    drawn.push((min(one, other), max(one, other), line.is_dashed()))
+    drawn.push((@ends_of(curve), line.is_dashed()))
 
     // A curve never leaves the area that holds its ends and its handles.
     expect @rooms.all((room, _) => not @box(room).overlaps(svg.around(curve)))
   }
 
   expect drawn.sorted()
-    == @view.as_drawn().doors
-      .map(door => (min(door.one, door.other), max(door.one, door.other), door.is_staff_only))
-      .sorted()
+    == @view.as_drawn().doors.map(door => (ends(door.one, door.other), door.is_staff_only)).sorted()
 }
 
 // Describes a badge or a small ring as README.md does.
@@ -243,18 +260,17 @@ fn Card.check_shades(self) {
   }
 }
 
-// Returns the rooms that a ring passes through, in order.
-fn Card.rooms_on(self, ring: Element) -> List<RoomId> {
-  ring.curves().map(curve => @room_at(curve[0]))
+// `rooms` are the real ones, in order. A ring doubles back if it goes through a box twice, as one
+// does that has a room that's left out.
+data Ring { band: Element, color: Text, rooms: List<RoomId>, doubles_back: Bool }
+
+fn Ring.doors(self) -> List<Ends> {
+  List.filled_by(@rooms.size, at => ends(@rooms[at], @rooms[(at + 1) % @rooms.size])).sorted()
 }
 
-// Whether a ring goes through a box twice, as one does that has a room that's left out.
-fn Card.doubles_back(self, ring: Element) -> Bool {
-  Set.of(@rooms_on(ring)).size < ring.curves().size
-}
-
-// Returns each ring with its real rooms. For one that doubles back, those are in its finding.
-fn Card.walks(self) -> List<(Element, List<RoomId>)> {
+// Returns the rings in the order that they're painted. For one that doubles back, the real rooms
+// are in its finding.
+fn Card.read_rings(self) -> List<Ring> {
   var named = List<List<RoomId>>()
   for finding in @findings().filter(each => each.mark.ends_with("ring")) {
     (_, some(words)) = finding.words.cut_text(": ") else panic("a finding has a label")
@@ -262,30 +278,29 @@ fn Card.walks(self) -> List<(Element, List<RoomId>)> {
     named.push(rooms[..rooms.size - 1])
   }
 
-  var walks = List<(Element, List<RoomId>)>()
-  for ring in @group.all(".loop") {
-    var rooms = @rooms_on(ring)
-    if @doubles_back(ring) {
+  var rings = List<Ring>()
+  for band in @group.all(".loop") {
+    var rooms = band.curves().map(curve => @room_at(curve[0]))
+    doubles_back = Set.of(rooms).size < rooms.size
+    if doubles_back {
       at = named.find_where(real => real.map(room => @stand_in(room)) == rooms)
         else panic("no finding has this ring")
       rooms = named.remove(at)
     }
 
-    walks.push((ring, rooms))
+    rings.push(Ring { band, color: svg.color_name(band.color("stroke")), rooms, doubles_back })
   }
 
-  walks
+  rings
 }
 
 // Returns the colors of the bands that can be seen along a door in the staff's panel, with no ring
 // painted over them.
 pub fn bands_in_view(source: Str, staff: View, one: Str, other: Str) -> List<Text> {
-  panels = svg.read(source).children.filter(child => not child.all(".card").is_empty())
-  card = Card(panels[1], staff)
-  ends = [staff.room_called(one), staff.room_called(other)].sorted()
-  line = (card.group.all(".door") + card.group.all(".staff-door")).first_where(
-    door => [0, 3].map(at => card.room_at(door.curves()[0][at])).sorted() == ends
-  ) else panic("the door isn't drawn")
+  card = Card(panels_in(svg.read(source))[1], staff)
+  wanted = ends(staff.room_called(one), staff.room_called(other))
+  line = card.door_lines().first_where(door => card.ends_of(door.curves()[0]) == wanted)
+    else panic("the door isn't drawn")
 
   rings = card.group.all("path").filter(path => is_closed(path))
   var colors = List<Text>()
@@ -298,6 +313,36 @@ pub fn bands_in_view(source: Str, staff: View, one: Str, other: Str) -> List<Tex
   colors
 }
 
+// Each ring is a different walk that the viewer can take, and follows the lines of its doors all
+// the way around.
+fn Card.check_ring_walks(self) {
+  lines = @door_lines().map(line => line.curves()[0])
+  for Ring { band, rooms, .. } in @rings {
+    expect rooms.size >= 3 and Set.of(rooms).size == rooms.size and @view.can_circle(rooms)
+    expect is_closed(band)
+    for at, curve in band.curves() {
+      expect @room_at(curve[3]) == @stand_in(rooms[(at + 1) % rooms.size])
+      expect lines.has(curve) or lines.has(curve.reversed())
+    }
+  }
+
+  expect Set.of(@rings.map(ring => ring.doors())).size == @rings.size
+}
+
+fn Card.check_ring_colors(self, residents: View) {
+  for ring in @rings { expect ring.color == residents.ring_color(ring.rooms) }
+}
+
+// Returns the colors of the bands along each line that has any, in the order that they're painted.
+fn Card.coats(self) -> Map<Ends, List<Text>> {
+  var coats = Map<Ends, List<Text>>()
+  for ring in @rings {
+    for curve in ring.band.curves() { coats.get_or_insert(@ends_of(curve), []).push(ring.color) }
+  }
+
+  coats
+}
+
 table may_cover(top: Str, below: Str) -> Bool {
   "green" | _       => true
   "gray"  | "gray"  => true
@@ -305,40 +350,25 @@ table may_cover(top: Str, below: Str) -> Bool {
   _       | _       => false
 }
 
-// Each ring follows the lines of doors all the way around, and has its kind's color. Each door
-// that's drawn shows the color of the best walk that it's on in the whole plan.
-fn Card.check_rings(self, residents: View) {
-  lines = (@group.all(".door") + @group.all(".staff-door")).map(line => line.curves()[0])
-  var shown = Map<(RoomId, RoomId), Text>(), door_sets = Set<List<(RoomId, RoomId)>>()
-  for (ring, rooms) in @walks() {
-    expect rooms.size >= 3 and Set.of(rooms).size == rooms.size and @view.can_circle(rooms)
-    expect ring.attributes["d"].ends_with("Z")
-    color = residents.ring_color(rooms)
-    expect svg.color_name(ring.color("stroke")) == color
-
-    var doors = List<(RoomId, RoomId)>()
-    for at, curve in ring.curves() {
-      next = rooms[(at + 1) % rooms.size]
-      (from, to) = (@room_at(curve[0]), @room_at(curve[3]))
-      expect to == @stand_in(next) and (lines.has(curve) or lines.has(curve.reversed()))
-      doors.push((min(rooms[at], next), max(rooms[at], next)))
-
-      // A later ring paints over an earlier one.
-      ends = (min(from, to), max(from, to))
-      if shown.get(ends) is some(below) { expect may_cover(color, below) }
-      shown[ends] = color
-    }
-
-    expect door_sets.add(doors.sorted())
+// Where bands share a line, green is painted over gray, and gray over amber.
+fn Card.check_ring_order(self) {
+  for _, colors in @coats() {
+    for at in 1..colors.size { expect may_cover(colors[at], colors[at - 1]) }
   }
+}
 
-  outside = residents.outside_private_rooms()
+// Each door that's drawn shows the color of the best walk that it's on in the whole plan, and is
+// really on one of the rings' walks.
+fn Card.check_doors_on_rings(self, residents: View) {
+  (coats, outside) = (@coats(), residents.outside_private_rooms())
+  walked = @rings.flat_map(ring => ring.doors())
   for door in @view.as_drawn().doors {
-    ends = (min(door.one, door.other), max(door.one, door.other))
-    expect shown.has(ends) == @view.is_on_circular_walk(door)
-    expect door_sets.any(doors => doors.has(ends)) == shown.has(ends)
-    expect (shown.get(ends) is some("green" | "gray")) == residents.is_on_circular_walk(door)
-    expect (shown.get(ends) is some("green")) == outside.is_on_circular_walk(door)
+    joined = ends(door.one, door.other)
+    on_top = coats.get(joined)?.last()
+    expect (on_top is not none) == @view.is_on_circular_walk(door)
+    expect (on_top is not none) == walked.has(joined)
+    expect (on_top is some("green" | "gray")) == residents.is_on_circular_walk(door)
+    expect (on_top is some("green")) == outside.is_on_circular_walk(door)
   }
 }
 
@@ -347,9 +377,8 @@ fn Card.check_rings(self, residents: View) {
 fn Card.check_ring_counts(self, residents: View) {
   (drawn, for_residents) = (@view.as_drawn(), residents.as_drawn())
   var colors = List<Text>()
-  for (ring, rooms) in @walks() {
-    color = svg.color_name(ring.color("stroke"))
-    if not @doubles_back(ring) {
+  for Ring { color, rooms, doubles_back, .. } in @rings {
+    if not doubles_back {
       colors.push(color)
       continue
     }
@@ -380,7 +409,7 @@ fn strongest_tint(mark: Element) -> F64 {
 fn Card.check_tints(self) {
   tints = @group.all("path").filter(path => is_closed(path) and path.is_filled())
   expect tints.map(tint => (tint.curves(), svg.color_name(tint.color("fill"))))
-    == @group.all(".loop").map(ring => (ring.curves(), svg.color_name(ring.color("stroke"))))
+    == @rings.map(ring => (ring.band.curves(), ring.color[..]))
   if not tints.is_empty() { expect 0.1 < strongest_tint(@group) < 0.15 }
 }
 
@@ -460,17 +489,15 @@ fn Card.check_findings(self) {
   expect found.first_items(expected.size).map(finding => finding.words) == expected
   for finding in found { expect finding.mark == mark_beside(finding.words.cut(':').0) }
 
-  drawn = @walks()
   var walks = List<Text>()
   for (color, label) in [("green", "Loop"), ("gray", "Private loop"), ("amber", "Staff loop")] {
-    rings = drawn.filter(((ring, _)) => svg.color_name(ring.color("stroke")) == color)
-    for rooms in rings.map(((_, real)) => @view.written_loop(real)).sorted() {
+    rings = @rings.filter(ring => ring.color == color)
+    for rooms in rings.map(ring => @view.written_loop(ring.rooms)).sorted() {
       walks.push("{label}: {@view.names(rooms, " - ")}")
     }
   }
 
-  expect found[expected.size..].map(finding => finding.words)
-    == walks + @view.findings_after_loops()
+  expect found[expected.size..].map(finding => finding.words) == walks + @view.alike_findings()
 
   var above = @box(@view.start).bottom
   for line in @group.all(".finding") {
@@ -488,7 +515,7 @@ fn Card.check_findings(self) {
 // Returns each sample in the key, by the caption that follows it.
 fn key_of(picture: Element) -> Map<Text, Element> {
   var key = Map<Text, Element>()
-  for line in picture.children.filter(child => child.tag == "g" and child.all(".card").is_empty()) {
+  for line in picture.children.filter(child => child.tag == "g" and not is_panel(child)) {
     for entry in line.children.chunks(2) {
       place = entry[1].place()
       expect picture.area().touches(place)
@@ -537,6 +564,6 @@ fn check_homes_in_key(key: Map<Text, Element>, views: [View]) {
   if bar is some(sample) { expect look_of(sample.children[0]) == "orange bar" }
 
   count = key.get("N alike homes, drawn once")
-  expect (count is not none) == views.any(view => not view.findings_after_loops().is_empty())
+  expect (count is not none) == views.any(view => not view.alike_in_reach().is_empty())
   if count is some(sample) { expect sample.only("text").text == "×N" }
 }

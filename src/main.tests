@@ -1101,8 +1101,7 @@ fn folded_outline(count: Int, later_name: Str) -> (Int, List<svg.Area>) {
   }
 
   picture = svg.read(run_command("- --fold", input: plan).stdout)
-  panels = picture.children.filter(child => not child.all(".card").is_empty())
-  rooms = panels.flat_map(panel => panel.all(".room"))
+  rooms = inspection.panels_in(picture).flat_map(panel => panel.all(".room"))
   (picture.area().right, rooms.map(room => room.only("rect").area()))
 }
 

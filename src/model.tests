@@ -295,9 +295,13 @@ pub fn View.findings(self) -> List<Text> {
   found
 }
 
-pub fn View.findings_after_loops(self) -> List<Text> {
-  in_reach = @alike.filter(set => @has_box(set[0][0]))
-  in_reach.map(set => "Alike: {@names(set.map(home => home[0]))}")
+// The first rooms of the homes in each folded set that the viewer can get to.
+pub fn View.alike_in_reach(self) -> List<List<Size>> {
+  @alike.filter(set => @has_box(set[0][0])).map(set => set.map(home => home[0]))
+}
+
+pub fn View.alike_findings(self) -> List<Text> {
+  @alike_in_reach().map(homes => "Alike: {@names(homes)}")
 }
 
 fn View.listing(self, label: Str, rooms: [Size]) -> List<Text> {
