@@ -8,30 +8,12 @@ import ./inspection
 import ./generated { Estate, Sketch, Spot, Terrace }
 import ./model { View }
 import ./plan { Door }
+import ./scenes/command { elm_house, expect_words, inspect, maple_court, room_called, with_tool }
 import ./svg
 
-const maple_court: Str = embed "../examples/maple-court.txt"
-
-const elm_house = """
-  title: Elm House
-  public: Porch, Hall
-  common: Lounge, Sunroom
-  private: Apt 1, Apt 2
-  service: Kitchen
-  door: Hall - Porch, Lounge, Apt 1, Apt 2
-  door: Apt 2 - Sunroom
-  staff door: Kitchen - Porch, Sunroom
-  """
-
-fn with_tool(scene: fn()) {
-  scenarios.run(main, autostart: false, files: [("elm.txt", elm_house)], scene)
-}
-
 test "ranks the rooms from the entrance, for residents and for staff" with scenarios {
-  expected = """
-    Elm House
-
-    Residents, from Porch
+  residents = """
+    Porch
        3  Sunroom
        2  Lounge, Apt 1, Apt 2
        1  Hall
@@ -40,18 +22,16 @@ test "ranks the rooms from the entrance, for residents and for staff" with scena
       Behind private space: Sunroom
       No way in (service): Kitchen
       Best connected: Hall (1.2 doors from the rest, on average)
-
-    Staff, from Porch
+    """
+  staff = """
+    Porch
        2  Lounge, Sunroom, Apt 1, Apt 2
        1  Hall, Kitchen
        0  Porch
       Best connected: Hall (1.3 doors from the rest, on average)
       Staff loop: Porch - Hall - Apt 2 - Sunroom - Kitchen - Porch
-
     """
-  with_tool(() => {
-    expect run_command("elm.txt --text") == CommandResult { stdout: expected }
-  })
+  expect_words(elm_house, "", residents, staff)
 }
 
 test "--from puts another room at the bottom" with scenarios {
@@ -66,17 +46,14 @@ test "--from puts another room at the bottom" with scenarios {
 
 test "a Turkish name matches its own capitals, in a door and in --from" with scenarios {
   plan = "public: Giriş\ncommon: Salon, Çatı\ndoor: GİRİŞ - SALON\ndoor: Salon - ÇATI\n"
-  panel = """
-    from Giriş
+  both = """
+    Giriş
        2  Çatı
        1  Salon
        0  Giriş
       Best connected: Salon (1.0 doors from the rest, on average)
     """
-  with_tool(() => {
-    expect run_command("- --text --from GİRİŞ", input: plan)
-      == CommandResult { stdout: "Residence\n\nResidents, {panel}\n\nStaff, {panel}\n" }
-  })
+  expect_words(plan, "--from GİRİŞ", both)
 }
 
 test "so it can't be listed again in capitals" with scenarios {
@@ -120,7 +97,8 @@ test "a garden behind a staff door is named apart from the service rooms" with s
 
 test "reads a plan from a file or from standard input" with scenarios {
   with_tool(() => {
-    expect run_command("-", input: elm_house) == run_command("elm.txt")
+    form = each("", "--text")
+    expect run_command("- {form}", input: elm_house) == run_command("elm.txt {form}")
   })
 }
 
@@ -249,16 +227,6 @@ test "a bad plan exits with 1, and a bad request with 2" with scenarios {
   })
 }
 
-// Runs the command on a plan, and checks all that it draws and says against the model.
-fn inspect(plan: Plan, start: RoomId, depth_limit: Size, is_folded: Bool = false) {
-  input = generated.written(plan).join("\n")
-  fold = if is_folded { " --fold" } else { "" }
-  request = "- --from '{plan.rooms[start].name}' --buried-after {depth_limit}{fold}"
-  (drawn, told) = (run_command(request, input), run_command("{request} --text", input))
-  expect drawn.exit_code == 0 and told.exit_code == 0
-  inspection.check_picture(drawn.stdout, told.stdout, plan, start, depth_limit, is_folded)
-}
-
 type Words = Int where 0 <= it <= 3
 
 test "the picture of a generated plan shows what the model does" (
@@ -291,7 +259,7 @@ test "so does a folded one whose homes have many ways out" (terrace: Terrace, st
 
 test "so does the sample's, from its entrance and from an apartment" with scenarios {
   plan = plan_file.read(maple_court)
-  with_tool(() => inspect(plan, starting_room(plan, each("Entrance", "Guest suite")), 4))
+  with_tool(() => inspect(plan, room_called(plan, each("Entrance", "Guest suite")), 4))
 }
 
 test "so does one with a ring of ordinary doors behind a staff door" with scenarios {
@@ -381,22 +349,6 @@ test "nor is one of any other character" with scenarios {
   })
 }
 
-// Expects just these loops in each panel, and all the rest to be as the model has it.
-fn expect_loops(listed: Str, residents: [Str], staff: [Str], from: Text? = none) {
-  plan = plan_file.read(listed)
-  start = starting_room(plan, from)
-  with_tool(() => {
-    told = run_command("- --text --from '{plan.rooms[start].name}'", input: listed).stdout
-    (first, some(second)) = told.cut_text("\nStaff, from ") else panic("there are two panels")
-    expect loops_in(first) == residents.join("\n") and loops_in(second) == staff.join("\n")
-    inspect(plan, start, 4)
-  })
-}
-
-fn loops_in(panel: Str) -> Text {
-  panel.lines().filter(line => line.contains(" - ")).map(line => line.trim()).join("\n")
-}
-
 test "bedrooms that share a bathroom aren't offered as a walk for all" with scenarios {
   plan = """
     title: Companion suites
@@ -406,11 +358,17 @@ test "bedrooms that share a bathroom aren't offered as a walk for all" with scen
     door: Bath A - Bed 1, Bed 2
     door: Bath B - Bed 3, Bed 4
     """
-  both = [
-    "Private loop: Corridor - Bed 1 - Bath A - Bed 2 - Corridor",
-    "Private loop: Corridor - Bed 3 - Bath B - Bed 4 - Corridor",
-  ]
-  expect_loops(plan, both, both)
+  both = """
+    Entrance
+       3  Bath A, Bath B
+       2  Bed 1, Bed 2, Bed 3, Bed 4
+       1  Corridor
+       0  Entrance
+      Best connected: Corridor (1.3 doors from the rest, on average)
+      Private loop: Corridor - Bed 1 - Bath A - Bed 2 - Corridor
+      Private loop: Corridor - Bed 3 - Bath B - Bed 4 - Corridor
+    """
+  expect_words(plan, "", both)
 }
 
 test "the garden walk is listed before the loop through an apartment, even the start"
@@ -426,17 +384,29 @@ test "the garden walk is listed before the loop through an apartment, even the s
     door: Side hall - Corridor, Garden path
     door: Apt 1 - Corridor, Terrace
     """
-  from_lobby = [
-    "Loop: Lobby - Corridor - Side hall - Garden path - Garden - Terrace - Lounge - Lobby",
-    "Private loop: Lobby - Corridor - Apt 1 - Terrace - Lounge - Lobby",
-  ]
-  expect_loops(plan, from_lobby, from_lobby)
+  from_lobby = """
+    Lobby
+       3  Garden path, Garden
+       2  Side hall, Terrace, Apt 1
+       1  Corridor, Lounge
+       0  Lobby
+      Best connected: Corridor, Terrace (1.7 doors from the rest, on average)
+      Loop: Lobby - Corridor - Side hall - Garden path - Garden - Terrace - Lounge - Lobby
+      Private loop: Lobby - Corridor - Apt 1 - Terrace - Lounge - Lobby
+    """
+  expect_words(plan, "", from_lobby)
 
-  from_apartment = [
-    "Loop: Corridor - Lobby - Lounge - Terrace - Garden - Garden path - Side hall - Corridor",
-    "Private loop: Apt 1 - Corridor - Lobby - Lounge - Terrace - Apt 1",
-  ]
-  expect_loops(plan, from_apartment, from_apartment, from: "Apt 1")
+  from_apartment = """
+    Apt 1
+       3  Garden path
+       2  Lobby, Side hall, Lounge, Garden
+       1  Corridor, Terrace
+       0  Apt 1
+      Best connected: Corridor, Terrace (1.7 doors from the rest, on average)
+      Loop: Corridor - Lobby - Lounge - Terrace - Garden - Garden path - Side hall - Corridor
+      Private loop: Apt 1 - Corridor - Lobby - Lounge - Terrace - Apt 1
+    """
+  expect_words(plan, "--from 'Apt 1'", from_apartment)
 }
 
 test "loops are listed by kind, and a staff loop may have a private room" with scenarios {
@@ -452,16 +422,27 @@ test "loops are listed by kind, and a staff loop may have a private room" with s
     door: Dining room - Lounge
     staff door: Linen store - Bed 3, Lobby
     """
-  residents = [
-    "Loop: Corridor - Dining room - Lounge - Corridor",
-    "Private loop: Corridor - Bed 1 - Bed 2 - Corridor",
-  ]
-  staff = [
-    "Loop: Corridor - Dining room - Lounge - Corridor",
-    "Private loop: Corridor - Bed 1 - Bed 2 - Corridor",
-    "Staff loop: Lobby - Corridor - Bed 3 - Linen store - Lobby",
-  ]
-  expect_loops(plan, residents, staff)
+  residents = """
+    Lobby
+       2  Bed 1, Bed 2, Bed 3, Dining room, Lounge
+       1  Corridor
+       0  Lobby
+      No way in (service): Linen store
+      Best connected: Corridor (1.0 doors from the rest, on average)
+      Loop: Corridor - Dining room - Lounge - Corridor
+      Private loop: Corridor - Bed 1 - Bed 2 - Corridor
+    """
+  staff = """
+    Lobby
+       2  Bed 1, Bed 2, Bed 3, Dining room, Lounge
+       1  Corridor, Linen store
+       0  Lobby
+      Best connected: Corridor (1.1 doors from the rest, on average)
+      Loop: Corridor - Dining room - Lounge - Corridor
+      Private loop: Corridor - Bed 1 - Bed 2 - Corridor
+      Staff loop: Lobby - Corridor - Bed 3 - Linen store - Lobby
+    """
+  expect_words(plan, "", residents, staff)
 }
 
 test "a walk for all may have a service room, and lie behind private space" with scenarios {
@@ -476,8 +457,19 @@ test "a walk for all may have a service room, and lie behind private space" with
     door: Sunroom - Garden, Potting shed
     door: Garden - Potting shed
     """
-  both = ["Loop: Sunroom - Garden - Potting shed - Sunroom"]
-  expect_loops(plan, both, both)
+  both = """
+    Porch
+       4  Garden, Potting shed
+       3  Sunroom
+       2  Guest suite
+       1  Hall
+       0  Porch
+      Passage: Guest suite is the only way to Sunroom, Garden
+      Behind private space: Sunroom, Garden
+      Best connected: Guest suite, Sunroom (1.6 doors from the rest, on average)
+      Loop: Sunroom - Garden - Potting shed - Sunroom
+    """
+  expect_words(plan, "", both)
 }
 
 test "bedrooms in a locked wing make a staff loop" with scenarios {
@@ -490,7 +482,23 @@ test "bedrooms in a locked wing make a staff loop" with scenarios {
     door: Wing - Bed 1, Bed 2
     door: Bath - Bed 1, Bed 2
     """
-  expect_loops(plan, [], ["Staff loop: Wing - Bed 1 - Bath - Bed 2 - Wing"])
+  residents = """
+    Porch
+       1  Lobby
+       0  Porch
+      Out of reach: Wing, Bed 1, Bed 2, Bath
+    """
+  staff = """
+    Porch
+       4  Bath
+       3  Bed 1, Bed 2
+       2  Wing
+       1  Lobby
+       0  Porch
+      Best connected: Wing (1.4 doors from the rest, on average)
+      Staff loop: Wing - Bed 1 - Bath - Bed 2 - Wing
+    """
+  expect_words(plan, "", residents, staff)
 }
 
 test "each panel begins a loop at its own lowest room, and sorts the loops as written"
@@ -505,16 +513,29 @@ test "each panel begins a loop at its own lowest room, and sorts the loops as wr
     door: Garden - Sunroom, Library
     staff door: Porch - Sunroom
     """
-  residents = [
-    "Loop: Gallery - Library - Garden - Sunroom - Gallery",
-    "Loop: Hall - Lounge - Dining room - Hall",
-  ]
-  staff = [
-    "Loop: Hall - Lounge - Dining room - Hall",
-    "Loop: Sunroom - Gallery - Library - Garden - Sunroom",
-    "Staff loop: Porch - Hall - Gallery - Sunroom - Porch",
-  ]
-  expect_loops(plan, residents, staff)
+  residents = """
+    Porch
+       4  Garden
+       3  Library, Sunroom
+       2  Gallery, Lounge, Dining room
+       1  Hall
+       0  Porch
+      Best connected: Gallery, Hall (1.6 doors from the rest, on average)
+      Loop: Gallery - Library - Garden - Sunroom - Gallery
+      Loop: Hall - Lounge - Dining room - Hall
+    """
+  staff = """
+    Porch
+       3  Library
+       2  Gallery, Garden, Lounge, Dining room
+       1  Hall, Sunroom
+       0  Porch
+      Best connected: Gallery, Hall (1.6 doors from the rest, on average)
+      Loop: Hall - Lounge - Dining room - Hall
+      Loop: Sunroom - Gallery - Library - Garden - Sunroom
+      Staff loop: Porch - Hall - Gallery - Sunroom - Porch
+    """
+  expect_words(plan, "", residents, staff)
 }
 
 test "a home whose rooms only meet in the hall is a mistake" with scenarios {
@@ -530,18 +551,6 @@ test "a home whose rooms only meet in the hall is a mistake" with scenarios {
       exit_code: 1,
       stderr: "rooms: line 3: residents can't walk from 'Apt 2' to 'Apt 3' without leaving their home\n",
     }
-  })
-}
-
-// Expects just these words, and a picture as the model has it. Each panel is given from its start's
-// name on, and the staff's may be left out if it's the same.
-fn expect_words(listed: Str, options: Str, residents: Str, staff: Str? = none) {
-  title = listed.lines()[0].trim_prefix("title: ")
-  stdout = "{title}\n\nResidents, from {residents}\n\nStaff, from {staff else residents}\n"
-  with_tool(() => {
-    expect run_command("- --text {options}", input: listed) == CommandResult { stdout }
-    plan = plan_file.read(listed)
-    inspect(plan, starting_room(plan, residents.lines()[0]), 4, options.contains("--fold"))
   })
 }
 
@@ -645,8 +654,13 @@ test "a sunroom behind one's own apartment isn't behind private space" with scen
 
 test "a loop through one's own home is still a private loop" with scenarios {
   plan = "home: Apt\npublic: Hall\ncommon: Garden\ndoor: Apt - Hall, Garden\ndoor: Hall - Garden"
-  both = ["Private loop: Apt - Hall - Garden - Apt"]
-  expect_loops(plan, both, both)
+  both = """
+    Apt
+       1  Hall, Garden
+       0  Apt
+      Private loop: Apt - Hall - Garden - Apt
+    """
+  expect_words(plan, "", both)
 }
 
 test "each panel judges by its own doors whether a home is behind private space" with scenarios {
@@ -991,7 +1005,6 @@ test "staff have that loop too, though their gate gives those doors another" wit
 
 test "a loop through two alike homes goes, if its drawn doors are on the others" with scenarios {
   plan = """
-    title: Residence
     public: Hall
     common: Garden
     private: Bath
