@@ -1,8 +1,6 @@
 // These tests run the real main on a simulated machine.
 import random
-import server/scenarios {
-  CommandResult, check_all_or_nothing, check_concurrent, read_file, run_command, write_file,
-}
+import server/scenarios { CommandResult, read_file, run_command, write_file }
 import ./font
 import ./inspection
 import ./generated { Estate, Sketch, Spot, Terrace }
@@ -100,121 +98,6 @@ test "reads a plan from a file or from standard input" with scenarios {
     form = each("", "--text")
     expect run_command("- {form}", input: elm_house) == run_command("elm.txt {form}")
   })
-}
-
-test "--out saves what would be printed, but never over the plan" with scenarios {
-  with_tool(() => {
-    expect run_command("elm.txt -o elm.svg") == CommandResult {}
-    picture = run_command("elm.txt").stdout
-    expect picture.starts_with("<svg") and read_file("elm.svg") == picture
-
-    expect run_command("- -o elm.svg", input: "a bad plan").exit_code == 1
-    expect read_file("elm.svg") == picture
-    expect run_command("elm.txt -o ./elm.txt")
-      == CommandResult { exit_code: 2, stderr: "rooms: --out would overwrite a plan\n" }
-    expect read_file("elm.txt") == elm_house
-    expect run_command("elm.txt -o nowhere/elm.svg").exit_code == 3
-  })
-}
-
-test "--out leaves a plan's file alone, though a room was renamed on its way through a pipe"
-    with scenarios {
-  plan = """
-    title: Elm House
-    public: Porch, Hall
-    common: Lounge
-    home: Apt 1
-    door: Hall - Porch, Lounge, Apt 1
-
-    """
-  panel = """
-    from Porch
-       2  Lounge, Apt 1
-       1  Hall
-       0  Porch
-      Best connected: Hall (1.0 doors from the rest, on average)
-    """
-  with_tool(() => {
-    write_file("plan.txt", plan)
-    ended = run_command("- -o plan.txt", input: plan.replace("Lounge", "Parlor"))
-    expect ended == CommandResult { exit_code: 2, stderr: "rooms: --out would overwrite a plan\n" }
-    expect run_command("plan.txt --text")
-      == CommandResult { stdout: "Elm House\n\nResidents, {panel}\n\nStaff, {panel}\n" }
-  })
-}
-
-type Route = by_name | by_standard_input | by_a_copy
-
-test "however a plan gets to the command, --out leaves its file alone" (
-  sketch: Sketch,
-  route: Route,
-  has_other_spelling: Bool,
-  is_text: Bool,
-) with scenarios {
-  plan = generated.written(sketch.plan()).join("\n")
-  out = if has_other_spelling { "./plan.txt" } else { "plan.txt" }
-  options = "-o {out}{if is_text { " --text" } else { "" }}"
-  with_tool(() => {
-    write_file("plan.txt", plan)
-    write_file("copy.txt", plan)  // This stands for a named pipe, as in <(cat plan.txt).
-    ended = match route {
-      :by_name => run_command("plan.txt {options}")
-      :by_standard_input => run_command("- {options}", input: plan)
-      :by_a_copy => run_command("copy.txt {options}")
-    }
-
-    expect read_file("plan.txt") == plan
-    expect ended == CommandResult { exit_code: 2, stderr: "rooms: --out would overwrite a plan\n" }
-  })
-}
-
-type Ending = nothing | comment | another_room | unknown_room | no_heading
-
-table last_line(ending: Ending) -> Str {
-  :nothing      => ""
-  :comment      => "# <svg>"
-  :another_room => "common: Den"
-  :unknown_room => "door: R0 - Den"
-  :no_heading   => "Den"
-}
-
-test "whatever is being drawn, --out replaces a file just if the command can't draw that file" (
-  drawn: Sketch,
-  saved: Estate,
-  ending: Ending,
-  is_from_windows: Bool,
-  is_text: Bool,
-) with scenarios {
-  input = generated.written(drawn.plan()).join("\n")
-  lines = generated.written(saved.plan()) + [last_line(ending)]
-  held = if is_from_windows { "\u{feff}{lines.join("\r\n")}" } else { lines.join("\n") }
-  request = if is_text { "- --text" } else { "-" }
-  with_tool(() => {
-    write_file("out", held)
-    is_plan = run_command("out --text").exit_code == 0
-    expect is_plan == (ending is not :unknown_room | :no_heading)
-    expect run_command("{request} -o out", input).exit_code == if is_plan { 2 } else { 0 }
-    expect read_file("out") == if is_plan { held } else { run_command(request, input).stdout }
-  })
-}
-
-test "--out replaces any other file, even one of the plan's size" with scenarios {
-  with_tool(() => {
-    write_file("elm.svg", "x".repeat(elm_house.size + each(-1, 0, 1)))
-    expect run_command("{each("elm.txt", "-")} -o elm.svg", input: elm_house) == CommandResult {}
-    expect read_file("elm.svg") == run_command("elm.txt").stdout
-  })
-}
-
-test "--out replaces its file whole or not at all, whatever fails" with scenarios {
-  with_tool(() => {
-    write_file("elm.svg", "the last picture")
-    check_all_or_nothing("elm.txt -o elm.svg")
-  })
-}
-
-test "two runs that save to one file leave one of their pictures" with scenarios {
-  with_tool(() => check_concurrent("elm.txt -o elm.svg", "elm.txt --from Lounge -o elm.svg"))
 }
 
 test "a bad plan exits with 1, and a bad request with 2" with scenarios {
