@@ -1,13 +1,10 @@
-// These tests run the real main on a simulated machine.
-import random
-import server/scenarios { CommandResult, read_file, run_command, write_file }
-import ./font
+// The command's input, options and exit codes. scenes/ tests it on each other subject.
+import server/scenarios { CommandResult, run_command }
+import ./generated { Estate, Sketch, Spot }
 import ./inspection
-import ./generated { Estate, Sketch, Spot, Terrace }
 import ./model { View }
-import ./plan { Door }
-import ./scenes/command { elm_house, expect_words, inspect, maple_court, room_called, with_tool }
 import ./svg
+import ./scenes/command { elm_house, expect_words, with_tool }
 
 test "ranks the rooms from the entrance, for residents and for staff" with scenarios {
   residents = """
@@ -54,7 +51,7 @@ test "a Turkish name matches its own capitals, in a door and in --from" with sce
   expect_words(plan, "--from GİRİŞ", both)
 }
 
-test "so it can't be listed again in capitals" with scenarios {
+test "a Turkish name can't be listed again in capitals" with scenarios {
   plan = "public: Giriş\ncommon: Çatı\nservice: ÇATI\ndoor: Giriş - Çatı\n"
   with_tool(() => {
     expect run_command("- --text", input: plan) == CommandResult {
@@ -107,128 +104,6 @@ test "a bad plan exits with 1, and a bad request with 2" with scenarios {
     expect run_command("x")
       == CommandResult { exit_code: 2, stderr: "rooms: \"x\": no such file or folder\n" }
     expect run_command("").exit_code == 2
-  })
-}
-
-type Words = Int where 0 <= it <= 3
-
-test "the picture of a generated plan shows what the model does" (
-  sketch: Sketch,
-  words: [Words; generated.room_count],
-  start: Spot,
-  depth_limit: Spot,
-) with scenarios {
-  var plan = sketch.plan()
-  for room, count in words { plan.rooms[room].name += " wing".repeat(count) }
-  with_tool(() => inspect(plan, start, depth_limit))
-}
-
-test "so does that of a plan with homes" (estate: Estate, start: u8, depth_limit: Spot)
-    with scenarios {
-  plan = estate.plan()
-  with_tool(() => inspect(plan, Int(start) % plan.rooms.size, depth_limit))
-}
-
-test "so does the same plan's, folded" (estate: Estate, start: u8, depth_limit: Spot)
-    with scenarios {
-  plan = estate.plan()
-  with_tool(() => inspect(plan, Int(start) % plan.rooms.size, depth_limit, is_folded: true))
-}
-
-test "so does a folded one whose homes have many ways out" (terrace: Terrace, start: Spot)
-    with scenarios {
-  with_tool(() => inspect(terrace.plan(), start, 4, is_folded: true))
-}
-
-test "so does the sample's, from its entrance and from an apartment" with scenarios {
-  plan = plan_file.read(maple_court)
-  with_tool(() => inspect(plan, room_called(plan, each("Entrance", "Guest suite")), 4))
-}
-
-test "so does one with a ring of ordinary doors behind a staff door" with scenarios {
-  plan = plan_file.read("""
-    public: Hall
-    service: Kitchen, Pantry, Store
-    staff door: Hall - Kitchen
-    door: Kitchen - Pantry, Store
-    door: Pantry - Store
-    """)
-  with_tool(() => inspect(plan, each(0..4), 1))
-}
-
-test "so does one whose findings have a long name with no spaces" with scenarios {
-  name = "BUILDING_A_LEVEL_02_EAST_WING_MULTIPURPOSE_ROOM_0214"
-  plan = plan_file.read("public: Hall\ncommon: {name}\nstaff door: Hall - {name}")
-  with_tool(() => inspect(plan, 0, 0))
-}
-
-test "so does one with a home that's both a passage and behind private space" with scenarios {
-  plan = plan_file.read("""
-    public: Hall
-    common: Garden
-    home: Apt
-    home: I
-    door: Apt - Hall, I
-    door: I - Garden
-    """)
-  with_tool(() => inspect(plan, 0, 4))
-}
-
-test "so does a folded one where each home of a set has a door to each of another" with scenarios {
-  plan = plan_file.read("""
-    public: Hall
-    common: Garden
-    home: Apt 1, Bed 1
-    home: Studio 2
-    home: Apt 3, Bed 3
-    home: Studio 4
-    door: Hall - Apt 3, Apt 1
-    door: Bed 3 - Apt 3, Studio 4, Studio 2
-    door: Bed 1 - Apt 1, Studio 4, Studio 2
-    staff door: Garden - Studio 4, Studio 2
-    """)
-  with_tool(() => inspect(plan, each(0..8), 4, is_folded: true))
-}
-
-test "a staff loop's doors show amber among the gray rings of 24 patio homes" with scenarios {
-  var listed = """
-    public: Lobby, Hall
-    common: Lounge, Garden
-    service: Kitchen
-    door: Lobby - Hall, Lounge
-    door: Lounge - Garden
-    staff door: Kitchen - Hall, Garden
-    """
-  for number in 1..=24 {
-    (apartment, bed) = ("Apt {number}", "Bed {number}")
-    listed.add("\nhome: {apartment}, {bed}\ndoor: {apartment} - Hall, {bed}\ndoor: {bed} - Garden")
-  }
-
-  staff = View(plan_file.read(listed), :staff, 0, 1)
-  with_tool(() => {
-    write_file("patios.svg", "<svg xmlns=\"http://www.w3.org/2000/svg\"></svg>\n")
-    expect run_command("- --buried-after 1 -o patios.svg", input: listed) == CommandResult {}
-    drawn = read_file("patios.svg") else panic("it was saved")
-    expect inspection.bands_in_view(drawn, staff, "Hall", "Kitchen").has("amber")
-    expect inspection.bands_in_view(drawn, staff, "Kitchen", "Garden").has("amber")
-  })
-}
-
-test "a long title in Cyrillic capitals isn't cut off" with scenarios {
-  title = "ЖИЛЫЕ ПОМЕЩЕНИЯ ЮЖНОГО ФЛИГЕЛЯ ДОМА ПОЖИЛЫХ ЛЮДЕЙ, ВТОРОЙ ЭТАЖ"
-  width_in_browser = 1101
-  with_tool(() => {
-    drawn = svg.read(run_command("-", input: "title: {title}\npublic: Hall").stdout)
-    expect drawn.only(".title").place().x + width_in_browser < drawn.area().right
-  })
-}
-
-test "nor is one of any other character" with scenarios {
-  with_tool(() => {
-    for char in font.characters() {
-      drawn = run_command("-", input: "title: A{"{char}".repeat(300)}\npublic: Hall")
-      inspection.check_headlines(svg.read(drawn.stdout))
-    }
   })
 }
 
@@ -384,8 +259,7 @@ test "bedrooms in a locked wing make a staff loop" with scenarios {
   expect_words(plan, "", residents, staff)
 }
 
-test "each panel begins a loop at its own lowest room, and sorts the loops as written"
-    with scenarios {
+test "each panel begins a loop nearest its start, and sorts the loops as written" with scenarios {
   plan = """
     title: Two walks
     public: Porch, Gallery, Hall
@@ -435,56 +309,6 @@ test "a home whose rooms only meet in the hall is a mistake" with scenarios {
       stderr: "rooms: line 3: residents can't walk from 'Apt 2' to 'Apt 3' without leaving their home\n",
     }
   })
-}
-
-test "the garden's doors give the same loops in either order" with scenarios {
-  plan = """
-    title: Three ways to the garden
-    public: Porch, Hall, North, Middle, South
-    common: Garden
-    door: Hall - Porch, North, Middle, South
-    door: Garden - {each("North, Middle, South", "South, Middle, North")}
-    """
-  both = """
-    Porch
-       3  Garden
-       2  North, Middle, South
-       1  Hall
-       0  Porch
-      Best connected: Hall (1.2 doors from the rest, on average)
-      Loop: Hall - North - Garden - Middle - Hall
-      Loop: Hall - North - Garden - South - Hall
-    """
-  expect_words(plan, "", both)
-}
-
-// Expects the same output after the doors are shuffled, and some of them turned around.
-fn expect_same_if_shuffled(plan: Plan, seed: u8, request: Str) {
-  var rng = random.new(seed), shuffled = copy plan
-  rng.shuffle(edit shuffled.doors)
-  for edit door in shuffled.doors {
-    if rng.below(2) == 0 { door = Door { ..door, one: door.other, other: door.one } }
-  }
-
-  for form in [request, "{request} --text"] {
-    listed = run_command(form, input: generated.written(plan).join("\n"))
-    expect listed.exit_code == 0
-    expect run_command(form, input: generated.written(shuffled).join("\n")) == listed
-  }
-}
-
-test "however a plan's doors are written, the picture and the words are the same" (
-  estate: Estate,
-  seed: u8,
-  start: Spot,
-  is_folded: Bool,
-) with scenarios {
-  request = "- --from R{start}{if is_folded { " --fold" } else { "" }}"
-  with_tool(() => expect_same_if_shuffled(estate.plan(), seed, request))
-}
-
-test "so are the sample's" (seed: u8) with scenarios {
-  with_tool(() => expect_same_if_shuffled(plan_file.read(maple_court), seed, "-"))
 }
 
 const two_apartments = """
@@ -873,7 +697,8 @@ test "one loop through two alike homes stays, if the shown home's doors are on n
   expect_words(patios_only, "--fold", patios_only_panel)
 }
 
-test "staff have that loop too, though their gate gives those doors another" with scenarios {
+test "staff keep the residents' loop through two alike homes, though they have a gate"
+    with scenarios {
   staff = """
     Hall
        1  Garden, Apt 1 ×3
