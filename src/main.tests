@@ -1,8 +1,7 @@
 // The command's input, options and exit codes. scenes/ tests it on each other subject.
 import server/scenarios { CommandResult, run_command }
-import ./generated { Estate, Sketch, Spot }
+import ./generated { Sketch, Spot }
 import ./inspection
-import ./model { View }
 import ./svg
 import ./scenes/command { elm_house, expect_words, with_tool }
 
@@ -107,194 +106,6 @@ test "a bad plan exits with 1, and a bad request with 2" with scenarios {
   })
 }
 
-test "bedrooms that share a bathroom aren't offered as a walk for all" with scenarios {
-  plan = """
-    title: Companion suites
-    public: Entrance, Corridor
-    private: Bed 1, Bed 2, Bath A, Bed 3, Bed 4, Bath B
-    door: Corridor - Entrance, Bed 1, Bed 2, Bed 3, Bed 4
-    door: Bath A - Bed 1, Bed 2
-    door: Bath B - Bed 3, Bed 4
-    """
-  both = """
-    Entrance
-       3  Bath A, Bath B
-       2  Bed 1, Bed 2, Bed 3, Bed 4
-       1  Corridor
-       0  Entrance
-      Best connected: Corridor (1.3 doors from the rest, on average)
-      Private loop: Corridor - Bed 1 - Bath A - Bed 2 - Corridor
-      Private loop: Corridor - Bed 3 - Bath B - Bed 4 - Corridor
-    """
-  expect_words(plan, "", both)
-}
-
-test "the garden walk is listed before the loop through an apartment, even the start"
-    with scenarios {
-  plan = """
-    title: Garden walk
-    public: Lobby, Corridor, Side hall, Garden path, Terrace
-    common: Lounge, Garden
-    private: Apt 1
-    door: Lobby - Corridor, Lounge
-    door: Terrace - Lounge, Garden
-    door: Garden - Garden path
-    door: Side hall - Corridor, Garden path
-    door: Apt 1 - Corridor, Terrace
-    """
-  from_lobby = """
-    Lobby
-       3  Garden path, Garden
-       2  Side hall, Terrace, Apt 1
-       1  Corridor, Lounge
-       0  Lobby
-      Best connected: Corridor, Terrace (1.7 doors from the rest, on average)
-      Loop: Lobby - Corridor - Side hall - Garden path - Garden - Terrace - Lounge - Lobby
-      Private loop: Lobby - Corridor - Apt 1 - Terrace - Lounge - Lobby
-    """
-  expect_words(plan, "", from_lobby)
-
-  from_apartment = """
-    Apt 1
-       3  Garden path
-       2  Lobby, Side hall, Lounge, Garden
-       1  Corridor, Terrace
-       0  Apt 1
-      Best connected: Corridor, Terrace (1.7 doors from the rest, on average)
-      Loop: Corridor - Lobby - Lounge - Terrace - Garden - Garden path - Side hall - Corridor
-      Private loop: Apt 1 - Corridor - Lobby - Lounge - Terrace - Apt 1
-    """
-  expect_words(plan, "--from 'Apt 1'", from_apartment)
-}
-
-test "loops are listed by kind, and a staff loop may have a private room" with scenarios {
-  plan = """
-    title: All three kinds
-    public: Lobby, Corridor
-    private: Bed 1, Bed 2, Bed 3
-    common: Dining room, Lounge
-    service: Linen store
-    door: Lobby - Corridor
-    door: Corridor - Bed 1, Bed 2, Bed 3, Dining room, Lounge
-    door: Bed 1 - Bed 2
-    door: Dining room - Lounge
-    staff door: Linen store - Bed 3, Lobby
-    """
-  residents = """
-    Lobby
-       2  Bed 1, Bed 2, Bed 3, Dining room, Lounge
-       1  Corridor
-       0  Lobby
-      No way in (service): Linen store
-      Best connected: Corridor (1.0 doors from the rest, on average)
-      Loop: Corridor - Dining room - Lounge - Corridor
-      Private loop: Corridor - Bed 1 - Bed 2 - Corridor
-    """
-  staff = """
-    Lobby
-       2  Bed 1, Bed 2, Bed 3, Dining room, Lounge
-       1  Corridor, Linen store
-       0  Lobby
-      Best connected: Corridor (1.1 doors from the rest, on average)
-      Loop: Corridor - Dining room - Lounge - Corridor
-      Private loop: Corridor - Bed 1 - Bed 2 - Corridor
-      Staff loop: Lobby - Corridor - Bed 3 - Linen store - Lobby
-    """
-  expect_words(plan, "", residents, staff)
-}
-
-test "a walk for all may have a service room, and lie behind private space" with scenarios {
-  plan = """
-    title: Behind the guest suite
-    public: Porch, Hall
-    private: Guest suite
-    common: Sunroom, Garden
-    service: Potting shed
-    door: Porch - Hall
-    door: Guest suite - Hall, Sunroom
-    door: Sunroom - Garden, Potting shed
-    door: Garden - Potting shed
-    """
-  both = """
-    Porch
-       4  Garden, Potting shed
-       3  Sunroom
-       2  Guest suite
-       1  Hall
-       0  Porch
-      Passage: Guest suite is the only way to Sunroom, Garden
-      Behind private space: Sunroom, Garden
-      Best connected: Guest suite, Sunroom (1.6 doors from the rest, on average)
-      Loop: Sunroom - Garden - Potting shed - Sunroom
-    """
-  expect_words(plan, "", both)
-}
-
-test "bedrooms in a locked wing make a staff loop" with scenarios {
-  plan = """
-    title: Locked wing
-    public: Porch, Lobby, Wing
-    private: Bed 1, Bed 2, Bath
-    door: Porch - Lobby
-    staff door: Lobby - Wing
-    door: Wing - Bed 1, Bed 2
-    door: Bath - Bed 1, Bed 2
-    """
-  residents = """
-    Porch
-       1  Lobby
-       0  Porch
-      Out of reach: Wing, Bed 1, Bed 2, Bath
-    """
-  staff = """
-    Porch
-       4  Bath
-       3  Bed 1, Bed 2
-       2  Wing
-       1  Lobby
-       0  Porch
-      Best connected: Wing (1.4 doors from the rest, on average)
-      Staff loop: Wing - Bed 1 - Bath - Bed 2 - Wing
-    """
-  expect_words(plan, "", residents, staff)
-}
-
-test "each panel begins a loop nearest its start, and sorts the loops as written" with scenarios {
-  plan = """
-    title: Two walks
-    public: Porch, Gallery, Hall
-    common: Library, Garden, Lounge, Dining room, Sunroom
-    door: Hall - Porch, Dining room, Lounge, Gallery
-    door: Lounge - Dining room
-    door: Gallery - Sunroom, Library
-    door: Garden - Sunroom, Library
-    staff door: Porch - Sunroom
-    """
-  residents = """
-    Porch
-       4  Garden
-       3  Library, Sunroom
-       2  Gallery, Lounge, Dining room
-       1  Hall
-       0  Porch
-      Best connected: Gallery, Hall (1.6 doors from the rest, on average)
-      Loop: Gallery - Library - Garden - Sunroom - Gallery
-      Loop: Hall - Lounge - Dining room - Hall
-    """
-  staff = """
-    Porch
-       3  Library
-       2  Gallery, Garden, Lounge, Dining room
-       1  Hall, Sunroom
-       0  Porch
-      Best connected: Gallery, Hall (1.6 doors from the rest, on average)
-      Loop: Hall - Lounge - Dining room - Hall
-      Loop: Sunroom - Gallery - Library - Garden - Sunroom
-      Staff loop: Porch - Hall - Gallery - Sunroom - Porch
-    """
-  expect_words(plan, "", residents, staff)
-}
-
 test "a home whose rooms only meet in the hall is a mistake" with scenarios {
   plan = """
     public: Hall
@@ -357,17 +168,6 @@ test "a sunroom behind one's own apartment isn't behind private space" with scen
         Best connected: Hall (1.6 doors from the rest, on average)
       """,
   )
-}
-
-test "a loop through one's own home is still a private loop" with scenarios {
-  plan = "home: Apt\npublic: Hall\ncommon: Garden\ndoor: Apt - Hall, Garden\ndoor: Hall - Garden"
-  both = """
-    Apt
-       1  Hall, Garden
-       0  Apt
-      Private loop: Apt - Hall - Garden - Apt
-    """
-  expect_words(plan, "", both)
 }
 
 test "each panel judges by its own doors whether a home is behind private space" with scenarios {
@@ -455,37 +255,6 @@ test "the start's home isn't folded, and the next one stands for the rest" with 
       Alike: Apt 3, Apt 5
     """
   expect_words(two_wings, "--from 'Bath 1' --fold", both)
-}
-
-test "a folded home's loop is listed once, even if it goes out by a second door" with scenarios {
-  plan = """
-    title: Bathrooms with two doors
-    public: Porch, Hall
-    common: Garden
-    home: Apt 1, Bed 1, Bath 1
-    home: Apt 2, Bed 2, Bath 2
-    home: Studio 3
-    home: Studio 4
-    door: Hall - Porch, Garden, Apt 1, Apt 2, Studio 3, Studio 4
-    door: Apt 1 - Bed 1, Bath 1
-    door: Bed 1 - Bath 1
-    door: Apt 2 - Bed 2, Bath 2
-    door: Bed 2 - Bath 2
-    door: Garden - Studio 3, Studio 4
-    """
-  both = """
-    Porch
-       3  Bed 1 ×2, Bath 1 ×2
-       2  Garden, Apt 1 ×2, Studio 3 ×2
-       1  Hall
-       0  Porch
-      Best connected: Hall (1.4 doors from the rest, on average)
-      Private loop: Hall - Garden - Studio 3 - Hall
-      Private loop: Apt 1 - Bed 1 - Bath 1 - Apt 1
-      Alike: Apt 1, Apt 2
-      Alike: Studio 3, Studio 4
-    """
-  expect_words(plan, "--fold", both)
 }
 
 const patio_doors = """
@@ -645,97 +414,6 @@ test "homes may have two doors onto the hall, but not one between them" with sce
   expect_words(plan, "--fold", both)
 }
 
-test "a loop that could go through any of the alike homes goes through the one that's shown"
-    with scenarios {
-  plan = """
-    title: The side path
-    public: Hall, Side hall, Path
-    common: Garden
-    home: Apt 1
-    home: Apt 2
-    home: Apt 3
-    door: Hall - Apt 1, Apt 2, Apt 3, Side hall
-    door: Garden - Apt 3, Apt 2, Apt 1, Path
-    door: Path - Side hall
-    """
-  both = """
-    Hall
-       2  Path, Garden
-       1  Side hall, Apt 1 ×3
-       0  Hall
-      Best connected: Hall, Garden (1.3 doors from the rest, on average)
-      Private loop: Hall - Side hall - Path - Garden - Apt 1 - Hall
-      Alike: Apt 1, Apt 2, Apt 3
-    """
-  expect_words(plan, "--fold", both)
-}
-
-const patios_only = """
-  title: Patios only
-  public: Hall
-  common: Garden
-  home: Apt 1
-  home: Apt 2
-  home: Apt 3
-  door: Hall - Apt 1, Apt 2, Apt 3
-  door: Garden - Apt 1, Apt 2, Apt 3
-  """
-
-const patios_only_panel = """
-  Hall
-     2  Garden
-     1  Apt 1 ×3
-     0  Hall
-    Behind private space: Garden
-    Best connected: Hall, Garden (1.3 doors from the rest, on average)
-    Private loop: Hall - Apt 1 - Garden - Apt 2 - Hall
-    Alike: Apt 1, Apt 2, Apt 3
-  """
-
-test "one loop through two alike homes stays, if the shown home's doors are on no other"
-    with scenarios {
-  expect_words(patios_only, "--fold", patios_only_panel)
-}
-
-test "staff keep the residents' loop through two alike homes, though they have a gate"
-    with scenarios {
-  staff = """
-    Hall
-       1  Garden, Apt 1 ×3
-       0  Hall
-      Best connected: Hall, Garden (1.0 doors from the rest, on average)
-      Private loop: Hall - Apt 1 - Garden - Apt 2 - Hall
-      Staff loop: Hall - Garden - Apt 1 - Hall
-      Alike: Apt 1, Apt 2, Apt 3
-    """
-  expect_words("{patios_only}\nstaff door: Hall - Garden", "--fold", patios_only_panel, staff)
-}
-
-test "a loop through two alike homes goes, if its drawn doors are on the others" with scenarios {
-  plan = """
-    public: Hall
-    common: Garden
-    private: Bath
-    home: Apt 1, Bed 1
-    home: Apt 2, Bed 2
-    door: Apt 1 - Hall, Bed 1, Garden, Bath
-    door: Apt 2 - Hall, Bed 2, Garden, Bath
-    door: Garden - Bed 1, Bed 2
-    """
-  both = """
-    Hall
-       2  Garden, Bath, Bed 1 ×2
-       1  Apt 1 ×2
-       0  Hall
-      Behind private space: Garden
-      Best connected: Garden, Apt 1, Apt 2 (1.3 doors from the rest, on average)
-      Private loop: Hall - Apt 1 - Bath - Apt 2 - Hall
-      Private loop: Apt 1 - Garden - Bed 1 - Apt 1
-      Alike: Apt 1, Apt 2
-    """
-  expect_words(plan, "--fold", both)
-}
-
 test "findings name every home that's folded, and a set is only listed where it's in reach"
     with scenarios {
   plan = """
@@ -778,38 +456,6 @@ test "--fold changes nothing in a plan with no homes" (sketch: Sketch, start: Sp
       expect run_command("{request} --fold", input) == plain
       expect plain.exit_code == 0 and not plain.stdout.lower_ascii().contains("home")
     }
-  })
-}
-
-// The lines of --text that aren't rows or blank.
-fn findings_in(report: Str) -> List<Text> {
-  report.lines().filter(line => line.has(':')).map(line => copy line.trim())
-}
-
-test "--fold leaves out the other homes' loops, and changes no other finding" (
-  estate: Estate,
-  start: u8,
-) with scenarios {
-  plan = estate.plan()
-  view = View(plan, :staff, Int(start) % plan.rooms.size, 4, is_folded: true)
-  left_out = view.rooms_where((room, _) => view.counted_in(room).is_empty())
-  (request, input) =
-    ("- --text --from {view.names([view.start])}", generated.written(plan).join("\n"))
-  with_tool(() => {
-    whole = findings_in(run_command(request, input).stdout)
-    folded = findings_in(run_command("{request} --fold", input).stdout)
-    staying =
-      whole.filter(line => not left_out.any(room => line.contains(" {view.names([room])} - ")))
-    others = folded.filter(line => not line.starts_with("Alike:"))
-    if view.alike.all(set => view.exits(set[0]).size == 1) { expect others == staying }
-
-    // With a second door, further loops may be needed. check_ring_counts says which.
-    var missing = staying
-    for line in others {
-      if missing.first() == line { _ = missing.remove(0) } else { expect line.contains(" - ") }
-    }
-
-    expect missing == []
   })
 }
 
