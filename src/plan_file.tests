@@ -267,7 +267,7 @@ test "a plan with homes reads back whole" (estate: Estate, has_doors_first: Bool
   expect read(lines.join("\n")) == model.in_order(estate.plan())
 }
 
-test "without one of its doors, it's refused just if that splits a home" (estate: Estate) {
+test "a plan that loses a door is refused just if that splits a home" (estate: Estate) {
   whole = estate.plan()
   for lost in whole.doors {
     plan = Plan { ..whole, doors: whole.doors.filter(door => door != lost) }

@@ -8,7 +8,10 @@ test "flags match a model that removes rooms" (sketch: Sketch, viewer: Viewer, s
   check_flags(sketch.plan(), viewer, start)
 }
 
-test "so do those of a plan with homes, from each room" (estate: Estate, viewer: Viewer) {
+test "the flags of a plan with homes match the model, from each room" (
+  estate: Estate,
+  viewer: Viewer,
+) {
   plan = estate.plan()
   for start in 0..plan.rooms.size { check_flags(plan, viewer, start) }
 }
