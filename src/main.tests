@@ -32,6 +32,8 @@ test "--from puts another room at the bottom" with scenarios {
     )
     expect run_command("elm.txt --from Den")
       == CommandResult { exit_code: 2, stderr: "rooms: --from: no room is called 'Den'\n" }
+    expect run_command("elm.txt --text --from Apt1")
+      == CommandResult { exit_code: 2, stderr: "rooms: --from: no room is called 'Apt1'\n" }
   })
 }
 
@@ -55,6 +57,25 @@ test "a Turkish name can't be listed again in capitals" with scenarios {
       stderr: "rooms: line 3: there's already a room called 'ÇATI'\n",
     }
   })
+}
+
+test "a plan from Windows may list its doors first, and one of them twice" with scenarios {
+  lines = [
+    "\u{feff}# The doors come first, and one is listed twice.",
+    "DOOR: great  hall - Lounge #2, Garden",
+    "door: Garden - LOUNGE #2, Great hall",
+    "",
+    "public: Great hall",
+    "shared: Lounge #2, Garden",
+  ]
+  plan = lines.join("\r\n") + "\r\n"
+  both = """
+    Great hall
+       1  Lounge #2, Garden
+       0  Great hall
+      Loop: Great hall - Lounge #2 - Garden - Great hall
+    """
+  expect_words(plan, "", both)
 }
 
 test "reads a plan from a file or from standard input" with scenarios {
@@ -86,6 +107,22 @@ test "a home whose rooms only meet in the hall is a mistake" with scenarios {
     expect run_command("- --text", input: plan) == CommandResult {
       exit_code: 1,
       stderr: "rooms: line 3: residents can't walk from 'Apt 2' to 'Apt 3' without leaving their home\n",
+    }
+  })
+}
+
+test "a mistake in a door is told before one in a home, even from a later line" with scenarios {
+  plan = """
+    public: Hall
+    home: Apt 1, Bath 1
+    service: Kitchen
+    door: Hall - Apt 1, Bath 1, Kitchen
+    staff door: Kitchen - Hall
+    """
+  with_tool(() => {
+    expect run_command("- --text", input: plan) == CommandResult {
+      exit_code: 1,
+      stderr: "rooms: line 5: 'Kitchen - Hall' is listed both as a door and as a staff door. Keep one of them\n",
     }
   })
 }

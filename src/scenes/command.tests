@@ -41,8 +41,14 @@ pub fn expect_words(listed: Str, options: Str, residents: Str, staff: Str? = non
   with_tool(() => {
     expect run_command("- --text {options}", input: listed) == CommandResult { stdout }
     plan = plan_file.read(listed)
-    inspect(plan, room_called(plan, residents.lines()[0]), 4, options.contains("--fold"))
+    start = room_called(plan, residents.lines()[0])
+    inspect(plan, start, depth_limit_in(options), options.contains("--fold"))
   })
+}
+
+fn depth_limit_in(options: Str) -> Size {
+  (_, some(rest)) = options.cut_text("--buried-after ") else return 4
+  rest.cut(' ').0.to_int() else panic("the limit is a number")
 }
 
 pub fn room_called(plan: Plan, name: Str) -> RoomId {

@@ -34,12 +34,74 @@ test "a common room is buried one door past the limit, and no other kind of room
   })
 }
 
+test "each panel judges by its own doors which rooms are buried" with scenarios {
+  plan = """
+    title: A shallow limit
+    public: Porch, Hall, Gallery, Stairs
+    common: Lounge, Library, Chapel
+    door: Hall - Porch, Lounge, Gallery
+    door: Gallery - Library, Stairs
+    door: Library - Chapel
+    staff door: Porch - Library
+    """
+  residents = """
+    Porch
+       4  Chapel
+       3  Stairs, Library
+       2  Gallery, Lounge
+       1  Hall
+       0  Porch
+      Buried: Library is 3 doors deep
+      Buried: Chapel is 4 doors deep
+      Best connected: Gallery (1.5 doors from the rest, on average)
+    """
+  staff = """
+    Porch
+       3  Stairs
+       2  Gallery, Lounge, Chapel
+       1  Hall, Library
+       0  Porch
+      Best connected: Gallery (1.5 doors from the rest, on average)
+      Staff loop: Porch - Hall - Gallery - Library - Porch
+    """
+  expect_words(plan, "--buried-after 2", residents, staff)
+}
+
 test "a garden behind a staff door is named apart from the service rooms" with scenarios {
   plan = "public: Hall\ncommon: Garden\nservice: Store\nstaff door: Hall - Garden, Store"
   with_tool(() => {
     expect run_command("- --text", input: plan).stdout
       .contains("   0  Hall\n  Out of reach: Garden\n  No way in (service): Store\n\nStaff")
   })
+}
+
+test "a passage behind another names just the shared rooms beyond it" with scenarios {
+  plan = """
+    title: One passage behind another
+    public: Porch, Hall
+    private: Suite, Study
+    common: Sunroom, Garden
+    service: Shed
+    door: Hall - Porch, Suite
+    door: Sunroom - Suite, Study
+    door: Garden - Study, Shed
+    """
+  both = """
+    Porch
+       6  Shed
+       5  Garden
+       4  Study
+       3  Sunroom
+       2  Suite
+       1  Hall
+       0  Porch
+      Passage: Suite is the only way to Sunroom, Garden
+      Passage: Study is the only way to Garden
+      Behind private space: Sunroom, Garden
+      Buried: Garden is 5 doors deep
+      Best connected: Sunroom (2.0 doors from the rest, on average)
+    """
+  expect_words(plan, "", both)
 }
 
 test "from a bathroom, only the neighbor's apartment is a passage" with scenarios {

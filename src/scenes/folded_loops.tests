@@ -87,6 +87,29 @@ test "a loop that could go through any of the alike homes goes through the one t
   expect_words(plan, "--fold", both)
 }
 
+test "the shown home has the loop, though the other's doors are written first" with scenarios {
+  plan = """
+    title: The long way to the garden
+    public: Hall, Side hall, Path
+    common: Garden
+    home: Apt 1
+    home: Apt 2
+    door: Hall - Apt 2, Apt 1, Side hall
+    door: Garden - Apt 2, Apt 1, Path
+    door: Path - Side hall
+    """
+  both = """
+    Hall
+       2  Path, Garden
+       1  Side hall, Apt 1 ×2
+       0  Hall
+      Best connected: Hall, Garden (1.4 doors from the rest, on average)
+      Private loop: Hall - Side hall - Path - Garden - Apt 1 - Hall
+      Alike: Apt 1, Apt 2
+    """
+  expect_words(plan, "--fold", both)
+}
+
 test "one loop through two alike homes stays, if the shown home's doors are on no other"
     with scenarios {
   expect_words(patios_only, "--fold", patios_only_panel)
@@ -104,6 +127,42 @@ test "staff keep the residents' loop through two alike homes, though they have a
       Alike: Apt 1, Apt 2, Apt 3
     """
   expect_words("{patios_only}\nstaff door: Hall - Garden", "--fold", patios_only_panel, staff)
+}
+
+test "the loop through a bathroom that two alike bedrooms share stays in both panels"
+    with scenarios {
+  plan = """
+    title: A bathroom between two bedrooms
+    public: Porch, Hall
+    common: Lounge
+    home: Bed 1
+    home: Bed 2
+    private: Bath
+    door: Hall - Porch, Lounge, Bed 1, Bed 2
+    door: Bath - Bed 1, Bed 2
+    staff door: Hall - Bath
+    """
+  residents = """
+    Porch
+       3  Bath
+       2  Lounge, Bed 1 ×2
+       1  Hall
+       0  Porch
+      Best connected: Hall (1.2 doors from the rest, on average)
+      Private loop: Hall - Bed 1 - Bath - Bed 2 - Hall
+      Alike: Bed 1, Bed 2
+    """
+  staff = """
+    Porch
+       2  Lounge, Bed 1 ×2, Bath
+       1  Hall
+       0  Porch
+      Best connected: Hall (1.0 doors from the rest, on average)
+      Private loop: Hall - Bed 1 - Bath - Bed 2 - Hall
+      Staff loop: Hall - Bed 1 - Bath - Hall
+      Alike: Bed 1, Bed 2
+    """
+  expect_words(plan, "--fold", residents, staff)
 }
 
 test "a loop through two alike homes goes, if its drawn doors are on the others" with scenarios {
@@ -148,7 +207,7 @@ test "--fold leaves out the other homes' loops, and changes no other finding" (
     others = folded.filter(line => not line.starts_with("Alike:"))
     if view.alike.all(set => view.exits(set[0]).size == 1) { expect others == staying }
 
-    // With a second door, further loops may be needed. check_ring_counts says which.
+    // With a second door, a left-out home's loop may stay. check_ring_counts says which.
     var missing = staying
     for line in others {
       if missing.first() == line { _ = missing.remove(0) } else { expect line.contains(" - ") }
