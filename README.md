@@ -1,23 +1,13 @@
 # Rooms by Depth
 
-Redraws a residence as rooms ranked by the doorways between them and a chosen spot. It draws
-one SVG with two panels, for residents and for staff, which shows the private rooms that are used as
-passages and the common rooms that are buried too deep.
+Rooms by Depth is a command for architects who are reviewing an assisted living residence, and want to
+know how it feels to move through. You list the rooms, how private each is, and the doors between them.
+The command ranks every room by the fewest doors from the entrance, or from any room that you choose.
+It draws one SVG with a panel for residents and a panel for staff. Each shows the circular walks, the
+private rooms that people must pass through, and the common rooms that are buried too deep.
 
-    stet build
-    tmp/main examples/maple-court.txt -o maple-court.svg
-    tmp/main examples/maple-court.txt --from "Apt 4" --buried-after 3 > from-apt-4.svg
-    tmp/main examples/maple-court.txt --text
-
-`--from` chooses the room at the bottom, and `--text` gives the rows and findings in words. `--fold`
-shows alike homes once. The exit code is 1 for a mistake in the plan, 2 for a bad option or a plan that
-can't be opened, and 3 if the output can't be written. Findings don't change it.
-
-`--out` won't replace a file that reads as a plan, whichever plan it is. It leaves the file untouched,
-and exits with 2. Any other file is replaced, so **a plan with a mistake in it isn't protected**.
-
-## The plan
-A plan is a text file. Each line is a heading, a colon and names:
+## An example
+This plan is in examples/elm-house.txt:
 
     title: Elm House
     public: Porch, Hall
@@ -27,6 +17,60 @@ A plan is a text file. Each line is a heading, a colon and names:
     door: Hall - Porch, Lounge, Apt 1, Apt 2
     door: Apt 2 - Sunroom
     staff door: Kitchen - Porch, Sunroom
+
+From the project's top, build the command, and ask it for the plan's rows and findings in words:
+
+    stet build
+    tmp/main examples/elm-house.txt --text
+
+It prints this:
+
+    Elm House
+
+    Residents, from Porch
+       3  Sunroom
+       2  Lounge, Apt 1, Apt 2
+       1  Hall
+       0  Porch
+      Passage: Apt 2 is the only way to Sunroom
+      Behind private space: Sunroom
+      No way in (service): Kitchen
+      Best connected: Hall (1.2 doors from the rest, on average)
+
+    Staff, from Porch
+       2  Lounge, Sunroom, Apt 1, Apt 2
+       1  Hall, Kitchen
+       0  Porch
+      Best connected: Hall (1.3 doors from the rest, on average)
+      Staff loop: Porch - Hall - Apt 2 - Sunroom - Kitchen - Porch
+
+The number on each row counts the doors from the porch. Residents can only get to the sunroom through
+Apt 2, while staff can go around by the kitchen. To get the picture, leave out `--text`:
+
+    tmp/main examples/elm-house.txt -o elm-house.svg
+
+There's a larger plan to try in examples/maple-court.txt.
+
+## Running it
+The command takes the plan's file, or `-` for standard input, and these options:
+
+| Option | What it does |
+|-|-|
+| `--from ROOM` | It starts from this room, which goes at the bottom, in place of the entrance. |
+| `--buried-after N` | It calls a common room buried if it's more than N doors from the start. N is 4 otherwise. |
+| `--fold` | It shows each set of alike homes once, with a count. |
+| `--text` | It gives the rows and findings in words, in place of the SVG. |
+| `-o FILE`, `--out FILE` | It saves to this file, in place of printing. |
+
+The exit code is 1 for a mistake in the plan, 2 for a bad option or a plan that can't be opened, and 3
+if the output can't be written. Findings don't change it.
+
+`--out` won't replace a file that reads as a plan, whichever plan it is. It leaves the file untouched,
+and exits with 2. Any other file is replaced, so **a plan with a mistake in it isn't protected**.
+
+## The plan
+A plan is a text file. Each line is a heading, a colon and names. `title` names the residence, and
+these are the other headings:
 
 | Heading | Lists |
 |-|-|
@@ -65,13 +109,14 @@ doors, or it will count toward their rows and may be on a green ring.
 - **A red !** is a passage: a private room that's the only way to a public or common room.
 - **An orange bar** is a public or common room that can only be reached through private space. On a
   home's first room, it's a home that can only be reached through someone else's private room.
-- **A violet arrow** is a common room above the dotted line, which is 4 doors deep unless
-  `--buried-after` moves it.
+- **A violet arrow** is a buried common room. It's above the dotted line, which marks the limit that
+  `--buried-after` sets.
 
 The start and the start's home are one's own, so they're never passages, and put nothing behind
 private space. A loop through them is still gray.
 
-Below each panel are its findings, with the rooms that can't be reached at all.
+Below each panel are its findings, with the rooms that can't be reached at all. The staff's panel has
+the same kinds of flags as the residents', worked out with all the doors.
 
 Loops are written one way, so that two versions of a plan are easy to compare. Each begins at its room
 that's fewest doors from the start in that panel, or on a tie the one that the plan lists first. It goes
@@ -82,7 +127,7 @@ above, and each kind is sorted by its loops' rooms, first room first, in the pla
 With `--fold`, each set of alike homes is shown once, as the one that the plan lists first. Each of its
 rooms has the set's count after its name, as in `Bath 1 ×12`, and an `Alike` finding names the homes.
 The others' rooms, doors and loops are left out, but rows, shades, averages and the other findings are
-still those of the whole plan.
+still those of the whole plan. Both panels fold the same homes.
 
 Two homes are alike if:
 - They have as many rooms, with the same doors of the same kinds. Rooms are paired in the order listed,
@@ -93,73 +138,61 @@ Two homes are alike if:
   Two homes with a door between them aren't alike.
 - Neither has the start.
 
-`--fold` never adds a loop, and a door that's drawn and is on a circular walk is still on one. So if the
-only walk, or the only one for residents, goes out through one home and back through its like, that loop stays, as in
-`Hall - Apt 1 - Garden - Apt 2 - Hall`. Its ring runs out and back along the shown home's doors.
+`--fold` keeps each loop whose rooms are all shown, and never adds one. A loop through a home that's
+left out stays only if one of its drawn doors would otherwise be on no loop, or for a gray one, on none
+that residents can take. That happens where the only walk goes out through one home and back through its
+like, as in `Hall - Apt 1 - Garden - Apt 2 - Hall`. The finding names the real rooms, and the ring runs
+out and back along the shown home's doors.
+
+## Limits
+- An apartment behind another is only flagged if it's listed as a `home`, and not under `private`.
+- A `#` later in a line is part of a name, and doesn't begin a comment.
+- A curly apostrophe doesn't match a straight one, so `Nurse’s office` isn't `Nurse's office`.
+- Right-to-left names can jumble the picture's findings.
+- Without `--fold`, homes with patio doors may stand out of the plan's order, and differently in each
+  panel. A row's order is the best that a short search finds, so doors may also cross where they needn't.
+- Time grows with the rooms times the doors. By hand, 200 rooms took 0.3 s, and a tangle of 10,000
+  took 14 s.
 
 ## What's proved and what's tested
-Proved, for every plan once it has been read, if the run finishes:
-- **Rows.** A room's depth is the fewest doors from the start, counting no staff door for residents.
-  Just the rooms in reach that aren't folded away are given boxes, each as many rows above the start
-  as it's doors deep.
-- **Flags.** A room is found to be a passage exactly when it's private, isn't the start or in its home,
-  and removing it cuts off a shared room. The shared rooms and the homes behind private space, the
-  buried common rooms and the rooms out of reach are found exactly too. A badge is only put on a room
-  that has its fault.
-- **Homes.** A plan is only accepted if residents can walk between each home's rooms without leaving
-  it. A home that can only be reached through someone else's private room is always found to be behind
-  private space. The start and its home count as one's own, and the start's home is never flagged.
-- **Folding hides no room.** Each room is counted under exactly one room that's shown, and the two
-  have the same depth, the same flags, and the same average that the shade comes from. A room is only
-  counted under another if their homes have the same doors and none between them, and neither has the
-  start.
-- **Panels.** The first is drawn for residents and the second for staff, from the same start. Each
-  door that's drawn joins the rooms of a real one, and for residents it's never a staff door.
-- **Loops.** Each is a walk that the panel's residents or staff can get to and take. It's amber exactly
-  when residents can't, and green exactly when they can and it has no private room.
-- **Shades.** A room with fewer doors to the others never gets a lighter shade. The worst connected
-  room gets the lightest, and the best the darkest unless all are equal.
-- **Room to see.** No two boxes overlap, and no door's line runs through a box.
-- **The order of the doors.** However they're written, a plan's doors are handed on in one order: each
-  from its earlier room, and sorted by that room and then the other. That the picture and the words
-  then come out the same is only tested, by shuffling them.
-- **No plan is saved over.** Before `--out` replaces a file, it has read that file and refused it as a
-  plan. That doesn't cover a plan that another program saves there between the reading and the saving.
+These things are proved for every plan once it has been read, if the run finishes:
+- **Rows.** A room's depth is the fewest permitted doors from the start. Just the rooms in reach that
+  aren't folded away get boxes, each in its depth's row.
+- **Panels.** The first is for residents and the second for staff, from the same start. Each door that's
+  drawn is a real one, and for residents never a staff door. No two boxes overlap, and no door's line
+  runs through a box.
+- **Flags.** The passages, the rooms and homes behind private space, the buried rooms and those out of
+  reach are found exactly. A badge only goes on a room that has its fault.
+- **Loops.** Each is a walk that the panel's residents or staff can get to and take, and is of the right
+  one of the three kinds. `--fold` picks from the same loops by the rule above, and takes no drawn door
+  off its best kind of loop. Working out which of a loop's rooms and doors are drawn is only tested.
+- **Shades.** A better connected room is never lighter. The worst is the lightest, and the best is the
+  darkest unless all are equal.
+- **Homes.** Residents can walk between each home's rooms without leaving it. Folding counts each room
+  under exactly one shown room, with the same depth, flags and average. It only folds homes that have
+  the same doors, none between them, and not the start.
+- **Doors** are handed on in one order, however they were written.
+- **No plan is saved over.** `--out` only replaces a file that it has read and refused as a plan. That
+  doesn't cover a plan that another program saves there between the reading and the saving.
 
-The proofs stop at what's handed to src/shapes.stet, which writes the SVG's elements. They show that
-the doors, boxes and badges that are drawn are right, and not that every one is drawn or that a box
-has the right name and count in it. For loops they stop a step sooner, at the list that's found, so
-turning each into a ring is only tested.
+The proofs stop at what's handed to the code that writes the SVG's elements, and for loops at the list
+of them. They don't show that every mark is drawn, or that a box has the right name and count.
 
-Only tested:
-- **The finished SVG and `--text`.** The tests run the command on generated plans of 8 rooms, on such
-  plans with up to five homes added, folded and not, on the sample and on a few odd plans. They read
-  the SVG back, by where each mark lands and how its style sheet paints it, and compare it with a slow
-  model (src/inspection.tests). That covers the names, the row numbers, the dotted line, the colors,
-  the findings, the key, the options, and that nothing is missing. It also covers what's painted over
-  what: no tint dims a ring's band, the tints stay pale, and the dotted line is over the rings.
-- **That text fits.** Its width is estimated. The estimates are checked against a real font for
-  common Latin, Greek and Cyrillic letters, and are a guess for other scripts.
-- **Which loops are found.** Every door on a circular walk is on one, and none repeats a room or is
-  made of other loops. As many as possible are green, and then gray, and both panels have the same
-  ones. Each door of a walk for all shows green. That loops are short is tested on a few plans.
-- **Which homes are folded:** that all the alike ones are, into the first, and none with no way out.
-  The rest take up no space. Apart from loops and `Alike`, no finding changes. `--fold` makes no
-  difference to a plan with no homes.
-- **Which loops `--fold` keeps.** A loop whose rooms are all shown stays. A drawn door that's on a loop
-  without `--fold` is on one with it, and shows the same color. A loop through a home that's left out only
-  stays if one of its drawn doors is on no other loop, or for a gray one, on no other green or gray one.
-  The step that picks from the loops is proved to do all that, but not that it's given the same ones as
-  without `--fold`, or reads their doors rightly. No loop is added, and those among the shown rooms are enough for them.
-- **How loops are written:** where each begins, which way it goes, and their order.
-- **Reading the plan.** Generated plans read back whole, and a mistake is refused with its line.
-  Invisible characters change neither. Which names match is tried on a few Latin and Greek letters.
-- **Saving.** `--out` replaces its file whole or not at all, through simulated crashes and disk
-  failures, and beside a second run. It exits with 2 for a plan, and replaces any other file.
-- **Size,** up to 3,000 rooms. Time grows with the rooms times the doors: by hand, 200 rooms took
-  0.3 s, and a tangle of 10,000 took 14 s.
+It's checked on every run that each door joins two different rooms of the plan, that each home's rooms
+are private and listed together, and that each loop has at least three rooms.
 
-Checked on every run: each door joins two different rooms of the plan, each home's rooms are private
-and listed together, and each loop has at least three rooms.
-
-The order within a row is the best that a short search finds, so doors may cross where they needn't.
+The rest is only tested:
+- **The finished picture and words** are read back and compared with a slow model, on generated plans
+  of 8 rooms and up to five homes, and on plans written by hand. That includes what's painted over what.
+  Shuffling the doors changes neither. A script runs plans of up to 3,000 rooms.
+- **Which loops are found.** Every door on a circular walk is on one, and none repeats a room or is made
+  of others. As many as possible are green, and then gray, and both panels have the same ones. They're
+  written and sorted as described. That they're short is tried on a few plans.
+- **Which homes are folded.** All the alike ones are, into the first, and none with no way out. The rest
+  take up no space, and no finding changes but loops and `Alike`. A plan with no homes is unchanged.
+- **Reading the plan.** Generated plans read back whole, and a mistake is refused with its line, with or
+  without invisible characters. Matching names is tried on a few Latin and Greek letters.
+- **Saving.** `--out` replaces its file whole or not at all, through simulated crashes and disk failures,
+  and beside a second run. It exits with 2 for a plan, and replaces any other file.
+- **That text fits.** Its estimated width is checked against a real font for common Latin, Greek and
+  Cyrillic letters, and is a guess for other scripts.

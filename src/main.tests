@@ -1,6 +1,24 @@
 // The command's input, options and exit codes. scenes/ tests it on each other subject.
-import server/scenarios { CommandResult, run_command }
+import server/scenarios { CommandResult, run_command, write_file }
 import ./scenes/command { elm_house, expect_words, with_tool }
+
+const readme: Str = embed "../README.md"
+
+// Whether README.md has this text as a whole indented block.
+fn is_in_readme(text: Str) -> Bool {
+  block = text.lines().map(line => if line.is_empty() { "" } else { "    {line}" }).join("\n")
+  readme.contains(":\n\n{block}\n\n")
+}
+
+test "README.md's example runs as shown" with scenarios {
+  request = "examples/elm-house.txt --text"
+  expect is_in_readme(elm_house) and is_in_readme("stet build\ntmp/main {request}")
+  with_tool(() => {
+    write_file("examples/elm-house.txt", elm_house)
+    ended = run_command(request)
+    expect ended.exit_code == 0 and is_in_readme(ended.stdout)
+  })
+}
 
 test "ranks the rooms from the entrance, for residents and for staff" with scenarios {
   residents = """

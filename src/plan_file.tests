@@ -93,6 +93,10 @@ test "other accents matter, and so does a space that's left out" {
   expect_match("Apt 1", "Apt1", false)
 }
 
+test "a curly apostrophe doesn't match a straight one" {
+  expect_match("Nurse’s office", "Nurse's office", false)
+}
+
 test "a plan with no title is called Residence" { expect read("public: Hall").title == "Residence" }
 
 test "a door that's listed twice counts once" {

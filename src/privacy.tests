@@ -74,6 +74,12 @@ test "a home with two private ways in is flagged, unless one starts in either" {
   expect homes_behind_private_rooms(access, each(1..5)).is_empty()
 }
 
+test "an apartment behind another is only flagged if it's listed as a home" {
+  rest = "public: Hall\nprivate: Apt 1\ndoor: Apt 1 - Hall, Apt 2"
+  expect homes_behind_private_rooms(for_residents("{rest}\nhome: Apt 2"), 0) == [2]
+  expect homes_behind_private_rooms(for_residents("{rest}\nprivate: Apt 2"), 0).is_empty()
+}
+
 test "a home may be entered by any of its rooms" {
   access = for_residents("public: Hall\nhome: Bed, Entry\ndoor: Entry - Hall, Bed")
   expect homes_behind_private_rooms(access, 0).is_empty()

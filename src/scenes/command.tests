@@ -6,18 +6,8 @@ import ../main
 import ../plan { Plan, RoomId }
 import ../plan_file
 
+pub const elm_house: Str = embed "../../examples/elm-house.txt"
 pub const maple_court: Str = embed "../../examples/maple-court.txt"
-
-pub const elm_house = """
-  title: Elm House
-  public: Porch, Hall
-  common: Lounge, Sunroom
-  private: Apt 1, Apt 2
-  service: Kitchen
-  door: Hall - Porch, Lounge, Apt 1, Apt 2
-  door: Apt 2 - Sunroom
-  staff door: Kitchen - Porch, Sunroom
-  """
 
 pub fn with_tool(scene: fn()) {
   scenarios.run(main.main, autostart: false, files: [("elm.txt", elm_house)], scene)
