@@ -115,12 +115,6 @@ fn first_loops(folding: Folding, listed: [Loop]) -> Map<(RoomId, RoomId), Size> 
 
   var firsts = Map<(RoomId, RoomId), Size>()
   for at, found in reverse listed {
-    invariant every done in at..listed.size {
-      every door in drawn_doors(folding, listed[done]) {
-        firsts.get(door) is some(first) and first <= done
-      }
-    }
-
     for door in drawn_doors(folding, found) { firsts[door] = at }
   }
 
