@@ -169,12 +169,13 @@ fn build_doors(
   for room in nearest_first(access, avoid, first) {
     joined = Set.of(built.get_or_insert(room, []))
     var waiting = access.neighbors[room].filter(other => built.has(other) and not joined.has(other))
-    while waiting.min() is some(earliest) {
+    waiting.sort()
+    while not waiting.is_empty() {
       invariant has_only_doors(access, built)
 
       invariant every other in waiting { has_door(access.plan, access.viewer, room, other) }
 
-      var other = earliest
+      var other = waiting[0]
       if not built[room].is_empty() {
         way = shortest_way(built, room, Set.of(waiting))
         other = way[0]
